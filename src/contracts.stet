@@ -1,0 +1,96 @@
+// When an old contract can end, what it costs until then, and who keeps it alive.
+import ./units { Money, MoveId, Plan, Wave }
+
+// The number of quarters for which a contract renews.
+pub type Term = u16 where it >= 1
+
+// A contract may end on the last day of `earliest_end`, and of every `term`th quarter after that.
+pub data Contract {
+  name: Text,
+  cost_per_quarter: Money,
+  earliest_end: i32,  // Counted like a Wave, but negative if it's before the first one.
+  term: Term,
+  users: List<MoveId>,
+}
+
+pub data Charge {
+  // The last quarter that's paid for.
+  end: Wave,
+  cost: Money,
+  // The permitted end before `end`, if the programme had started by then.
+  missed_end: Wave?,
+  // The users who leave after `missed_end`.
+  stragglers: List<MoveId>,
+}
+
+pub spec fn Contract.may_end(self, quarter: Int) -> Bool {
+  quarter >= @earliest_end and (quarter - @earliest_end) % @term == 0
+}
+
+// A user leaves on the first day of its wave, so it's gone by the end of that quarter.
+pub spec fn Contract.is_unused_after(self, plan: Plan, quarter: Int) -> Bool {
+  every user in @users { user < plan.size and plan[user] <= quarter }
+}
+
+pub spec fn Contract.is_charged(self, plan: Plan, charge: Charge) -> Bool {
+  @may_end(charge.end)
+    and @is_unused_after(plan, charge.end)
+    and (every earlier in 0..charge.end {
+      not (@may_end(earlier) and @is_unused_after(plan, earlier))
+    })
+    and charge.cost == (charge.end + 1) * @cost_per_quarter
+}
+
+fn Contract.first_end_from(self, wave: Wave) -> Wave {
+  claim result >= wave and @may_end(result)
+  claim every earlier in wave..result { not @may_end(earlier) }
+
+  if wave <= @earliest_end { return Int(@earliest_end) }
+  wave + (@earliest_end - wave).floor_mod(@term)
+}
+
+fn Contract.end_before(self, end: Wave) -> Wave? {
+  proved require @may_end(end)
+  claim if result is some(before) { before == end - @term and @may_end(before) }
+  claim every earlier in 0..end {
+    if @may_end(earlier) { result is some(before) and earlier <= before }
+  }
+
+  if end - @term >= max(Int(@earliest_end), 0) { end - @term } else { none }
+}
+
+pub fn Contract.charge(self, plan: Plan) -> Charge {
+  require every user in @users { user < plan.size }
+
+  // It ends on the first permitted date on which nobody is left, and is paid for until then.
+  claim @is_charged(plan, result)
+
+  // The missed end is the latest one before that, and the stragglers are those who leave after it.
+  claim every earlier in 0..result.end {
+    if @may_end(earlier) { result.missed_end is some(missed) and earlier <= missed }
+  }
+
+  claim if result.missed_end is some(missed) {
+    missed < result.end
+      and @may_end(missed)
+      and result.stragglers == @users.filter(user => plan[user] > missed)
+  } else {
+    result.stragglers.is_empty()
+  }
+
+  // A renewal is never paid for without someone to name as the reason.
+  claim if result.missed_end is not none { not result.stragglers.is_empty() }
+
+  var last_leaves: Wave = 0
+  for user in @users { last_leaves = max(last_leaves, plan[user]) }
+
+  end = @first_end_from(last_leaves)
+  missed_end = @end_before(end)
+  stragglers: List<MoveId> = if missed_end is some(missed) {
+    @users.filter(user => plan[user] > missed)
+  } else {
+    []
+  }
+
+  Charge { end, cost: (end + 1) * @cost_per_quarter, missed_end, stragglers }
+}
