@@ -1,0 +1,94 @@
+// Everything that follows from a plan: its charges, its total and its overfilled waves.
+import ./contracts
+import ./converters
+import ./programme { Move, Programme }
+import ./units { Money, MoveId, Plan, Wave }
+
+// The charges are in the order of the programme's contracts and converters.
+pub data Assessment {
+  // How many people are to be trained in each wave.
+  booked: List<Int>,
+  overfilled: List<Wave>,
+  contracts: List<contracts.Charge>,
+  converters: List<converters.Charge>,
+  contract_cost: Money,
+  converter_cost: Money,
+  total: Money,
+}
+
+// The people of the first `count` moves who are trained in this wave.
+spec fn people_in(wave: Int, moves: [Move], plan: Plan, count: Int) -> Int {
+  if not 1 <= count <= min(moves.size, plan.size) { return 0 }
+  people = if plan[count - 1] == wave { Int(moves[count - 1].people) } else { 0 }
+  people_in(wave, moves, plan, count - 1) + people
+}
+
+fn bookings(moves: [Move], plan: Plan, wave_count: Size) -> List<Int> {
+  require plan.size == moves.size
+  claim result.size == wave_count
+  claim every wave in 0..wave_count { result[wave] == people_in(wave, moves, plan, moves.size) }
+
+  // Everyone is counted in some wave.
+  claim result.sum() == moves.sum(move => Int(move.people))
+
+  var booked = List.filled(wave_count, 0)
+  for id, move in moves {
+    invariant booked.size == wave_count
+    invariant every wave in 0..wave_count { booked[wave] == people_in(wave, moves, plan, id) }
+
+    booked[plan[id]] += move.people
+  }
+
+  booked
+}
+
+pub fn assess(programme: Programme, plan: Plan) -> Assessment {
+  require plan.size == programme.moves.size
+
+  // A wave is listed as overfilled exactly when it has more people than places.
+  claim every wave in 0..programme.places.size {
+    result.overfilled.has(wave)
+      == (people_in(wave, programme.moves, plan, plan.size) > programme.places[wave])
+  }
+
+  // Each contract and each converter has one charge, which follows its rule.
+  claim result.contracts.size == programme.contracts.size
+  claim every id, contract in programme.contracts {
+    contract.is_charged(plan, result.contracts[id])
+  }
+
+  claim result.converters.size == programme.converters.size
+  claim every id, converter in programme.converters {
+    converter.is_charged(plan, programme.places.size, result.converters[id])
+  }
+
+  // The total is those charges and nothing else.
+  claim result.contract_cost == result.contracts.sum(charge => charge.cost)
+  claim result.converter_cost == result.converters.sum(charge => charge.cost)
+  claim result.total == result.contract_cost + result.converter_cost
+
+  wave_count = programme.wave_count()
+  booked = bookings(programme.moves, plan, wave_count)
+  var overfilled = List<Wave>()
+  for wave in 0..wave_count {
+    if booked[wave] > programme.places[wave] { overfilled.push(wave) }
+  }
+
+  contract_charges = programme.contracts.map(contract => contract.charge(plan))
+  converter_charges = programme.converters.map(converter => converter.charge(plan, wave_count))
+  contract_cost = contract_charges.sum(charge => charge.cost)
+  converter_cost = converter_charges.sum(charge => charge.cost)
+  Assessment {
+    booked,
+    overfilled,
+    contracts: contract_charges,
+    converters: converter_charges,
+    contract_cost,
+    converter_cost,
+    total: contract_cost + converter_cost,
+  }
+}
+
+pub fn Assessment.is_straggler(self, programme: Programme, move: MoveId) -> Bool {
+  @contracts[programme.application_of(move).contract].stragglers.has(move)
+}
