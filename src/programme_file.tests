@@ -1,0 +1,70 @@
+import ./assessment
+
+// Returns what's said about the sample once this text in it is replaced.
+fn mistake_after(text: Str, replacement: Str) -> Text {
+  original = sample.utf8_lossy()
+  expect original.contains(text)
+  _ = read(original.replace(text, replacement)) catch mistake { return mistake.message }
+  "no mistake"
+}
+
+test "the sample is read, and its names are linked" {
+  programme = read(sample)
+  expect programme.wave_name(0) == "2027-Q3" and programme.wave_count() == 12
+  expect programme.moves.size == 21 and programme.office_name(4) == "Revenue"
+  expect programme.application_of(4).name == "Case files" and programme.moves[4].people == 260
+  expect programme.contracts[2].earliest_end == 6
+  expect programme.contracts[2].users == [4, 7, 10, 13, 20]
+  expect programme.converters[2].links[1] == Link { first: 7, second: 20 }
+}
+
+test "a name has to be listed, and only once" {
+  expect mistake_after(`"contract": "PostRoom mail"`, `"contract": "Post"`)
+    == `there's no contract named "Post"`
+  expect mistake_after(`"converter": "Mail gateway"`, `"converter": "Gate"`)
+    == `there's no converter named "Gate"`
+  expect mistake_after(`"Mail": 180`, `"Post": 180`) == `there's no application named "Post"`
+  expect mistake_after(`["Courts", "Police"]`, `["Courts", "Army"]`)
+    == `there's no office named "Army"`
+  expect mistake_after(`"name": "Police"`, `"name": "Courts"`)
+    == `the office "Courts" is listed twice`
+  expect mistake_after(`"Documents": 180`, `"Mail": 180`).contains("offices[0].people")
+}
+
+test "a link that couldn't be bridged is refused" {
+  expect mistake_after(`["Courts", "Police"]`, `["Courts", "Courts"]`)
+    == `"Courts" is linked to itself`
+  expect mistake_after(`["Courts", "Archives"]`, `["Courts", "Treasury"]`)
+    == `"Courts" and "Treasury" are linked by "Case files", but they don't both use it`
+  expect mistake_after(`, "converter": "Mail gateway"`, "")
+    == `"Treasury" and "Revenue" are linked by "Mail", but it has no converter`
+}
+
+test "a bad value or a misspelled field is refused" {
+  expect mistake_after("2028-Q2", "2028-06") == `"2028-06" isn't a quarter such as 2027-Q3`
+  expect mistake_after("90000", "-1").contains("contracts[0].cost_per_quarter")
+  expect mistake_after(`"term_quarters": 2`, `"term_quarters": 0`).contains("term_quarters")
+  expect mistake_after(`"name": "Police"`, `"name": " "`).contains("can't be blank")
+  expect mistake_after(`"links"`, `"lnks"`).contains("lnks")
+  expect mistake_after("400, 500, 600, 600, 450, 600, 600, 600, 450, 600, 600, 600", "")
+    .contains("at least one wave")
+}
+
+test "costs that could overflow a total are refused" {
+  expect mistake_after(each("90000", "18000"), "900000000000000000")
+    == "the costs are too large to add up"
+  expect mistake_after(each("90000", "18000"), "90000000000000000") == "no mistake"
+}
+
+test "there has to be something to plan" {
+  empty =
+    `{"first_wave":"2027-Q1","trainer_places":[1],"contracts":[],"applications":[],"offices":[]}`
+  expect read(empty) fails Mistake { message: "no office has an application to move" }
+}
+
+test "a damaged file is refused, or else can be assessed" (position: u16, byte: u8) {
+  var contents = copy sample
+  contents[Int(position) % contents.size] = byte
+  programme = read(contents) catch _ { return }
+  expect assessment.assess(programme, programme.first_plan()).booked.size == programme.wave_count()
+}
