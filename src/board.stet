@@ -1,0 +1,66 @@
+// The plan that's being worked on, with what follows from it and the way back to earlier ones.
+import ./assessment { Assessment, assess }
+import ./programme { Programme }
+import ./units { MoveId, Plan, Wave }
+
+pub data NamedPlan { name: Text, plan: Plan }
+
+// The screen copies its state at every key, so what's large or grows is frozen.
+pub type Board {
+  pub readonly programme: Frozen<Programme>,
+  pub readonly current: NamedPlan,
+  pub readonly assessment: Assessment,
+  past: List<Frozen<NamedPlan>> = [],
+  undone: List<Frozen<NamedPlan>> = [],
+}
+  // The costs and the marks are never left over from an earlier plan.
+  claim @current.plan.size == @programme.moves.size
+  claim @assessment == assess(@programme.value, @current.plan)
+
+pub fn Board.new(take programme: Programme, take current: NamedPlan) -> Board {
+  assessment = assess(programme, current.plan)
+  Board { programme: Frozen.of(programme), current, assessment }
+}
+
+fn Board.show(edit self, take next: NamedPlan) {
+  @assessment = assess(@programme.value, next.plan)
+  @current = next
+}
+
+// Replaces the plan, in a way that can be undone.
+pub fn Board.open(edit self, take next: NamedPlan) {
+  if next == @current { return }
+  @past.push(Frozen.of(@current))
+  @undone.clear()
+  @show(next)
+}
+
+pub fn Board.move_to(edit self, moves: [MoveId], wave: Wave) {
+  require wave < @programme.places.size
+
+  // Those moves are in that wave, and no other has changed.
+  claim @current.plan.size == (old @current.plan).size
+  claim every id, before in old @current.plan {
+    @current.plan[id] == if moves.has(id) { wave } else { before }
+  }
+
+  var next = copy @current
+  for move in moves { next.plan[move] = wave }
+  @open(next)
+}
+
+// Returns false if there's nothing to undo.
+pub fn Board.undo(edit self) -> Bool {
+  earlier = @past.pop() else return false
+  @undone.push(Frozen.of(@current))
+  @show(earlier.into_owned())
+  true
+}
+
+// Returns false if there's nothing to redo.
+pub fn Board.redo(edit self) -> Bool {
+  later = @undone.pop() else return false
+  @past.push(Frozen.of(@current))
+  @show(later.into_owned())
+  true
+}
