@@ -1,33 +1,56 @@
-// waves
+// waves [--sample] FOLDER
 //
-// Shows a screen on the terminal until the user quits.
+// Shows the programme that's in FOLDER on a board, until the planner quits.
 import cli
 import io
 import screen_io { ScreenIo }
+import system
 import terminal
 import extra/term_ui as ui
+import ./app { App }
+import ./folder { Problem }
 import ./view
 
-// Plans the waves in which offices move to new software.
-data Options is cli.Cli {}
+// Plans the quarterly waves in which offices move to new software.
+data Options {
+  folder: cli.File,  // the folder that has programme.json
+  sample: Bool,      // first write a sample programme.json there
+}
+
+Options is cli.Cli { folder as "FOLDER" }
 
 // How long the program has to finish after a signal such as SIGTERM.
 const time_to_stop = 5s
 
 // Takes over the terminal, runs the view until it ends, and then puts the terminal back.
-fn run_on_screen() -> ui.Ending {
+fn run_on_screen(edit app: App) -> ui.Ending {
+  // Esc and a quick second key are two keys here, since nothing uses Alt.
+  options = ui.Options { uses_alt: false }
   (ending, received) = terminal.full_screen(time_to_stop, screen => with ScreenIo = screen.io() {
-    ui.run_without_undo((edit provider) => with ui.View = edit provider { view.show() })
-  })
+    ui.run(edit app, options, (edit draft, edit provider) => with ui.View = edit provider {
+      view.show(edit draft)
+    })
+  }) catch e {
+    fail Problem { message: "can't use the terminal: {e}" }
+  }
 
   // If a signal stopped the program, it exits by that signal once main has returned.
   if received is some(signal) { Signals.exit_with_signal(signal) }
   ending
 }
 
+fn run(options: Options) -> ui.Ending {
+  path = options.folder.path()
+  if options.sample { folder.add_sample(path) }
+  var app = App.open(path)
+  run_on_screen(edit app)
+}
+
 fn main() -> u8 {
-  _ = cli.read<Options>("waves") catch e { return cli.report(e) }
-  ending = run_on_screen() catch e { return io.report(1, "waves: can't use the terminal: {e}") }
+  options = cli.read<Options>("waves") catch e { return cli.report(e) }
+  ending = run(options) catch problem {
+    return io.report(1, "waves: {system.unquoted_line(problem.message)}")
+  }
 
   match ending {
     :quit => 0

@@ -1,37 +1,99 @@
-// These tests run the real main on a fake terminal. Time is simulated, so waiting takes no time.
-import sockets { FakeSignals }
-import system { FakeEnv, FakeLog, FakeStdin, FakeStdout }
-import unix { FakeTerminal }
+// These tests run the real main on a simulated machine, and type into its terminal.
+import extra/tui
+import server/scenarios { HostProcess, becomes_true, run_command, start_command }
+import ./programme_file
 
-with Env = FakeEnv.new(),
-  Log = FakeLog.new(),
-  Signals = FakeSignals.new(),
-  Stdin = FakeStdin { input: [], stays_open: true },
-  Stdout, Console = FakeStdout.new(),
-  Terminal = FakeTerminal.new()
-
-test "q quits, and the terminal is put back" {
-  // If the q were lost, the program would rightly keep running.
-  run_as_written()
-  Stdin.after(2s, "q")
-  expect main() == 0 and Terminal.mode is :normal
-  expect Stdout.out.contains("Waves")
+// Runs a test on a machine that has the sample in the folder "state".
+fn with_sample(scene: fn()) {
+  scenarios.run(
+    main,
+    autostart: false,
+    files: [("state/programme.json", programme_file.sample)],
+    scene,
+  )
 }
 
-test "Ctrl-C isn't a success" {
-  run_as_written()
-  Stdin.after(1s, "\x03")
-  expect main() == 130
+fn screen(waves: HostProcess) -> Text {
+  var pane = tui.Pane.new(80, 24, 0)
+  _ = pane.push(waves.terminal_output().bytes)
+  pane.frame(0).text()
 }
 
-test "the terminal is put back after SIGTERM" {
-  run_as_written()  // If the signal were lost, the program would rightly keep running.
-  Signals.after(1s, :term)
-  _ = main()
-  expect Terminal.mode is :normal and Signals.exit_signal == :term
+// Types the keys, and waits for the screen to show the text.
+fn press(waves: HostProcess, keys: Str, expected: Str) {
+  waves.type_text(keys)
+  expect becomes_true(1s, () => screen(waves).contains(expected))
 }
 
-test "it says so if there's no terminal" {
-  Terminal.attached = false
-  expect main() == 1 and Log.lines.any(line => line.contains("can't use the terminal"))
+fn start(arguments: Str = "state") -> HostProcess {
+  waves = start_command(arguments, has_terminal: true)
+  expect becomes_true(1s, () => screen(waves).contains("Total"))
+  waves
+}
+
+fn quit(waves: HostProcess) {
+  waves.type_text("q")
+  expect waves.wait_for_exit(1s) == 0
+}
+
+// Returns what the program says when it refuses to start.
+fn refusal(arguments: Str) -> Text {
+  result = run_command(arguments)
+  expect result.exit_code == 1
+  result.stderr
+}
+
+test "--sample starts a new folder" with scenarios {
+  with_sample(() => {
+    quit(start("--sample new"))
+    expect scenarios.read_file("new/programme.json") == programme_file.sample.utf8_lossy()
+  })
+}
+
+test "--sample never replaces a programme" with scenarios {
+  with_sample(() => {
+    scenarios.write_file("state/programme.json", "mine")
+    expect refusal("--sample state").contains("can't write the sample")
+    expect scenarios.read_file("state/programme.json") == "mine"
+  })
+}
+
+test "a missing or mistaken programme is explained" with scenarios {
+  with_sample(() => {
+    scenarios.write_file("empty/notes.txt", "")
+    expect refusal("empty").contains("--sample writes one")
+    scenarios.write_file("state/programme.json", programme_file.sample.replace("2027-Q3", "soon"))
+    expect refusal("state") == "waves: programme.json: \"soon\" isn't a quarter such as 2027-Q3\n"
+  })
+}
+
+test "Ctrl-C isn't a success" with scenarios {
+  with_sample(() => {
+    waves = start()
+    waves.type_text("\x03")
+    expect waves.wait_for_exit(1s) == 130
+  })
+}
+
+test "the terminal is put back after q and after SIGTERM" with scenarios {
+  is_signaled = each(false, true)
+  with_sample(() => {
+    waves = start()
+    if is_signaled { waves.signal(:term) } else { waves.type_text("q") }
+    expect waves.wait_for_exit(1s) == if is_signaled { 143 } else { 0 }
+    expect waves.terminal_output().contains("\x1b[?1049l")
+  })
+}
+
+test "it says so if there's no terminal" with scenarios {
+  with_sample(() => { expect refusal("state").contains("can't use the terminal") })
+}
+
+test "the totals and the overfilled waves are shown" with scenarios {
+  with_sample(() => {
+    scenarios.write_file("state/programme.json", programme_file.sample.replace("420", "601"))
+    waves = start()
+    press(waves, "", "! 1 wave overfilled: 2030-Q2")
+    quit(waves)
+  })
 }

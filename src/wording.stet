@@ -1,0 +1,22 @@
+// Phrases that several screens share.
+import ./programme { Programme }
+import ./units { Wave }
+
+// Names waves that are in order, and joins neighbors, as in "2027-Q3 to 2028-Q1, 2028-Q4".
+pub fn waves(programme: Programme, listed: [Wave]) -> Text {
+  var spans = List<(Wave, Wave)>()
+  for wave in listed {
+    if spans.last() is some((first, last)) and last + 1 == wave {
+      spans[spans.size - 1] = (first, wave)
+    } else {
+      spans.push((wave, wave))
+    }
+  }
+
+  spans.map(((first, last)) => span(programme, first, last)).join(", ")
+}
+
+pub fn span(programme: Programme, first: Wave, last: Wave) -> Text {
+  if first == last { return programme.wave_name(first) }
+  "{programme.wave_name(first)} to {programme.wave_name(last)}"
+}
