@@ -1,11 +1,46 @@
 // The state of the interface, and what the planner can do to it.
 import ./board { Board, NamedPlan }
 import ./folder
+import ./units { MoveId, Wave }
 
-pub data App { board: Board }
+pub data App {
+  board: Board,
+  selected: MoveId = 0,
+  // The leftmost wave on the screen.
+  first_shown: Wave = 0,
+  // What came of the last key. The next one clears it.
+  notice: Text = "",
+}
 
 pub fn App.open(path: Path) -> App {
   programme = folder.read_programme(path)
   draft = NamedPlan { name: "First draft", plan: programme.first_plan() }
   App { board: Board(programme, draft) }
+}
+
+pub fn App.selected_wave(self) -> Wave { @board.current.plan[@selected] }
+
+pub fn App.shift_selected(edit self, quarters: Int) {
+  wave = @selected_wave() + quarters
+  if wave < 0 {
+    @notice = "There's no earlier wave."
+  } else if wave > @board.programme.last_wave() {
+    @notice = "There's no later wave."
+  } else {
+    @board.move_to([@selected], wave)
+  }
+}
+
+// Puts all of the selected office's applications in the selected one's wave.
+pub fn App.gather_office(edit self) {
+  moves = @board.programme.moves_of(@board.programme.moves[@selected].office)
+  @board.move_to(moves, @selected_wave())
+}
+
+pub fn App.undo(edit self) {
+  if not @board.undo() { @notice = "There's nothing to undo." }
+}
+
+pub fn App.redo(edit self) {
+  if not @board.redo() { @notice = "There's nothing to redo." }
 }

@@ -38,6 +38,15 @@ pub fn Programme.application_of(self, move: MoveId) -> read Application {
   @applications[@moves[move].application]
 }
 
+pub fn Programme.moves_of(self, office: Size) -> List<MoveId> {
+  var found = List<MoveId>()
+  for id, move in @moves {
+    if move.office == office { found.push(id) }
+  }
+
+  found
+}
+
 // Returns a plan to start from. Each move goes in the first wave that has room for it, or in the
 // last wave if none has.
 pub fn Programme.first_plan(self) -> Plan {

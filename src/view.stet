@@ -3,15 +3,23 @@ import extra/term_ui as ui
 import extra/tui { Run }
 import ./app { App }
 import ./board { Board }
+import ./board_screen
 import ./styles
 import ./wording
 
 pub fn show(edit app: App) {
+  ui.intercept_keys(_ => {
+    app.notice.clear()
+    false
+  })
+
   totals(app.board)
   overfilled_waves(app.board)
-  ui.spacer()
+  board_screen.show(edit app)
+  if ui.is_pressed(:char('u'), help: "undo") { app.undo() }
+  if ui.is_pressed(:char('r')) { app.redo() }
   if ui.is_pressed(:char('q'), help: "quit") { ui.quit() }
-  ui.key_help()
+  if app.notice.is_empty() { ui.key_help() } else { ui.text(app.notice, style: styles.notice) }
 }
 
 fn totals(board: Board) {

@@ -1,0 +1,76 @@
+// A Session runs the view with no terminal.
+import system { FakeDisk }
+import ./programme_file
+
+const left = "\x1b[D"
+const right = "\x1b[C"
+const down = "\x1b[B"
+
+fn disk_with_sample() -> FakeDisk {
+  var disk = FakeDisk.new()
+  disk.files["state/programme.json"] = copy programme_file.sample
+  disk
+}
+
+with Fs, Disk, FileInfo, FileControl = disk_with_sample()
+
+// Returns the text on the screen after these keys are typed.
+fn type_into(edit app: App, keys: Str, size: (Int, Int) = (80, 24)) -> Text {
+  var session = ui.Session.new(size)
+  session.send_keys(keys, uses_alt: false)
+  session.render((edit provider) => with ui.View = edit provider { show(edit app) }).text()
+}
+
+fn screen_after(keys: Str, size: (Int, Int) = (80, 24)) -> Text {
+  var app = App.open("state")
+  type_into(edit app, keys, size)
+}
+
+// Returns the first line that starts with this text, with single spaces between its words.
+fn line(screen: Str, start: Str) -> Text {
+  lines = screen.lines().map(each_line => each_line.words().list().join(" "))
+  lines.first_where(each_line => each_line.starts_with(start)) else panic("no {start} in {screen}")
+}
+
+test "the board starts with the waves filled in order" {
+  screen = screen_after("")
+  expect line(screen, "Wave").starts_with("Wave 3 ▸ 27Q3 27Q4 28Q1")
+  expect line(screen, "Trainers").starts_with("Trainers' places 400 500 600")
+  expect line(screen, "People").starts_with("People booked 400 490 600")
+  expect line(screen, "Revenue Mail").starts_with("Revenue Mail ────── 340······")
+  expect screen.contains("Every wave is within")
+}
+
+test "a move that overfills a wave is marked in its heading, its load and its cell" {
+  screen = screen_after(right)
+  expect screen.contains("! 1 wave overfilled: 2027-Q4")
+  expect line(screen, "Wave").contains("27Q3 !27Q4 28Q1")
+  expect line(screen, "People").starts_with("People booked 220 !670 600")
+  expect line(screen, "Treasury Mail").contains("!180")
+}
+
+test "an overfilled wave is still named when it's scrolled out of sight" {
+  screen = screen_after(right + down + right.repeat(11))
+  expect line(screen, "Wave").starts_with("Wave ◂ 3 28Q2")
+  expect screen.contains("overfilled: 2027-Q4")
+}
+
+test "a move stops at the first and last waves" {
+  expect screen_after(left).contains("no earlier wave")
+  expect screen_after(right.repeat(12)).contains("no later wave")
+  expect screen_after(right.repeat(12) + "u") == screen_after(right.repeat(11) + "u")
+}
+
+test "o brings an office's other applications to the same wave, as one step" {
+  var app = App.open("state")
+  _ = type_into(edit app, down.repeat(2) + "o")
+  expect app.board.current.plan[..6] == [0, 0, 1, 1, 1, 3]
+  _ = type_into(edit app, "u")
+  expect app.board.current.plan == app.board.programme.first_plan()
+}
+
+test "u undoes and r redoes" {
+  expect screen_after(right + "u") == screen_after("")
+  expect screen_after(right + "ur") == screen_after(right)
+  expect screen_after("u").contains("nothing to undo")
+}
