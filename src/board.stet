@@ -49,6 +49,19 @@ pub fn Board.move_to(edit self, moves: [MoveId], wave: Wave) {
   @open(next)
 }
 
+// How much the total would rise if one move were in another wave. Only its own contract and
+// converter can change, so this leaves out the others.
+pub fn Board.cost_of_moving(self, move: MoveId, wave: Wave) -> Int {
+  var plan = copy @current.plan
+  plan[move] = wave
+  application = @programme.application_of(move)
+  contract = application.contract
+  change = @programme.contracts[contract].charge(plan).cost - @assessment.contracts[contract].cost
+  converter = application.converter else return change
+  charge = @programme.converters[converter].charge(plan, @programme.wave_count())
+  change + (charge.cost - @assessment.converters[converter].cost)
+}
+
 // Returns false if there's nothing to undo.
 pub fn Board.undo(edit self) -> Bool {
   earlier = @past.pop() else return false

@@ -28,3 +28,13 @@ test "a new move forgets what was undone" {
   board.move_to([1], 5)
   expect not board.redo()
 }
+
+test "a move changes the total by just what was foretold" (steps: List<(u8, u8)>) {
+  var board = sample_board()
+  for (pick, place) in steps {
+    (move, wave) = (Int(pick) % 21, Int(place) % 12)
+    expected = board.assessment.total + board.cost_of_moving(move, wave)
+    board.move_to([move], wave)
+    expect board.assessment.total == expected
+  }
+}

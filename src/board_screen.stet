@@ -8,9 +8,13 @@ import ./quarter
 import ./styles
 import ./timeline { Timeline, compact }
 import ./units { MoveId, Wave }
+import ./wording
+
+// The rows that aren't moves or charges: the headings, the savings, the separator and the summary.
+const fixed_rows = 7
 
 pub fn show(edit app: App) {
-  ui.with_size((columns, _rows) => {
+  ui.with_size((columns, rows) => {
     // The last column is for the list's scrollbar.
     wave_count = app.board.programme.wave_count()
     grid = Timeline(columns - 1, wave_count, app.first_shown, app.selected_wave())
@@ -19,6 +23,10 @@ pub fn show(edit app: App) {
     wave_headings(app.board, grid)
     count = app.board.programme.moves.size
     app.selected = ui.list("moves", count, app.selected, move => move_row(app.board, grid, move))
+    savings_row(app.board, grid, app.selected)
+    ui.separator()
+    charge_rows(app.board, grid, app.selected, rows)
+    selection_summary(app.board, app.selected)
   })
 
   if ui.is_pressed(:left, help: "earlier") { app.shift_selected(-1) }
@@ -36,9 +44,7 @@ fn wave_headings(board: Board, grid: Timeline) {
   }
 
   grid.row(grid.split_label("Wave", earlier + later), styles.heading, wave => {
-    when = programme.quarter_of(wave)
-    name = "{quarter.year(when).last_bytes(2)}{quarter.short_name(when)}"
-    marked(board, grid, wave, name, styles.heading)
+    marked(board, grid, wave, short_wave_name(board, wave), styles.heading)
   })
 
   grid.row("Trainers' places", styles.muted, wave => {
@@ -74,4 +80,77 @@ fn move_row(board: Board, grid: Timeline, move: MoveId) {
       marked(board, grid, wave, people, styles.moving)
     }
   })
+}
+
+// What the total would gain or lose if the selected move were in each wave.
+fn savings_row(board: Board, grid: Timeline, selected: MoveId) {
+  grid.row("Cost of moving it", styles.heading, wave => {
+    if wave == board.current.plan[selected] { return grid.text("here", styles.heading) }
+    change = board.cost_of_moving(selected, wave)
+    if change < 0 { return grid.text("-{compact(-change)}", styles.good) }
+    if change > 0 { return grid.text("+{compact(change)}", styles.bad) }
+    grid.text("same", styles.muted)
+  })
+}
+
+// Shows every contract and converter if they take at most half of the room, and otherwise those of
+// the selected move.
+fn charge_rows(board: Board, grid: Timeline, selected: MoveId, rows: Size) {
+  programme = board.programme
+  application = programme.application_of(selected)
+  shows_all = 2 * (programme.contracts.size + programme.converters.size) <= rows - fixed_rows
+  for id in 0..programme.contracts.size {
+    is_related = application.contract == id
+    if shows_all or is_related { contract_row(board, grid, id, Style { bold: is_related }) }
+  }
+
+  for id in 0..programme.converters.size {
+    is_related = application.converter == id
+    if shows_all or is_related { converter_row(board, grid, id, Style { bold: is_related }) }
+  }
+}
+
+fn contract_row(board: Board, grid: Timeline, id: Size, style: Style) {
+  end = board.assessment.contracts[id].end
+  label = grid.split_label(board.programme.contracts[id].name, short_wave_name(board, end))
+  grid.row(label, style, wave => {
+    if wave < end { return grid.bar("━", styles.old_software) }
+    if wave > end { return grid.text("") }
+    Run { text: "━".repeat(grid.cell_width - 3) + "end", style: styles.old_software }
+  })
+}
+
+fn converter_row(board: Board, grid: Timeline, id: Size, style: Style) {
+  runs = board.assessment.converters[id].runs
+  quarters = runs.count(is_running => is_running).with_noun("qtr", "qtrs")
+  grid.row(grid.split_label(board.programme.converters[id].name, quarters), style, wave => {
+    if runs[wave] { grid.bar("═", styles.converter) } else { grid.text("") }
+  })
+}
+
+// Wave names have to fit a cell, so they leave out the century, as in 27Q3.
+fn short_wave_name(board: Board, wave: Wave) -> Text {
+  when = board.programme.quarter_of(wave)
+  "{quarter.year(when).last_bytes(2)}{quarter.short_name(when)}"
+}
+
+fn selection_summary(board: Board, move: MoveId) {
+  programme = board.programme.value
+  people = Int(programme.moves[move].people).with_noun("person", "people")
+  day = quarter.first_day(programme.quarter_of(board.current.plan[move]))
+  ui.label("{wording.move(programme, move)}: {people}, on the new software from {day}.")
+
+  id = programme.application_of(move).contract
+  (contract, charge) = (programme.contracts[id], board.assessment.contracts[id])
+  end = programme.end_date(charge.end)
+  if charge.missed_end is some(missed) and charge.stragglers.has(move) {
+    others = charge.stragglers.size - 1
+    who = if others == 0 { "Alone it" } else { "With {others} more, it" }
+    ui.label(
+      "* {who} keeps {contract.name} past {programme.end_date(missed)}, to {end}.",
+      style: styles.old_software,
+    )
+  } else {
+    ui.label("{contract.name} ends on {end}.", style: styles.muted)
+  }
 }

@@ -32,6 +32,8 @@ pub fn Programme.quarter_of(self, wave: Wave) -> Quarter { @first_wave + wave }
 
 pub fn Programme.wave_name(self, wave: Wave) -> Text { quarter.name(@quarter_of(wave)) }
 
+pub fn Programme.end_date(self, wave: Wave) -> Text { quarter.last_day(@quarter_of(wave)) }
+
 pub fn Programme.office_name(self, move: MoveId) -> Str { @offices[@moves[move].office] }
 
 pub fn Programme.application_of(self, move: MoveId) -> read Application {

@@ -74,3 +74,24 @@ test "u undoes and r redoes" {
   expect screen_after(right + "ur") == screen_after(right)
   expect screen_after("u").contains("nothing to undo")
 }
+
+test "the board shows when each contract ends and each converter runs" {
+  screen = screen_after("")
+  expect line(screen, "CaseVault") == "CaseVault hosting 29Q3 {"━".repeat(51)}end"
+  expect line(screen, "Mail gateway") == "Mail gateway 7 qtrs {"═".repeat(6)} {"═".repeat(36)}"
+  expect line(screen, "Cost of") == "Cost of moving it here -18k same +18k +18k +18k +18k +18k +18k"
+}
+
+test "a short screen shows the selected move's contract and converter" {
+  screen = screen_after(down, (80, 16))
+  expect screen.contains("DeskWriter suite") and screen.contains("Format converter")
+  expect not screen.contains("CaseVault") and not screen.contains("Mail gateway")
+}
+
+test "a straggler is marked, and moving it ends its contract sooner" {
+  to_police_files = down.repeat(10)
+  screen = screen_after(to_police_files)
+  expect line(screen, "Police Case files").contains("*380")
+  expect screen.contains("* Alone it keeps CaseVault hosting past 31 Mar 2029, to 30 Sep 2029.")
+  expect screen_after(to_police_files + left).contains("CaseVault hosting ends on 31 Mar 2029.")
+}

@@ -1,6 +1,6 @@
 // Phrases that several screens share.
 import ./programme { Programme }
-import ./units { Wave }
+import ./units { MoveId, Wave }
 
 // Names waves that are in order, and joins neighbors, as in "2027-Q3 to 2028-Q1, 2028-Q4".
 pub fn waves(programme: Programme, listed: [Wave]) -> Text {
@@ -19,4 +19,8 @@ pub fn waves(programme: Programme, listed: [Wave]) -> Text {
 pub fn span(programme: Programme, first: Wave, last: Wave) -> Text {
   if first == last { return programme.wave_name(first) }
   "{programme.wave_name(first)} to {programme.wave_name(last)}"
+}
+
+pub fn move(programme: Programme, id: MoveId) -> Text {
+  "{programme.office_name(id)} / {programme.application_of(id).name}"
 }
