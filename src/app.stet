@@ -3,9 +3,18 @@ import ./board { Board, NamedPlan }
 import ./folder
 import ./units { MoveId, Wave }
 
+pub table Screen | key: Char | title: Str {
+  board          | '1'       | "Board"
+  contracts      | '2'       | "Contracts"
+  converters     | '3'       | "Converters"
+}
+
 pub data App {
   board: Board,
+  screen: Screen = :board,
   selected: MoveId = 0,
+  selected_contract: Size = 0,
+  selected_converter: Size = 0,
   // The leftmost wave on the screen.
   first_shown: Wave = 0,
   // What came of the last key. The next one clears it.

@@ -136,7 +136,7 @@ fn short_wave_name(board: Board, wave: Wave) -> Text {
 
 fn selection_summary(board: Board, move: MoveId) {
   programme = board.programme.value
-  people = Int(programme.moves[move].people).with_noun("person", "people")
+  people = wording.people(programme.moves[move].people)
   day = quarter.first_day(programme.quarter_of(board.current.plan[move]))
   ui.label("{wording.move(programme, move)}: {people}, on the new software from {day}.")
 

@@ -2,6 +2,7 @@
 import extra/tui { Style }
 
 pub const heading = Style { bold: true }
+pub const current_tab = Style { bold: true, reverse: true }
 pub const muted = Style { dim: true }
 pub const good = Style { color: :green }
 pub const bad = Style { color: :red }

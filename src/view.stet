@@ -1,9 +1,10 @@
 // What every screen shows, and the keys that work on all of them.
 import extra/term_ui as ui
 import extra/tui { Run }
-import ./app { App }
+import ./app { App, Screen }
 import ./board { Board }
 import ./board_screen
+import ./charge_screens
 import ./styles
 import ./wording
 
@@ -13,13 +14,33 @@ pub fn show(edit app: App) {
     false
   })
 
+  tabs(edit app.screen)
   totals(app.board)
   overfilled_waves(app.board)
-  board_screen.show(edit app)
+  match app.screen {
+    :board => board_screen.show(edit app)
+    :contracts => charge_screens.show_contracts(app.board, edit app.selected_contract)
+    :converters => charge_screens.show_converters(app.board, edit app.selected_converter)
+  }
+
   if ui.is_pressed(:char('u'), help: "undo") { app.undo() }
   if ui.is_pressed(:char('r')) { app.redo() }
   if ui.is_pressed(:char('q'), help: "quit") { ui.quit() }
   if app.notice.is_empty() { ui.key_help() } else { ui.text(app.notice, style: styles.notice) }
+}
+
+fn tabs(edit current: Screen) {
+  for screen in Screen.all {
+    if ui.is_pressed(:char(screen.key)) { current = screen }
+  }
+
+  if ui.is_pressed(:tab) { current = Screen.all[(Int(current) + 1) % Screen.all.size] }
+  runs = Screen.all.map(screen => Run {
+    text: " {screen.key} {screen.title} ",
+    style: if screen == current { styles.current_tab } else { styles.muted },
+  })
+
+  ui.styled_text(runs, wraps: false)
 }
 
 fn totals(board: Board) {

@@ -95,3 +95,33 @@ test "a straggler is marked, and moving it ends its contract sooner" {
   expect screen.contains("* Alone it keeps CaseVault hosting past 31 Mar 2029, to 30 Sep 2029.")
   expect screen_after(to_police_files + left).contains("CaseVault hosting ends on 31 Mar 2029.")
 }
+
+test "Tab goes round the screens" {
+  expect screen_after("\t") == screen_after("2")
+  expect screen_after("\t".repeat(Screen.all.size)) == screen_after("")
+}
+
+test "every screen names the overfilled waves" {
+  screen = screen_after("{right}{each(Screen.all).key}", each((80, 24), (40, 8)))
+  expect screen.contains("! 1 wave overfilled: 2027-Q4")
+}
+
+test "the contracts screen names the stragglers, the latest first" {
+  screen = screen_after("2" + down)
+  expect line(screen, "DeskWriter") == "DeskWriter suite 140,000 31 Dec 2029 3 1,400,000"
+  expect screen.contains("Ending it on 31 Dec 2028 would save 560,000.")
+  expect screen.contains("these stragglers have to move by 2028-Q4")
+  expect line(screen, "│ 2029") == "│ 2029-Q4 Education / Documents, 240 people │"
+}
+
+test "the converters screen says which links need each one, and when" {
+  screen = screen_after("3")
+  expect line(screen, "Mail gateway") == "Mail gateway 18,000 7 126,000"
+  expect screen.contains("It runs in 2027-Q3, 2028-Q2 to 2029-Q3, for these links:")
+  expect line(screen, "│ 2028-Q2") == "│ 2028-Q2 to 2028-Q3 Courts and Police / Mail │"
+}
+
+test "details that don't fit can be scrolled" {
+  expect not screen_after("3", (80, 13)).contains("Police and Transport")
+  expect screen_after("3  ", (80, 13)).contains("Police and Transport")
+}

@@ -1,6 +1,6 @@
 // Phrases that several screens share.
 import ./programme { Programme }
-import ./units { MoveId, Wave }
+import ./units { MoveId, People, Wave }
 
 // Names waves that are in order, and joins neighbors, as in "2027-Q3 to 2028-Q1, 2028-Q4".
 pub fn waves(programme: Programme, listed: [Wave]) -> Text {
@@ -24,3 +24,5 @@ pub fn span(programme: Programme, first: Wave, last: Wave) -> Text {
 pub fn move(programme: Programme, id: MoveId) -> Text {
   "{programme.office_name(id)} / {programme.application_of(id).name}"
 }
+
+pub fn people(count: People) -> Text { Int(count).with_noun("person", "people") }
