@@ -1,6 +1,7 @@
 // The state of the interface, and what the planner can do to it.
 import ./board { Board, NamedPlan }
 import ./folder
+import ./stored_plan { Restored, StoredPlan }
 import ./units { MoveId, Wave }
 
 pub table Screen | key: Char | title: Str {
@@ -10,7 +11,12 @@ pub table Screen | key: Char | title: Str {
 }
 
 pub data App {
+  path: Path,
   board: Board,
+  // What the board would show if the program were started again now.
+  saved_draft: NamedPlan,
+  // Why the draft couldn't be saved, for as long as it can't.
+  save_problem: Text? = none,
   screen: Screen = :board,
   selected: MoveId = 0,
   selected_contract: Size = 0,
@@ -23,8 +29,38 @@ pub data App {
 
 pub fn App.open(path: Path) -> App {
   programme = folder.read_programme(path)
-  draft = NamedPlan { name: "First draft", plan: programme.first_plan() }
-  App { board: Board(programme, draft) }
+  draft = if folder.read_draft(path) is some(stored) {
+    stored.restore(programme)
+  } else {
+    Restored { named: NamedPlan { name: "First draft", plan: programme.first_plan() }, adjusted: 0 }
+  }
+
+  App {
+    path,
+    board: Board(programme, draft.named),
+    saved_draft: draft.named,
+    notice: adjustment_notice(draft.adjusted),
+  }
+}
+
+fn adjustment_notice(adjusted: Size) -> Text {
+  if adjusted == 0 { return "" }
+  "The programme has changed, so {adjusted.with_noun("move was", "moves were")} given a new wave."
+}
+
+// After a failure, the file may hold either draft.
+pub fn App.has_draft_to_save(self) -> Bool {
+  @board.current != @saved_draft or @save_problem is not none
+}
+
+pub fn App.save_draft(edit self) {
+  if not @has_draft_to_save() { return }
+  folder.save_draft(@path, StoredPlan(@board.programme.value, @board.current)) catch problem {
+    @save_problem = problem.message
+    return
+  }
+
+  (@saved_draft, @save_problem) = (@board.current, none)
 }
 
 pub fn App.selected_wave(self) -> Wave { @board.current.plan[@selected] }

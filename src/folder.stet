@@ -1,7 +1,9 @@
 // The folder that holds a programme, and everything that's saved about it.
 import io
+import json { Json }
 import ./programme { Programme }
 import ./programme_file
+import ./stored_plan { StoredPlan }
 
 pub data Problem { message: Text }
 
@@ -15,13 +17,47 @@ pub fn add_sample(folder: Path) {
   }
 }
 
-pub fn read_programme(folder: Path) -> Programme {
-  contents = io.read("{folder}/programme.json") catch e {
-    hint = if e.reason is :missing { " (--sample writes one to start from)" } else { "" }
-    fail Problem { message: "{e}{hint}" }
-  }
+// Keeps out a second board, whose saves would overwrite this one's, until the result is dropped.
+pub fn lock(folder: Path) -> io.Lock {
+  io.lock("{folder}/", 0s) catch e {
+    if e.reason is :busy {
+      fail Problem { message: "that folder is already open on another board" }
+    }
 
+    fail unreadable_programme(e)
+  }
+}
+
+fn unreadable_programme(e: io.Error) -> Problem {
+  hint = if e.reason is :missing { " (--sample writes one to start from)" } else { "" }
+  Problem { message: "{e}{hint}" }
+}
+
+pub fn read_programme(folder: Path) -> Programme {
+  contents = io.read("{folder}/programme.json") catch e { fail unreadable_programme(e) }
   programme_file.read(contents) catch mistake {
     fail Problem { message: "programme.json: {mistake.message}" }
+  }
+}
+
+pub fn read_draft(folder: Path) -> StoredPlan? { read_saved<StoredPlan>(folder, "draft.json") }
+
+pub fn save_draft(folder: Path, draft: StoredPlan) {
+  save(folder, "draft.json", json.encode(draft))
+}
+
+// A file that's damaged is a failure and not an empty one, or the next save would erase it.
+fn read_saved<T: Json + Owned>(folder: Path, name: Str) -> T? {
+  contents = io.read("{folder}/{name}") catch e {
+    if e.reason is :missing { return none }
+    fail Problem { message: "{e}" }
+  }
+
+  json.decode_saved<T>(contents) catch e { fail Problem { message: "{name} is damaged: {e}" } }
+}
+
+fn save(folder: Path, name: Str, encoded: Str) {
+  io.save("{folder}/{name}", json.pretty(encoded) + "\n") catch e {
+    fail Problem { message: "can't save {e}" }
   }
 }

@@ -42,8 +42,19 @@ fn run_on_screen(edit app: App) -> ui.Ending {
 fn run(options: Options) -> ui.Ending {
   path = options.folder.path()
   if options.sample { folder.add_sample(path) }
+  _lock = folder.lock(path)
   var app = App.open(path)
-  run_on_screen(edit app)
+  ending = run_on_screen(edit app) catch problem {
+    app.save_draft()
+    fail problem
+  }
+
+  app.save_draft()
+  if app.save_problem is some(message) {
+    fail Problem { message: "the last changes are lost: {message}" }
+  }
+
+  ending
 }
 
 fn main() -> u8 {

@@ -1,7 +1,10 @@
 // These tests run the real main on a simulated machine, and type into its terminal.
+import tasks
 import extra/tui
 import server/scenarios { HostProcess, becomes_true, run_command, start_command }
 import ./programme_file
+
+const right = "\x1b[C"
 
 // Runs a test on a machine that has the sample in the folder "state".
 fn with_sample(scene: fn()) {
@@ -95,5 +98,66 @@ test "the totals and the overfilled waves are shown" with scenarios {
     waves = start()
     press(waves, "", "! 1 wave overfilled: 2030-Q2")
     quit(waves)
+  })
+}
+
+test "the draft is still there after q, Ctrl-C, SIGTERM or a kill" with scenarios {
+  ending = each("q", "\x03", "term", "kill")
+  with_sample(() => {
+    waves = start()
+    press(waves, right, "overfilled: 2027-Q4")
+    match ending {
+      "term" => waves.signal(:term)
+      "kill" => {
+        _ = tasks.sleep(1s)
+        waves.signal(:kill)
+      }
+      else => waves.type_text(ending)
+    }
+
+    expect waves.wait_for_exit(1s) is not none
+    press(start(), "", "overfilled: 2027-Q4")
+  })
+}
+
+test "a second board is kept out until the first has quit" with scenarios {
+  with_sample(() => {
+    first = start()
+    press(first, right, "overfilled: 2027-Q4")
+    expect refusal("state") == "waves: that folder is already open on another board\n"
+    quit(first)
+    press(start(), "", "overfilled: 2027-Q4")
+  })
+}
+
+test "a damaged draft is left alone" with scenarios {
+  with_sample(() => {
+    scenarios.write_file("state/draft.json", "shopping list")
+    expect refusal("state").contains("draft.json is damaged")
+    expect scenarios.read_file("state/draft.json") == "shopping list"
+  })
+}
+
+test "a draft that can't be saved is reported, on the screen and at the end" with scenarios {
+  with_sample(() => {
+    waves = start()
+    scenarios.main_host().edit_disk(disk => disk.free_bytes = 0)
+    press(waves, right, "Not saved")
+    waves.type_text("q")
+    expect waves.wait_for_exit(1s) == 1
+    expect (waves.terminal_output() + waves.stderr()).contains("the last changes are lost")
+  })
+}
+
+test "the planner is told when an edited programme changes the draft" with scenarios {
+  with_sample(() => {
+    waves = start()
+    press(waves, right, "overfilled")
+    quit(waves)
+    scenarios.write_file(
+      "state/programme.json",
+      programme_file.sample.replace("Treasury", "Finance"),
+    )
+    press(start(), "", "2 moves were given a new wave")
   })
 }

@@ -8,6 +8,8 @@ import ./charge_screens
 import ./styles
 import ./wording
 
+const autosave_interval = 500ms
+
 pub fn show(edit app: App) {
   ui.intercept_keys(_ => {
     app.notice.clear()
@@ -26,6 +28,9 @@ pub fn show(edit app: App) {
   if ui.is_pressed(:char('u'), help: "undo") { app.undo() }
   if ui.is_pressed(:char('r')) { app.redo() }
   if ui.is_pressed(:char('q'), help: "quit") { ui.quit() }
+  if app.has_draft_to_save() and ui.every("autosave", autosave_interval) { app.save_draft() }
+
+  if app.save_problem is some(problem) { ui.label("Not saved: {problem}", style: styles.bad) }
   if app.notice.is_empty() { ui.key_help() } else { ui.text(app.notice, style: styles.notice) }
 }
 

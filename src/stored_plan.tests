@@ -1,0 +1,31 @@
+import ./programme_file
+
+fn sample_with(text: Str, replacement: Str) -> Programme {
+  programme_file.read(programme_file.sample.replace(text, replacement))
+}
+
+fn stored_first_plan() -> StoredPlan {
+  programme = programme_file.read(programme_file.sample)
+  StoredPlan(programme, NamedPlan { name: "First", plan: programme.first_plan() })
+}
+
+test "a plan comes back from its file as it was" (name: Text, picks: [u8; 21]) {
+  programme = programme_file.read(programme_file.sample)
+  named = NamedPlan { name, plan: picks.map(pick => Size(pick % 12)) }
+  file = json.encode(StoredPlan(programme, named))
+  expect json.decode_saved<StoredPlan>(file).restore(programme) == Restored { named, adjusted: 0 }
+}
+
+test "a new office starts in the last wave, and the others stay where they were" {
+  added = `"offices": [{"name": "Mint", "people": {"Mail": 5}},`
+  restored = stored_first_plan().restore(sample_with("\"offices\": [\n", added))
+  expect restored.adjusted == 1 and restored.named.plan[..4] == [11, 0, 0, 1]
+}
+
+test "a plan keeps its calendar quarters when the first wave changes" {
+  earlier = stored_first_plan().restore(sample_with("2027-Q3", "2027-Q2"))
+  expect earlier.adjusted == 0 and earlier.named.plan[..4] == [1, 1, 2, 3]
+
+  later = stored_first_plan().restore(sample_with("2027-Q3", "2027-Q4"))
+  expect later.adjusted == 3 and later.named.plan[..4] == [0, 0, 0, 1]
+}
