@@ -1,6 +1,8 @@
 // The state of the interface, and what the planner can do to it.
+import unicode
 import ./board { Board, NamedPlan }
 import ./folder
+import ./shelf { SavedPlan, Shelf }
 import ./stored_plan { Restored, StoredPlan }
 import ./units { MoveId, Wave }
 
@@ -10,6 +12,8 @@ pub table Screen | key: Char | title: Str {
   converters     | '3'       | "Converters"
 }
 
+pub type Question = name_to_save | replace(Text)
+
 pub data App {
   path: Path,
   board: Board,
@@ -17,12 +21,16 @@ pub data App {
   saved_draft: NamedPlan,
   // Why the draft couldn't be saved, for as long as it can't.
   save_problem: Text? = none,
+  // It always has what plans.json was last known to have.
+  shelf: Shelf,
   screen: Screen = :board,
   selected: MoveId = 0,
   selected_contract: Size = 0,
   selected_converter: Size = 0,
   // The leftmost wave on the screen.
   first_shown: Wave = 0,
+  question: Question? = none,
+  typed_name: Text = "",
   // What came of the last key. The next one clears it.
   notice: Text = "",
 }
@@ -32,11 +40,13 @@ pub fn App.open(path: Path) -> App {
   draft = if folder.read_draft(path) is some(stored) {
     stored.restore(programme)
   } else {
-    Restored { named: NamedPlan { name: "First draft", plan: programme.first_plan() }, adjusted: 0 }
+    Restored { named: NamedPlan { name: "First plan", plan: programme.first_plan() }, adjusted: 0 }
   }
 
+  plans = folder.read_plans(path).map(stored => Frozen.of(SavedPlan(programme, stored)))
   App {
     path,
+    shelf: Shelf { plans },
     board: Board(programme, draft.named),
     saved_draft: draft.named,
     notice: adjustment_notice(draft.adjusted),
@@ -88,4 +98,52 @@ pub fn App.undo(edit self) {
 
 pub fn App.redo(edit self) {
   if not @board.redo() { @notice = "There's nothing to redo." }
+}
+
+// Returns whether the shelf has the board's plan, under the board's name.
+pub fn App.is_on_shelf(self) -> Bool {
+  @shelf.find(@board.current.name) is some(at) and @shelf.plans[at].plan == @board.current.plan
+}
+
+pub fn App.plan_title(self) -> Text {
+  if @is_on_shelf() { @board.current.name } else { "{@board.current.name} (draft)" }
+}
+
+pub fn App.ask_for_name(edit self) { (@question, @typed_name) = (:name_to_save, "") }
+
+// A blank name stands for the one that the plan already has.
+pub fn App.accept_name(edit self) {
+  typed = unicode.trim(@typed_name)
+  name: Text = if typed.is_empty() { @board.current.name } else { typed }
+  @question = none
+  if @shelf.find(name) is none { @save_as(name) } else { @question = :replace(name) }
+}
+
+pub fn App.confirm(edit self) {
+  question = @question.take() else return
+  match question {
+    :name_to_save => panic("a name is typed, and not confirmed")
+    :replace(name) => @save_as(name)
+  }
+}
+
+fn App.save_as(edit self, name: Str) {
+  programme = @board.programme
+  named = NamedPlan { name, plan: @board.current.plan }
+  var next = copy @shelf
+  _ = next.put(SavedPlan(programme.value, StoredPlan(programme.value, named)))
+  if not @replace_shelf(next) { return }
+  @board.open(named)
+  @notice = "Saved \"{name}\"."
+}
+
+// Returns false, and leaves the shelf as it was, if the file can't be saved.
+fn App.replace_shelf(edit self, take next: Shelf) -> Bool {
+  folder.save_plans(@path, next.plans.map(saved => saved.stored)) catch problem {
+    @notice = "Failed: {problem.message}"
+    return false
+  }
+
+  @shelf = next
+  true
 }

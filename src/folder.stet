@@ -7,6 +7,10 @@ import ./stored_plan { StoredPlan }
 
 pub data Problem { message: Text }
 
+data PlansFile { plans: List<StoredPlan> }
+
+PlansFile is Json { is_saved = true }
+
 // Makes the folder if it's missing. It never replaces a programme.
 pub fn add_sample(folder: Path) {
   {
@@ -44,6 +48,15 @@ pub fn read_draft(folder: Path) -> StoredPlan? { read_saved<StoredPlan>(folder, 
 
 pub fn save_draft(folder: Path, draft: StoredPlan) {
   save(folder, "draft.json", json.encode(draft))
+}
+
+pub fn read_plans(folder: Path) -> List<StoredPlan> {
+  file = read_saved<PlansFile>(folder, "plans.json") else return []
+  file.plans
+}
+
+pub fn save_plans(folder: Path, take plans: List<StoredPlan>) {
+  save(folder, "plans.json", json.encode(PlansFile { plans }))
 }
 
 // A file that's damaged is a failure and not an empty one, or the next save would erase it.

@@ -130,11 +130,12 @@ test "a second board is kept out until the first has quit" with scenarios {
   })
 }
 
-test "a damaged draft is left alone" with scenarios {
+test "a damaged draft or list of plans is left alone" with scenarios {
+  name = each("draft.json", "plans.json")
   with_sample(() => {
-    scenarios.write_file("state/draft.json", "shopping list")
-    expect refusal("state").contains("draft.json is damaged")
-    expect scenarios.read_file("state/draft.json") == "shopping list"
+    scenarios.write_file("state/{name}", "shopping list")
+    expect refusal("state").contains("{name} is damaged")
+    expect scenarios.read_file("state/{name}") == "shopping list"
   })
 }
 

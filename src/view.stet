@@ -5,6 +5,7 @@ import ./app { App, Screen }
 import ./board { Board }
 import ./board_screen
 import ./charge_screens
+import ./dialogs
 import ./styles
 import ./wording
 
@@ -17,7 +18,7 @@ pub fn show(edit app: App) {
   })
 
   tabs(edit app.screen)
-  totals(app.board)
+  totals(app.board, app.plan_title())
   overfilled_waves(app.board)
   match app.screen {
     :board => board_screen.show(edit app)
@@ -27,11 +28,13 @@ pub fn show(edit app: App) {
 
   if ui.is_pressed(:char('u'), help: "undo") { app.undo() }
   if ui.is_pressed(:char('r')) { app.redo() }
+  if ui.is_pressed(:char('s'), help: "save") { app.ask_for_name() }
   if ui.is_pressed(:char('q'), help: "quit") { ui.quit() }
   if app.has_draft_to_save() and ui.every("autosave", autosave_interval) { app.save_draft() }
 
   if app.save_problem is some(problem) { ui.label("Not saved: {problem}", style: styles.bad) }
   if app.notice.is_empty() { ui.key_help() } else { ui.text(app.notice, style: styles.notice) }
+  dialogs.show(edit app)
 }
 
 fn tabs(edit current: Screen) {
@@ -48,11 +51,12 @@ fn tabs(edit current: Screen) {
   ui.styled_text(runs, wraps: false)
 }
 
-fn totals(board: Board) {
+fn totals(board: Board, title: Str) {
   costs = board.assessment
   parts = "contracts {costs.contract_cost.with_commas()} + converters {costs.converter_cost.with_commas()}"
   ui.styled_text(
     [
+      Run { text: "{title}  ", style: styles.notice },
       Run { text: "Total {costs.total.with_commas()}", style: styles.heading },
       Run { text: " = {parts}" },
     ],

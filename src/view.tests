@@ -1,5 +1,6 @@
 // A Session runs the view with no terminal.
 import system { FakeDisk }
+import ./folder
 import ./programme_file
 
 const left = "\x1b[D"
@@ -124,4 +125,41 @@ test "the converters screen says which links need each one, and when" {
 test "details that don't fit can be scrolled" {
   expect not screen_after("3", (80, 13)).contains("Police and Transport")
   expect screen_after("3  ", (80, 13)).contains("Police and Transport")
+}
+
+// Returns the name of each plan in the file, and the quarter in which it moves the Treasury's mail.
+fn saved_plans() -> List<(Text, Text)> {
+  folder.read_plans("state").map(stored => (stored.name, stored.offices["Treasury"]["Mail"]))
+}
+
+test "s saves the plan under a name, and it's a draft again once it changes" {
+  var app = App.open("state")
+  expect type_into(edit app, "").contains("First plan (draft)")
+  expect type_into(edit app, "s quick \r").contains("\nquick  Total")
+  expect type_into(edit app, right).contains("\nquick (draft)  Total")
+  expect saved_plans() == [("quick", "2027-Q3")]
+}
+
+test "a saved plan is replaced only after a yes" {
+  var app = App.open("state")
+  _ = type_into(edit app, "sA\rsB\r" + right)
+  expect type_into(edit app, "sA\r").contains(`Replace the saved plan "A"?`)
+  _ = type_into(edit app, each("n", "\x1b", "\rn"))
+  expect saved_plans() == [("A", "2027-Q3"), ("B", "2027-Q3")]
+  _ = type_into(edit app, "s\ry")
+  expect saved_plans() == [("A", "2027-Q3"), ("B", "2027-Q4")]
+}
+
+test "a plan that can't be saved isn't said to be" {
+  Fs.free_bytes = 0
+  screen = screen_after("sA\r")
+  expect screen.contains("Failed: can't save") and screen.contains("First plan (draft)")
+}
+
+test "a slip in the programme doesn't spoil a saved plan" {
+  _ = screen_after("sA\r")
+  before = folder.read_plans("state")[0]
+  Fs.files["state/programme.json"] = programme_file.sample.replace("Treasury", "Tresury")
+  _ = screen_after("sB\r")
+  expect folder.read_plans("state").size == 2 and folder.read_plans("state")[0] == before
 }
