@@ -5,14 +5,17 @@ import ./folder
 import ./shelf { SavedPlan, Shelf }
 import ./stored_plan { Restored, StoredPlan }
 import ./units { MoveId, Wave }
+import ./wording
 
 pub table Screen | key: Char | title: Str {
   board          | '1'       | "Board"
   contracts      | '2'       | "Contracts"
   converters     | '3'       | "Converters"
+  plans          | '4'       | "Plans"
 }
 
-pub type Question = name_to_save | replace(Text)
+// A Size here is a position on the shelf.
+pub type Question = name_to_save | replace(Text) | delete(Size) | leave_draft_for(Size)
 
 pub data App {
   path: Path,
@@ -27,6 +30,8 @@ pub data App {
   selected: MoveId = 0,
   selected_contract: Size = 0,
   selected_converter: Size = 0,
+  // A row of the comparison, which has the cheapest plan first.
+  selected_plan: Size = 0,
   // The leftmost wave on the screen.
   first_shown: Wave = 0,
   question: Question? = none,
@@ -49,13 +54,8 @@ pub fn App.open(path: Path) -> App {
     shelf: Shelf { plans },
     board: Board(programme, draft.named),
     saved_draft: draft.named,
-    notice: adjustment_notice(draft.adjusted),
+    notice: wording.adjusted(draft.adjusted),
   }
-}
-
-fn adjustment_notice(adjusted: Size) -> Text {
-  if adjusted == 0 { return "" }
-  "The programme has changed, so {adjusted.with_noun("move was", "moves were")} given a new wave."
 }
 
 // After a failure, the file may hold either draft.
@@ -124,7 +124,26 @@ pub fn App.confirm(edit self) {
   match question {
     :name_to_save => panic("a name is typed, and not confirmed")
     :replace(name) => @save_as(name)
+    :delete(at) => @delete(at)
+    :leave_draft_for(at) => @open_saved(at)
   }
+}
+
+pub fn App.ask_to_open(edit self, at: Size) {
+  is_kept = @shelf.plans.any(saved => saved.plan == @board.current.plan)
+  if is_kept { @open_saved(at) } else { @question = :leave_draft_for(at) }
+}
+
+fn App.open_saved(edit self, at: Size) {
+  saved = @shelf.plans[at]
+  @board.open(NamedPlan { name: saved.stored.name, plan: saved.plan })
+  (@screen, @notice) = (:board, wording.adjusted(saved.adjusted))
+}
+
+fn App.delete(edit self, at: Size) {
+  var next = copy @shelf
+  removed = next.plans.remove(at)
+  if @replace_shelf(next) { @notice = "Deleted \"{removed.stored.name}\"." }
 }
 
 fn App.save_as(edit self, name: Str) {

@@ -121,10 +121,10 @@ fn contract_row(board: Board, grid: Timeline, id: Size, style: Style) {
 }
 
 fn converter_row(board: Board, grid: Timeline, id: Size, style: Style) {
-  runs = board.assessment.converters[id].runs
-  quarters = runs.count(is_running => is_running).with_noun("qtr", "qtrs")
+  charge = board.assessment.converters[id]
+  quarters = charge.quarter_count().with_noun("qtr", "qtrs")
   grid.row(grid.split_label(board.programme.converters[id].name, quarters), style, wave => {
-    if runs[wave] { grid.bar("═", styles.converter) } else { grid.text("") }
+    if charge.runs[wave] { grid.bar("═", styles.converter) } else { grid.text("") }
   })
 }
 

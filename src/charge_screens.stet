@@ -1,7 +1,7 @@
 // The screens that list the contracts and the converters, and explain the selected one.
 import extra/term_ui as ui
 import ./board { Board }
-import ./styles
+import ./details
 import ./units { Wave }
 import ./wording
 
@@ -41,7 +41,7 @@ pub fn show_contracts(board: Board, edit selected: Size) {
     },
   )
 
-  details(programme.contracts[selected].name, explain_contract(board, selected))
+  details.show(programme.contracts[selected].name, explain_contract(board, selected))
 }
 
 pub fn show_converters(board: Board, edit selected: Size) {
@@ -62,26 +62,14 @@ pub fn show_converters(board: Board, edit selected: Size) {
       cells: [Text; 4] = [
         converter.name,
         converter.cost_per_quarter.with_commas(),
-        "{charge.runs.count(is_running => is_running)}",
+        "{charge.quarter_count()}",
         charge.cost.with_commas(),
       ]
       ui.label(cells[column], align: converter_columns[column].align)
     },
   )
 
-  details(programme.converters[selected].name, explain_converter(board, selected))
-}
-
-// The table has the arrows, so Space and b scroll this.
-fn details(title: Str, lines: [Text]) {
-  ui.panel(title, height: :fill, padding: (1, 0), border_style: styles.muted, () => {
-    ui.scroll_list(title, lines.size, takes_focus: false, at => ui.text(lines[at]))
-  })
-
-  (first, end) = ui.visible_items(title)
-  page = max(end - first - 1, 1)
-  if end < lines.size and ui.is_pressed(:char(' '), help: "more") { ui.scroll_by(title, page) }
-  if first > 0 and ui.is_pressed(:char('b'), help: "back") { ui.scroll_by(title, -page) }
+  details.show(programme.converters[selected].name, explain_converter(board, selected))
 }
 
 fn explain_contract(board: Board, id: Size) -> List<Text> {

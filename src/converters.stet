@@ -12,6 +12,8 @@ pub data Charge {
   cost: Money,
 }
 
+pub fn Charge.quarter_count(self) -> Size { @runs.count(is_running => is_running) }
+
 // An office is on the new software from the first day of its wave.
 pub spec fn Link.differs(self, plan: Plan, wave: Int) -> Bool {
   @first < plan.size and @second < plan.size and (plan[@first] <= wave) != (plan[@second] <= wave)

@@ -7,6 +7,10 @@ pub fn show(edit app: App) {
   match question {
     :name_to_save => ask_for_name(edit app)
     :replace(name) => confirm(edit app, "Replace the saved plan \"{name}\"?")
+    :delete(at) =>
+      confirm(edit app, "Delete \"{app.shelf.plans[at].stored.name}\"? That can't be undone.")
+    :leave_draft_for(_) =>
+      confirm(edit app, "The board's plan hasn't been saved. Open this one instead?")
   }
 }
 

@@ -39,3 +39,15 @@ pub fn Shelf.put(edit self, take saved: SavedPlan) -> Size {
   @plans.push(Frozen.of(saved))
   @plans.size - 1
 }
+
+// Returns the plans' positions in order of their totals. Of two that tie, the older is first.
+pub fn Shelf.cheapest_first(self) -> List<Size> {
+  claim result.size == @plans.size and every at in result { at < @plans.size }
+  claim every at in 0..@plans.size { result.has(at) }
+  claim every rank in 1..result.size {
+    @plans[result[rank - 1]].assessment.total <= @plans[result[rank]].assessment.total
+  }
+
+  positions: List<Size> = List.filled_by(@plans.size, at => at)
+  positions.sorted_by(at => @plans[at].assessment.total)
+}

@@ -6,6 +6,7 @@ import ./board { Board }
 import ./board_screen
 import ./charge_screens
 import ./dialogs
+import ./plans_screen
 import ./styles
 import ./wording
 
@@ -24,6 +25,7 @@ pub fn show(edit app: App) {
     :board => board_screen.show(edit app)
     :contracts => charge_screens.show_contracts(app.board, edit app.selected_contract)
     :converters => charge_screens.show_converters(app.board, edit app.selected_converter)
+    :plans => plans_screen.show(edit app)
   }
 
   if ui.is_pressed(:char('u'), help: "undo") { app.undo() }

@@ -163,3 +163,46 @@ test "a slip in the programme doesn't spoil a saved plan" {
   _ = screen_after("sB\r")
   expect folder.read_plans("state").size == 2 and folder.read_plans("state")[0] == before
 }
+
+// It has saved the first plan as "Steady", and then a cheaper one that overfills a wave as
+// "Rushed".
+fn app_with_two_plans() -> App {
+  var app = App.open("state")
+  _ = type_into(edit app, "sSteady\r{right}sRushed\r")
+  app
+}
+
+test "saved plans are compared, cheapest first, with the overfilled ones marked" {
+  _ = app_with_two_plans()
+  screen = screen_after("4")
+  expect line(screen, "! Rushed") == "! Rushed 5,091,000 -18,000 1 wave"
+  expect line(screen, "Steady") == "Steady 5,109,000 same none"
+  expect screen.contains("╭ Rushed") and screen.contains("! Overfilled: 2027-Q4")
+  expect line(screen, "│ Mail gateway") == "│ Mail gateway runs 6 quarters 108,000 -18,000 │"
+}
+
+test "Enter opens a saved plan, but asks first if that would lose the draft" {
+  var app = app_with_two_plans()
+  expect type_into(edit app, "4{down}\r").contains("\nSteady  Total 5,109,000")
+  expect type_into(edit app, "{right}{right}4\r").contains("hasn't been saved")
+  expect type_into(edit app, "n").contains("\nSteady (draft)")
+  expect type_into(edit app, "\ry").contains("\nSteady  Total")
+  _ = type_into(edit app, "u")
+  expect app.board.current.plan[0] == 2
+}
+
+test "d deletes the selected plan, but only after a yes" {
+  var app = app_with_two_plans()
+  expect type_into(edit app, "4d").contains(`Delete "Rushed"?`)
+  _ = type_into(edit app, "n")
+  expect saved_plans().size == 2
+  _ = type_into(edit app, "dy")
+  expect saved_plans() == [("Steady", "2027-Q3")]
+  expect type_into(edit app, "dy").contains("No plan has been saved")
+}
+
+test "the comparison says when a plan no longer fits the programme" {
+  _ = app_with_two_plans()
+  Fs.files["state/programme.json"] = programme_file.sample.replace("Treasury", "Finance")
+  expect screen_after("4").contains("Steady (adjusted)")
+}

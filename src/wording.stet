@@ -26,3 +26,9 @@ pub fn move(programme: Programme, id: MoveId) -> Text {
 }
 
 pub fn people(count: People) -> Text { Int(count).with_noun("person", "people") }
+
+// Says how many of a stored plan's moves weren't in any of the programme's waves.
+pub fn adjusted(count: Size) -> Text {
+  if count == 0 { return "" }
+  "The programme has changed, so {count.with_noun("move was", "moves were")} given a new wave."
+}
