@@ -4,6 +4,7 @@ import ./board { Board, NamedPlan }
 import ./folder
 import ./shelf { SavedPlan, Shelf }
 import ./stored_plan { Restored, StoredPlan }
+import ./timetable
 import ./units { MoveId, Wave }
 import ./wording
 
@@ -12,6 +13,7 @@ pub table Screen | key: Char | title: Str {
   contracts      | '2'       | "Contracts"
   converters     | '3'       | "Converters"
   plans          | '4'       | "Plans"
+  timetables     | '5'       | "Timetables"
 }
 
 // A Size here is a position on the shelf.
@@ -30,6 +32,7 @@ pub data App {
   selected: MoveId = 0,
   selected_contract: Size = 0,
   selected_converter: Size = 0,
+  selected_office: Size = 0,
   // A row of the comparison, which has the cheapest plan first.
   selected_plan: Size = 0,
   // The leftmost wave on the screen.
@@ -165,4 +168,15 @@ fn App.replace_shelf(edit self, take next: Shelf) -> Bool {
 
   @shelf = next
   true
+}
+
+pub fn App.write_timetables(edit self) {
+  timetables = timetable.for_every_office(@board, @plan_title())
+  folder.save_timetables(@path, timetables) catch problem {
+    @notice = "Failed, so some timetables may be missing or out of date: {problem.message}"
+    return
+  }
+
+  @notice =
+    "Wrote {timetables.size.with_noun("timetable", "timetables")} in {@path.display()}/timetables."
 }

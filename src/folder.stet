@@ -4,6 +4,7 @@ import json { Json }
 import ./programme { Programme }
 import ./programme_file
 import ./stored_plan { StoredPlan }
+import ./timetable { Timetable }
 
 pub data Problem { message: Text }
 
@@ -57,6 +58,17 @@ pub fn read_plans(folder: Path) -> List<StoredPlan> {
 
 pub fn save_plans(folder: Path, take plans: List<StoredPlan>) {
   save(folder, "plans.json", json.encode(PlansFile { plans }))
+}
+
+pub fn save_timetables(folder: Path, timetables: [Timetable]) {
+  {
+    io.make_folders("{folder}/timetables")
+    for timetable in timetables {
+      io.save("{folder}/timetables/{timetable.file_name}", timetable.text)
+    }
+  } catch e {
+    fail Problem { message: "can't save {e}" }
+  }
 }
 
 // A file that's damaged is a failure and not an empty one, or the next save would erase it.

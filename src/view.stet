@@ -8,6 +8,7 @@ import ./charge_screens
 import ./dialogs
 import ./plans_screen
 import ./styles
+import ./timetable_screen
 import ./wording
 
 const autosave_interval = 500ms
@@ -26,6 +27,7 @@ pub fn show(edit app: App) {
     :contracts => charge_screens.show_contracts(app.board, edit app.selected_contract)
     :converters => charge_screens.show_converters(app.board, edit app.selected_converter)
     :plans => plans_screen.show(edit app)
+    :timetables => timetable_screen.show(edit app)
   }
 
   if ui.is_pressed(:char('u'), help: "undo") { app.undo() }

@@ -206,3 +206,16 @@ test "the comparison says when a plan no longer fits the programme" {
   Fs.files["state/programme.json"] = programme_file.sample.replace("Treasury", "Finance")
   expect screen_after("4").contains("Steady (adjusted)")
 }
+
+test "the timetables are shown, and w writes one for each office" {
+  expect screen_after("5{down}").contains("╭ Timetable for Revenue")
+  expect screen_after("{right}5w").contains("Wrote 8 timetables in state/timetables.")
+  written = Fs.files["state/timetables/revenue.txt"].utf8_lossy()
+  expect written.contains("Plan: First plan (draft)")
+    and written.contains("! 2027-Q4 is overfilled")
+}
+
+test "timetables that can't be written aren't said to be" {
+  Fs.free_bytes = 0
+  expect screen_after("5w").contains("Failed, so some timetables may be missing")
+}
