@@ -14,6 +14,7 @@ pub table Screen | key: Char | title: Str {
   converters     | '3'       | "Converters"
   plans          | '4'       | "Plans"
   timetables     | '5'       | "Timetables"
+  help           | '?'       | "Help"
 }
 
 // A Size here is a position on the shelf.

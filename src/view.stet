@@ -6,6 +6,7 @@ import ./board { Board }
 import ./board_screen
 import ./charge_screens
 import ./dialogs
+import ./help_screen
 import ./plans_screen
 import ./styles
 import ./timetable_screen
@@ -28,6 +29,7 @@ pub fn show(edit app: App) {
     :converters => charge_screens.show_converters(app.board, edit app.selected_converter)
     :plans => plans_screen.show(edit app)
     :timetables => timetable_screen.show(edit app)
+    :help => help_screen.show()
   }
 
   if ui.is_pressed(:char('u'), help: "undo") { app.undo() }

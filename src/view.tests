@@ -219,3 +219,5 @@ test "timetables that can't be written aren't said to be" {
   Fs.free_bytes = 0
   expect screen_after("5w").contains("Failed, so some timetables may be missing")
 }
+
+test "? explains the keys and the marks" { expect screen_after("?").contains("A straggler, which") }
