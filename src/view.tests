@@ -221,3 +221,68 @@ test "timetables that can't be written aren't said to be" {
 }
 
 test "? explains the keys and the marks" { expect screen_after("?").contains("A straggler, which") }
+
+const all_keys = [
+  left,
+  right,
+  down,
+  "\x1b[A",
+  "\x1b[F",
+  "\x1b",
+  "\r",
+  "\t",
+  "4",
+  "5",
+  " ",
+  "o",
+  "u",
+  "r",
+  "s",
+  "s\r",
+  "d",
+  "y",
+  "n",
+  "w",
+]
+
+// Adds up each wave's people afresh, without the board's assessment.
+fn overfilled_count(app: App) -> Size {
+  var room = app.board.programme.places.map(places => Int(places))
+  for move, wave in app.board.current.plan { room[wave] -= app.board.programme.moves[move].people }
+  room.count(free => free < 0)
+}
+
+test "whatever is typed, overfilled waves are marked and saved plans go only at a yes" (
+  picks: List<u8>,
+) {
+  set_time_limit(120s)
+  var app = App.open("state")
+  for pick in picks {
+    key = all_keys[pick % all_keys.size]
+    before = saved_plans()
+    screen = type_into(edit app, key)
+
+    count = overfilled_count(app)
+    expect screen.contains(if count == 0 { "Every wave is within" } else { "\n! {count} wave" })
+    if key != "y" { expect saved_plans().first_items(before.size) == before }
+  }
+}
+
+test "every screen can be drawn on a terminal of any size" (columns: u8, rows: u8) {
+  var app = app_with_two_plans()
+  for screen in Screen.all {
+    drawn = type_into(edit app, "{screen.key}{down}s\x1b", (Int(columns), Int(rows) % 50))
+    if columns >= 20 and rows % 50 >= 5 { expect drawn.contains("! 1 wave") }
+  }
+}
+
+test "the smallest programme can be shown" {
+  Fs.files["state/programme.json"] = concat([
+    `{"first_wave": "2027-Q1", "trainer_places": [0], "contracts": [{"name": "Old",`,
+    `"cost_per_quarter": 0, "earliest_end": "1990-Q1", "term_quarters": 1}],`,
+    `"applications": [{"name": "Mail", "contract": "Old"}],`,
+    `"offices": [{"name": "Mint", "people": {"Mail": 1}}]}`,
+  ])
+  expect screen_after("s\r{left}{right}{each(Screen.all).key}")
+    .contains("! 1 wave overfilled: 2027-Q1")
+}
