@@ -51,6 +51,10 @@ fn Names.find(self, name: Str) -> Size {
 pub fn read(contents: [u8]) -> Programme {
   file = json.decode_strict<File>(contents) catch e { fail Mistake { message: "{e}" } }
   first_wave = read_quarter(file.first_wave)
+  if first_wave + file.trainer_places.size - 1 > quarter.latest {
+    fail Mistake { message: "the waves go past the year 9999, so a plan couldn't be saved" }
+  }
+
   var programme = Programme {
     first_wave,
     places: file.trainer_places,

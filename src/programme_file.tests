@@ -68,3 +68,8 @@ test "a damaged file is refused, or else can be assessed" (position: u16, byte: 
   programme = read(contents) catch _ { return }
   expect assessment.assess(programme, programme.first_plan()).booked.size == programme.wave_count()
 }
+
+test "every wave has to be a quarter that a saved plan can name" {
+  expect mistake_after("2027-Q3", "9997-Q1") == "no mistake"
+  expect mistake_after("2027-Q3", "9997-Q2").contains("past the year 9999")
+}

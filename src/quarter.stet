@@ -3,6 +3,9 @@
 // A quarter, counted from the first one of the year 0, so that adding 1 gives the next.
 pub type Quarter = Int where it >= 0
 
+// The latest quarter that `parse` can read.
+pub const latest: Quarter = 9999 * 4 + 3
+
 const first_days = ["1 Jan", "1 Apr", "1 Jul", "1 Oct"]
 const last_days = ["31 Mar", "30 Jun", "30 Sep", "31 Dec"]
 
