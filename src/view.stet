@@ -1,4 +1,5 @@
 // What every screen shows, and the keys that work on all of them.
+import unicode
 import extra/term_ui as ui
 import extra/tui { Run }
 import ./app { App, Screen }
@@ -13,6 +14,7 @@ import ./timetable_screen
 import ./wording
 
 const autosave_interval = 500ms
+const max_title_width = 32
 
 pub fn show(edit app: App) {
   ui.intercept_keys(_ => {
@@ -62,7 +64,7 @@ fn totals(board: Board, title: Str) {
   parts = "contracts {costs.contract_cost.with_commas()} + converters {costs.converter_cost.with_commas()}"
   ui.styled_text(
     [
-      Run { text: "{title}  ", style: styles.notice },
+      Run { text: "{unicode.truncate_start(title, max_title_width)}  ", style: styles.notice },
       Run { text: "Total {costs.total.with_commas()}", style: styles.heading },
       Run { text: " = {parts}" },
     ],

@@ -286,3 +286,7 @@ test "the smallest programme can be shown" {
   expect screen_after("s\r{left}{right}{each(Screen.all).key}")
     .contains("! 1 wave overfilled: 2027-Q1")
 }
+
+test "a long name doesn't hide the total, or that the plan is a draft" {
+  expect screen_after("s{"x".repeat(100)}\r{right}").contains("x (draft)  Total 5,091,000")
+}
