@@ -1,0 +1,95 @@
+#!/usr/bin/env python3
+"""Drives the built program on a large state, and works out the saved plan's total for itself."""
+import fcntl
+import json
+import os
+import pty
+import random
+import select
+import struct
+import subprocess
+import termios
+import time
+
+OFFICES, APPLICATIONS, WAVES, LINKS = 1000, 20, 40, 5000
+CONTRACT_COST, CONVERTER_COST, EARLIEST_END, TERM = 90_001, 9_007, 3, 12
+
+random.seed(1)
+offices = [f"Office {n}" for n in range(OFFICES)]
+applications = [f"App {n}" for n in range(APPLICATIONS)]
+links = [random.sample(offices, 2) for _ in range(LINKS)]
+quarters = [f"{2027 + wave // 4}-Q{wave % 4 + 1}" for wave in range(WAVES)]
+programme = {
+    "first_wave": quarters[0],
+    "trainer_places": [60_000] * WAVES,
+    "contracts": [
+        {
+            "name": name,
+            "cost_per_quarter": CONTRACT_COST,
+            "earliest_end": quarters[EARLIEST_END],
+            "term_quarters": TERM,
+        }
+        for name in applications
+    ],
+    "converters": [{"name": name, "cost_per_quarter": CONVERTER_COST} for name in applications],
+    "applications": [{"name": name, "contract": name, "converter": name} for name in applications],
+    "offices": [
+        {"name": office, "people": {name: random.randint(1, 200) for name in applications}}
+        for office in offices
+    ],
+    "links": [{"offices": pair, "applications": applications} for pair in links],
+}
+os.mkdir("state")
+with open("state/programme.json", "w") as file:
+    json.dump(programme, file)
+
+terminal, side = pty.openpty()
+fcntl.ioctl(side, termios.TIOCSWINSZ, struct.pack("HHHH", 50, 200, 0, 0))
+program = subprocess.Popen([os.environ["PROGRAM"], "state"], stdin=side, stdout=side, stderr=side)
+
+
+def press(keys, expected):
+    """Types the keys and then Ctrl-L, which redraws everything, and waits for the text."""
+    os.write(terminal, keys.encode() + b"\x0c")
+    output, deadline = b"", time.monotonic() + 50
+    while expected.encode() not in output:
+        assert time.monotonic() < deadline, f"it didn't show {expected}: {output[-2000:]}"
+        if select.select([terminal], [], [], 1)[0]:
+            output += os.read(terminal, 1 << 16)
+
+
+def total_of(plan):
+    total = 0
+    for name in applications:
+        wave = {office: quarters.index(plan[office][name]) for office in offices}
+        end = EARLIEST_END
+        while end < max(wave.values()):
+            end += TERM
+        running = [
+            now for now in range(WAVES) if any((wave[a] <= now) != (wave[b] <= now) for a, b in links)
+        ]
+        total += (end + 1) * CONTRACT_COST + len(running) * CONVERTER_COST
+    return total
+
+
+try:
+    # Keys that are typed before the first frame would be taken in line mode.
+    select.select([terminal], [], [], 50)
+    press("", "Every wave is within")
+    press("\x1b[C" * (WAVES - 1) + "osLarge\r2", "Stragglers")
+    press("3", "It runs in")
+    with open("state/plans.json") as file:
+        plan = json.load(file)["plans"][0]["offices"]
+    assert set(plan["Office 0"].values()) == {quarters[-1]}
+    press("4", f"Total {total_of(plan):,}")
+    press("5w?", "Keys and marks")
+    assert len(os.listdir("state/timetables")) == OFFICES
+
+    os.write(terminal, b"q")
+    deadline = time.monotonic() + 50
+    while program.poll() is None and time.monotonic() < deadline:
+        if select.select([terminal], [], [], 0.1)[0]:
+            os.read(terminal, 1 << 16)
+    assert program.poll() == 0
+finally:
+    program.kill()
