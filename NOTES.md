@@ -21,3 +21,26 @@
 4. An overfilled wave is always marked: on every screen, in the comparison and in the timetables.
 5. A plan's total is its contracts and its converters, each counted once.
 6. A saved plan is never lost or changed unless the planner agrees to it.
+
+## Other rules
+- Every application of every office is always in some wave, so every plan has a total.
+- A new board puts each move, in the file's order, in the first wave that has room, or else the last.
+- A contract is charged from the first wave, and after the last one if it ends later. One that
+  nobody uses ends on its first permitted date from the first wave on.
+- An application has one old contract and one converter for all offices. Linked offices differ when
+  one has moved it and the other hasn't.
+- A person who is trained for two applications in one wave takes two places.
+- Plans go by names and calendar quarters. After an edit to the programme, a move that a plan lacks
+  goes in the last wave, and one that's outside the waves in the nearest. The planner is told, and a
+  named plan stays as it was in its file until it's replaced.
+- Saving under a blank name uses the plan's present name. Names are compared exactly.
+- Opening a saved plan asks first if the board's plan isn't saved, and can be undone. Replacing or
+  deleting a saved plan can't be.
+- The draft is saved within half a second of a change, and at exit. If that fails, the screen says
+  so and it's tried again, and if it still fails at exit, the exit code is 1.
+- The program won't start on a folder that another board has open, or whose files are damaged.
+- It refuses a programme with nothing to move, with waves after the year 9999, or whose total could
+  overflow 64 bits.
+- Writing the timetables replaces each office's file. It removes none, so the file of an office that
+  has been renamed or dropped stays.
+- The board shortens a number of 10,000 or more, rounding down, as in 12k. Other screens are exact.
