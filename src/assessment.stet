@@ -55,6 +55,7 @@ pub fn assess(programme: Programme, plan: Plan) -> Assessment {
   claim result.contracts.size == programme.contracts.size
   claim every id, contract in programme.contracts {
     contract.is_charged(plan, result.contracts[id])
+      and contract.names_stragglers(plan, result.contracts[id])
   }
 
   claim result.converters.size == programme.converters.size

@@ -41,6 +41,19 @@ pub spec fn Contract.is_charged(self, plan: Plan, charge: Charge) -> Bool {
     and charge.cost == (charge.end + 1) * @cost_per_quarter
 }
 
+// The missed end is the latest permitted one before the end, and the stragglers are the users who
+// leave after it.
+pub spec fn Contract.names_stragglers(self, plan: Plan, charge: Charge) -> Bool {
+  missed = charge.missed_end
+    else return charge.stragglers.is_empty()
+      and every earlier in 0..charge.end { not @may_end(earlier) }
+
+  missed < charge.end
+    and @may_end(missed)
+    and (every between in missed + 1..charge.end { not @may_end(between) })
+    and charge.stragglers == @users.filter(user => user < plan.size and plan[user] > missed)
+}
+
 fn Contract.first_end_from(self, wave: Wave) -> Wave {
   claim result >= wave and @may_end(result)
   claim every earlier in wave..result { not @may_end(earlier) }
@@ -65,18 +78,7 @@ pub fn Contract.charge(self, plan: Plan) -> Charge {
   // It ends on the first permitted date on which nobody is left, and is paid for until then.
   claim @is_charged(plan, result)
 
-  // The missed end is the latest one before that, and the stragglers are those who leave after it.
-  claim every earlier in 0..result.end {
-    if @may_end(earlier) { result.missed_end is some(missed) and earlier <= missed }
-  }
-
-  claim if result.missed_end is some(missed) {
-    missed < result.end
-      and @may_end(missed)
-      and result.stragglers == @users.filter(user => plan[user] > missed)
-  } else {
-    result.stragglers.is_empty()
-  }
+  claim @names_stragglers(plan, result)
 
   // A renewal is never paid for without someone to name as the reason.
   claim if result.missed_end is not none { not result.stragglers.is_empty() }

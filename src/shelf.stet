@@ -9,6 +9,9 @@ import ./units { Plan }
 pub data SavedPlan { stored: StoredPlan, plan: Plan, adjusted: Size, assessment: Assessment }
 
 pub fn SavedPlan.new(programme: Programme, take stored: StoredPlan) -> SavedPlan {
+  claim identical(result.stored, old stored)
+  claim result.assessment == assess(programme, result.plan)
+
   restored = stored.restore(programme)
   plan = restored.named.plan
   SavedPlan { stored, plan, adjusted: restored.adjusted, assessment: assess(programme, plan) }
