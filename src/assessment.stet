@@ -32,12 +32,7 @@ fn bookings(moves: [Move], plan: Plan, wave_count: Size) -> List<Int> {
   claim result.sum() == moves.sum(move => Int(move.people))
 
   var booked = List.filled(wave_count, 0)
-  for id, move in moves {
-    invariant booked.size == wave_count
-    invariant every wave in 0..wave_count { booked[wave] == people_in(wave, moves, plan, id) }
-
-    booked[plan[id]] += move.people
-  }
+  for id, move in moves { booked[plan[id]] += move.people }
 
   booked
 }

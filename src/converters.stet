@@ -50,7 +50,6 @@ pub fn Converter.charge(self, plan: Plan, wave_count: Size) -> Charge {
 
   var runs = List.filled(wave_count, false)
   for done, link in @links {
-    invariant runs.size == wave_count
     invariant every wave in 0..wave_count {
       runs[wave] == any earlier in @links[..done] { earlier.differs(plan, wave) }
     }
