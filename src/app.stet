@@ -1,7 +1,7 @@
 // The state of the interface, and what the planner can do to it.
 import unicode
 import ./board { Board, NamedPlan }
-import ./folder
+import ./folder { Problem }
 import ./shelf { SavedPlan, Shelf }
 import ./stored_plan { Restored, StoredPlan }
 import ./timetable
@@ -52,10 +52,14 @@ pub fn App.open(path: Path) -> App {
     Restored { named: NamedPlan { name: "First plan", plan: programme.first_plan() }, adjusted: 0 }
   }
 
-  plans = folder.read_plans(path).map(stored => Frozen.of(SavedPlan(programme, stored)))
+  plans = folder.read_plans(path)
+  shelf = Shelf(programme, plans) catch repeated {
+    fail Problem { message: "plans.json is damaged: two plans are named \"{repeated.name}\"" }
+  }
+
   App {
     path,
-    shelf: Shelf { plans },
+    shelf,
     board: Board(programme, draft.named),
     saved_draft: draft.named,
     notice: wording.adjusted(draft.adjusted),
@@ -145,16 +149,17 @@ fn App.open_saved(edit self, at: Size) {
 }
 
 fn App.delete(edit self, at: Size) {
+  name = @shelf.plans[at].stored.name
   var next = copy @shelf
-  removed = next.plans.remove(at)
-  if @replace_shelf(next) { @notice = "Deleted \"{removed.stored.name}\"." }
+  next.remove(at)
+  if @replace_shelf(next) { @notice = "Deleted \"{name}\"." }
 }
 
 fn App.save_as(edit self, name: Str) {
   programme = @board.programme
   named = NamedPlan { name, plan: @board.current.plan }
   var next = copy @shelf
-  _ = next.put(SavedPlan(programme.value, StoredPlan(programme.value, named)))
+  next.put(SavedPlan(programme.value, StoredPlan(programme.value, named)))
   if not @replace_shelf(next) { return }
   @board.open(named)
   @notice = "Saved \"{name}\"."

@@ -139,6 +139,16 @@ test "a damaged draft or list of plans is left alone" with scenarios {
   })
 }
 
+// After a merge by hand, a yes to replacing one of them could otherwise overwrite the other.
+test "a list with two plans of one name is refused, and left alone" with scenarios {
+  twins = `{"plans": [{"name": "A", "offices": {}}, {"name": "A", "offices": {"Mint": {}}}]}`
+  with_sample(() => {
+    scenarios.write_file("state/plans.json", twins)
+    expect refusal("state") == "waves: plans.json is damaged: two plans are named \"A\"\n"
+    expect scenarios.read_file("state/plans.json") == twins
+  })
+}
+
 test "a draft that can't be saved is reported, on the screen and at the end" with scenarios {
   with_sample(() => {
     waves = start()

@@ -17,15 +17,52 @@ pub fn SavedPlan.new(programme: Programme, take stored: StoredPlan) -> SavedPlan
   SavedPlan { stored, plan, adjusted: restored.adjusted, assessment: assess(programme, plan) }
 }
 
-pub data Shelf { plans: List<Frozen<SavedPlan>> }
+pub data RepeatedName { name: Text }
+
+pub type Shelf { pub readonly plans: List<Frozen<SavedPlan>> }
+  // A name stands for one plan, so a yes to replacing it can't hit another.
+  claim every later in 0..@plans.size {
+    every earlier in 0..later { @plans[earlier].stored.name != @plans[later].stored.name }
+  }
+
+// Fails if two of the plans have the same name.
+pub fn Shelf.new(programme: Programme, plans: [StoredPlan]) -> Shelf {
+  claim if succeeds {
+    result.plans.size == plans.size
+      and every at, stored in plans { identical(result.plans[at].stored, stored) }
+  }
+
+  claim fails == any later in 0..plans.size {
+    any earlier in 0..later { plans[earlier].name == plans[later].name }
+  }
+
+  var shelf = Shelf { plans: [] }
+  for done, stored in plans {
+    invariant shelf.plans.size == done
+    invariant every at in 0..done { identical(shelf.plans[at].stored, plans[at]) }
+
+    if shelf.find(stored.name) is not none { fail RepeatedName { name: stored.name } }
+    shelf.put(SavedPlan(programme, stored))
+  }
+
+  shelf
+}
 
 pub fn Shelf.find(self, name: Str) -> Size? {
+  claim if result is some(at) { at < @plans.size and @plans[at].stored.name == name }
+  claim if result is none {
+    every saved in @plans { saved.stored.name != name }
+  }
+
   @plans.find_where(saved => saved.stored.name == name)
 }
 
-// Adds the plan, or replaces the one that has its name. Returns its position.
-pub fn Shelf.put(edit self, take saved: SavedPlan) -> Size {
-  claim result < @plans.size and identical(@plans[result].value, old saved)
+// Adds the plan, or replaces the one that has its name.
+pub fn Shelf.put(edit self, take saved: SavedPlan) {
+  // It takes the place of its namesake, or else goes last.
+  spec place = (old self).find((old saved).stored.name) else (old @plans).size
+  claim @plans.size == max((old @plans).size, place + 1)
+  claim identical(@plans[place].value, old saved)
 
   // No plan with another name is lost or changed.
   claim every at, before in old @plans {
@@ -36,11 +73,19 @@ pub fn Shelf.put(edit self, take saved: SavedPlan) -> Size {
 
   if @find(saved.stored.name) is some(at) {
     @plans[at] = Frozen.of(saved)
-    return at
+  } else {
+    @plans.push(Frozen.of(saved))
   }
+}
 
-  @plans.push(Frozen.of(saved))
-  @plans.size - 1
+pub fn Shelf.remove(edit self, at: Size) {
+  require at < @plans.size
+
+  // That plan goes, and the others stay as they were, in their order.
+  claim identical(@plans, (old @plans).without(at))
+  claim every saved in @plans { saved.stored.name != (old @plans)[at].stored.name }
+
+  _ = @plans.remove(at)
 }
 
 // Returns the plans' positions in order of their totals. Of two that tie, the older is first.
