@@ -20,31 +20,49 @@ pub table Screen | key: Char | title: Str {
 // A Size here is a position on the shelf.
 pub type Question = name_to_save | replace(Text) | delete(Size) | leave_draft_for(Size)
 
-pub data App {
+pub type App {
   path: Path,
-  board: Board,
+  pub board: Board,
   // What the board would show if the program were started again now.
   saved_draft: NamedPlan,
   // Why the draft couldn't be saved, for as long as it can't.
-  save_problem: Text? = none,
+  pub readonly save_problem: Text? = none,
   // It always has what plans.json was last known to have.
-  shelf: Shelf,
-  screen: Screen = :board,
-  selected: MoveId = 0,
-  selected_contract: Size = 0,
-  selected_converter: Size = 0,
-  selected_office: Size = 0,
+  pub readonly shelf: Shelf,
+  pub screen: Screen = :board,
+  pub selected: MoveId = 0,
+  pub selected_contract: Size = 0,
+  pub selected_converter: Size = 0,
+  pub selected_office: Size = 0,
   // A row of the comparison, which has the cheapest plan first.
-  selected_plan: Size = 0,
+  pub selected_plan: Size = 0,
   // The leftmost wave on the screen.
-  first_shown: Wave = 0,
-  question: Question? = none,
-  typed_name: Text = "",
+  pub first_shown: Wave = 0,
+  pub question: Question? = none,
+  pub typed_name: Text = "",
   // What came of the last key. The next one clears it.
-  notice: Text = "",
+  pub notice: Text = "",
+}
+  // The shelf changes only by way of `replace_shelf`.
+  claim every method except [accept_name, confirm, save_as, delete, replace_shelf] {
+    identical(@shelf, old @shelf)
+  }
+
+// Whether a yes to this question gives up the saved plan that's at this position.
+spec fn is_given_up(question: Question?, at: Int, saved: SavedPlan) -> Bool {
+  match question {
+    some(:replace(name)) => saved.stored.name == name
+    some(:delete(position)) => at == position
+    else => false
+  }
 }
 
 pub fn App.open(path: Path) -> App {
+  // The shelf starts with all that the file has, so that the next save keeps it.
+  claim if succeeds {
+    any folder.read_plans(_) returned plans { result.shelf.holds(plans) }
+  }
+
   programme = folder.read_programme(path)
   draft = if folder.read_draft(path) is some(stored) {
     stored.restore(programme)
@@ -121,6 +139,13 @@ pub fn App.ask_for_name(edit self) { (@question, @typed_name) = (:name_to_save, 
 
 // A blank name stands for the one that the plan already has.
 pub fn App.accept_name(edit self) {
+  // Nobody has said yes, so every saved plan is written back as it was.
+  claim before folder.save_plans(_, written) {
+    every saved in old @shelf.plans { saved.is_in(written) }
+  }
+
+  claim identical(@shelf, old @shelf) or @has_written_shelf()
+
   typed = unicode.trim(@typed_name)
   name: Text = if typed.is_empty() { @board.current.name } else { typed }
   @question = none
@@ -128,6 +153,15 @@ pub fn App.accept_name(edit self) {
 }
 
 pub fn App.confirm(edit self) {
+  // Only the plan that was asked about can be lost or changed.
+  claim before folder.save_plans(_, written) {
+    every at, saved in old @shelf.plans {
+      is_given_up(old @question, at, saved.value) or saved.is_in(written)
+    }
+  }
+
+  claim identical(@shelf, old @shelf) or @has_written_shelf()
+
   question = @question.take() else return
   match question {
     :name_to_save => panic("a name is typed, and not confirmed")
@@ -156,6 +190,14 @@ fn App.delete(edit self, at: Size) {
 }
 
 fn App.save_as(edit self, name: Str) {
+  // What's written has the board's plan, under that name.
+  claim before folder.save_plans(_, written) {
+    named_plan = NamedPlan { name, plan: (old @board).current.plan }
+    any stored in written {
+      identical(stored, StoredPlan((old @board).programme.value, named_plan))
+    }
+  }
+
   programme = @board.programme
   named = NamedPlan { name, plan: @board.current.plan }
   var next = copy @shelf
@@ -165,8 +207,19 @@ fn App.save_as(edit self, name: Str) {
   @notice = "Saved \"{name}\"."
 }
 
+// Whether the latest save of the plans succeeded, and wrote just those that are on the shelf.
+spec fn App.has_written_shelf(self) -> Bool {
+  last folder.save_plans(_, written) returned _ and @shelf.holds(written)
+}
+
 // Returns false, and leaves the shelf as it was, if the file can't be saved.
 fn App.replace_shelf(edit self, take next: Shelf) -> Bool {
+  claim if result {
+    identical(@shelf, old next) and @has_written_shelf()
+  } else {
+    identical(@shelf, old @shelf) and folder.save_plans failed _
+  }
+
   folder.save_plans(@path, next.plans.map(saved => saved.stored)) catch problem {
     @notice = "Failed: {problem.message}"
     return false

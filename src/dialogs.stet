@@ -26,6 +26,11 @@ fn ask_for_name(edit app: App) {
 }
 
 fn confirm(edit app: App, question: Str) {
+  // Only y is a yes.
+  claim before App.confirm(_) {
+    last ui.is_pressed(key, _, _) returned true and key == :char('y')
+  }
+
   ui.dialog("confirm", "Are you sure?", () => {
     ui.text(question)
     if ui.is_pressed(:char('y'), help: "yes") { app.confirm() }

@@ -48,6 +48,9 @@ pub fn read_programme(folder: Path) -> Programme {
 pub fn read_draft(folder: Path) -> StoredPlan? { read_saved<StoredPlan>(folder, "draft.json") }
 
 pub fn save_draft(folder: Path, draft: StoredPlan) {
+  claim never uses files except [save]
+  claim before save(_, name, _) { name == "draft.json" }
+
   save(folder, "draft.json", json.encode(draft))
 }
 
@@ -57,6 +60,11 @@ pub fn read_plans(folder: Path) -> List<StoredPlan> {
 }
 
 pub fn save_plans(folder: Path, take plans: List<StoredPlan>) {
+  claim never uses files except [save]
+  claim if succeeds {
+    any save(_, name, _) returned _ { name == "plans.json" }
+  }
+
   save(folder, "plans.json", json.encode(PlansFile { plans }))
 }
 
@@ -82,6 +90,12 @@ fn read_saved<T: Json + Owned>(folder: Path, name: Str) -> T? {
 }
 
 fn save(folder: Path, name: Str, encoded: Str) {
+  // The file is replaced whole or not at all, and it's on the disk before anyone is told so.
+  claim never uses files except [io.save]
+  claim if succeeds {
+    any io.save(_, _, durable) returned _ { durable }
+  }
+
   io.save("{folder}/{name}", json.pretty(encoded) + "\n") catch e {
     fail Problem { message: "can't save {e}" }
   }

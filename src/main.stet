@@ -8,8 +8,24 @@ import system
 import terminal
 import extra/term_ui as ui
 import ./app { App }
+import ./dialogs
 import ./folder { Problem }
 import ./view
+
+// A saved plan is never lost or changed unless the planner agrees to it. Only two methods write the
+// plans, and their own claims say what each keeps. The one that can give a plan up needs a yes.
+claim never uses folder.save_plans except [App.accept_name, App.confirm]
+claim never uses App.confirm except [dialogs.confirm]
+
+// Nothing else touches a file.
+claim never uses files except [
+  files.read,
+  folder.lock,
+  folder.add_sample,
+  folder.save_draft,
+  folder.save_plans,
+  folder.save_timetables,
+]
 
 // Plans the quarterly waves in which offices move to new software.
 data Options {

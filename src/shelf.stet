@@ -17,6 +17,10 @@ pub fn SavedPlan.new(programme: Programme, take stored: StoredPlan) -> SavedPlan
   SavedPlan { stored, plan, adjusted: restored.adjusted, assessment: assess(programme, plan) }
 }
 
+pub spec fn SavedPlan.is_in(self, plans: [StoredPlan]) -> Bool {
+  any stored in plans { identical(stored, @stored) }
+}
+
 pub data RepeatedName { name: Text }
 
 pub type Shelf { pub readonly plans: List<Frozen<SavedPlan>> }
@@ -25,13 +29,14 @@ pub type Shelf { pub readonly plans: List<Frozen<SavedPlan>> }
     every earlier in 0..later { @plans[earlier].stored.name != @plans[later].stored.name }
   }
 
+// Whether it has just these plans, in this order.
+pub spec fn Shelf.holds(self, plans: [StoredPlan]) -> Bool {
+  @plans.size == plans.size and every at, stored in plans { identical(@plans[at].stored, stored) }
+}
+
 // Fails if two of the plans have the same name.
 pub fn Shelf.new(programme: Programme, plans: [StoredPlan]) -> Shelf {
-  claim if succeeds {
-    result.plans.size == plans.size
-      and every at, stored in plans { identical(result.plans[at].stored, stored) }
-  }
-
+  claim if succeeds { result.holds(plans) }
   claim fails == any later in 0..plans.size {
     any earlier in 0..later { plans[earlier].name == plans[later].name }
   }
