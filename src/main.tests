@@ -120,6 +120,36 @@ test "the draft is still there after q, Ctrl-C, SIGTERM or a kill" with scenario
   })
 }
 
+// These keys open a dialog, show another screen, or keep arriving.
+test "the draft is saved within half a second, whatever is typed next" with scenarios {
+  next = each("", "s", "4", "\x1b[B")
+  with_sample(() => {
+    waves = start()
+    waves.type_text(right)
+    for _ in 0..6 {
+      _ = tasks.sleep(90ms)
+      waves.type_text(next)
+    }
+
+    waves.signal(:kill)
+    expect waves.wait_for_exit(1s) is not none
+    press(start(), "", "overfilled: 2027-Q4")
+  })
+}
+
+test "a draft that couldn't be saved is tried again" with scenarios {
+  with_sample(() => {
+    waves = start()
+    scenarios.main_host().edit_disk(disk => disk.free_bytes = 0)
+    press(waves, right, "Not saved")
+    scenarios.main_host().edit_disk(disk => disk.free_bytes = 1_000_000)
+    expect becomes_true(1s, () => not screen(waves).contains("Not saved"))
+    waves.signal(:kill)
+    expect waves.wait_for_exit(1s) is not none
+    press(start(), "", "overfilled: 2027-Q4")
+  })
+}
+
 test "a second board is kept out until the first has quit" with scenarios {
   with_sample(() => {
     first = start()
