@@ -1,32 +1,22 @@
 import ./contracts { Contract }
 import ./converters { Converter, Link }
-import ./programme { Application }
+import ./programme { Application, Places }
 
 // Three offices move their mail in three waves. The first two exchange it.
-fn three_offices() -> Programme {
-  Programme {
-    first_wave: 2027 * 4,
-    places: [50, 50, 0],
-    offices: ["Courts", "Parks", "Roads"],
-    applications: [Application { name: "Mail", contract: 0, converter: 0 }],
-    moves: [
-      Move { office: 0, application: 0, people: 30 },
-      Move { office: 1, application: 0, people: 21 },
-      Move { office: 2, application: 0, people: 20 },
-    ],
-    contracts: [
-      Contract {
-        name: "Old mail",
-        cost_per_quarter: 100,
-        earliest_end: 0,
-        term: 4,
-        users: [0, 1, 2],
-      },
-    ],
-    converters: [
-      Converter { name: "Gateway", cost_per_quarter: 7, links: [Link { first: 0, second: 1 }] },
-    ],
-  }
+fn three_offices(take places: Places = [50, 50, 0]) -> Programme {
+  var programme = Programme(
+    2027 * 4,
+    places,
+    ["Courts", "Parks", "Roads"],
+    [Application { name: "Mail", contract: 0, converter: 0 }],
+    [Contract { name: "Old mail", cost_per_quarter: 100, earliest_end: 0, term: 4, users: [] }],
+    [Converter { name: "Gateway", cost_per_quarter: 7, links: [] }],
+  )
+  programme.add_move(Move { office: 0, application: 0, people: 30 })
+  programme.add_move(Move { office: 1, application: 0, people: 21 })
+  programme.add_move(Move { office: 2, application: 0, people: 20 })
+  expect programme.add_link(Link { first: 0, second: 1 })
+  programme
 }
 
 test "the total is the contracts and the converters" {
@@ -50,5 +40,5 @@ test "anyone overfills a wave that has no trainers" {
 test "the first plan fills the waves in order" { expect three_offices().first_plan() == [0, 1, 0] }
 
 test "the first plan puts what fits nowhere in the last wave" {
-  expect Programme { ..three_offices(), places: [25, 25, 25] }.first_plan() == [2, 0, 1]
+  expect three_offices([25, 25, 25]).first_plan() == [2, 0, 1]
 }

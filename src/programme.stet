@@ -1,6 +1,6 @@
 // The facts that every plan starts from: the offices, their applications, and what has to be paid.
 import ./contracts { Contract }
-import ./converters { Converter }
+import ./converters { Converter, Link }
 import ./quarter { Quarter }
 import ./units { MoveId, People, Plan, Wave }
 
@@ -13,15 +13,109 @@ pub data Move { office: Size, application: Size, people: People }
 // How many people the trainers can take in each wave.
 pub type Places = List<People> where it.size >= 1, "must have at least one wave"
 
-pub data Programme {
-  first_wave: Quarter,
-  places: Places,
-  offices: List<Text>,
-  applications: List<Application>,
+pub type Programme {
+  pub readonly first_wave: Quarter,
+  pub readonly places: Places,
+  pub readonly offices: List<Text>,
+  pub readonly applications: List<Application>,
   // An office's moves are next to each other.
-  moves: List<Move>,
-  contracts: List<Contract>,
-  converters: List<Converter>,
+  pub readonly moves: List<Move> = [],
+  pub readonly contracts: List<Contract>,
+  pub readonly converters: List<Converter>,
+}
+  // A saved plan can name every wave, and can tell any two moves apart by their names.
+  claim @first_wave + @places.size - 1 <= quarter.latest
+  claim are_distinct(@offices)
+  claim are_distinct(@applications.map(application => application.name))
+  claim every later in 0..@moves.size {
+    every earlier in 0..later { not @moves[earlier].is_same_as(@moves[later]) }
+  }
+
+  // Every position is in its list.
+  claim every application in @applications { application.is_within(@contracts, @converters) }
+  claim every move in @moves {
+    move.office < @offices.size and move.application < @applications.size
+  }
+
+  // A contract's users are just the moves of its applications, once each.
+  claim every id, contract in @contracts {
+    (every user in contract.users { @uses_contract(user, id) })
+      and (every move in 0..@moves.size {
+        if @uses_contract(move, id) { contract.users.has(move) }
+      })
+      and every at in 1..contract.users.size { contract.users[at - 1] < contract.users[at] }
+  }
+
+  // A link joins two moves of one application, and belongs to that application's converter.
+  claim every id, converter in @converters {
+    every link in converter.links {
+      @uses_converter(link.first, id)
+        and @uses_converter(link.second, id)
+        and @moves[link.first].application == @moves[link.second].application
+    }
+  }
+
+pub spec fn are_distinct(names: [Text]) -> Bool {
+  every later in 0..names.size {
+    every earlier in 0..later { names[earlier] != names[later] }
+  }
+}
+
+pub spec fn Move.is_same_as(self, other: Move) -> Bool {
+  @office == other.office and @application == other.application
+}
+
+pub spec fn Application.is_within(self, contracts: [Contract], converters: [Converter]) -> Bool {
+  @contract < contracts.size and if @converter is some(id) { id < converters.size }
+}
+
+pub spec fn Programme.uses_contract(self, move: Int, id: Int) -> Bool {
+  @moves.get(move) is some(found)
+    and @applications.get(found.application) is some(used)
+    and used.contract == id
+}
+
+pub spec fn Programme.uses_converter(self, move: Int, id: Int) -> Bool {
+  @moves.get(move) is some(found)
+    and @applications.get(found.application) is some(used)
+    and used.converter is some(own)
+    and own == id
+}
+
+// Returns a programme that has no moves or links yet.
+pub fn Programme.new(
+  first_wave: Quarter,
+  take places: Places,
+  take offices: List<Text>,
+  take applications: List<Application>,
+  take contracts: List<Contract>,
+  take converters: List<Converter>,
+) -> Programme {
+  proved require first_wave + places.size - 1 <= quarter.latest
+  proved require are_distinct(offices)
+  proved require are_distinct(applications.map(application => application.name))
+  proved require every application in applications { application.is_within(contracts, converters) }
+  proved require every contract in contracts { contract.users.is_empty() }
+  proved require every converter in converters { converter.links.is_empty() }
+
+  Programme { first_wave, places, offices, applications, contracts, converters }
+}
+
+pub fn Programme.add_move(edit self, move: Move) {
+  require move.office < @offices.size, move.application < @applications.size
+  proved require every earlier in @moves { not earlier.is_same_as(move) }
+
+  @contracts[@applications[move.application].contract].users.push(@moves.size)
+  @moves.push(move)
+}
+
+// Returns false if the application has no converter.
+pub fn Programme.add_link(edit self, link: Link) -> Bool {
+  require @moves[link.first].application == @moves[link.second].application
+
+  converter = @application_of(link.first).converter else return false
+  @converters[converter].links.push(link)
+  true
 }
 
 pub fn Programme.wave_count(self) -> Size { @places.size }

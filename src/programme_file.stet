@@ -2,7 +2,7 @@
 import json { Json }
 import ./contracts { Contract, Term }
 import ./converters { Converter, Link }
-import ./programme { Application, Move, Places, Programme }
+import ./programme { Application, Move, Places, Programme, are_distinct }
 import ./quarter { Quarter }
 import ./units { Money, MoveId, People }
 
@@ -31,7 +31,15 @@ data File is Json {
 // The position of each name in one of the file's lists.
 type Names { kind: Text, positions: Map<Text, Size> }
 
-fn Names.new(kind: Str, names: [Name]) -> Names {
+// Whether each of these names leads to its position, and no other name leads anywhere.
+spec fn Names.lists(self, names: [Text]) -> Bool {
+  (every at, name in names { @positions.get(name) is some(found) and found == at })
+    and every name, at in @positions { at < names.size and names[at] == name }
+}
+
+fn Names.new(kind: Str, names: [Text]) -> Names {
+  claim if succeeds { result.lists(names) and are_distinct(names) }
+
   var positions = Map<Text, Size>()
   for position, name in names {
     if positions.has(name) {
@@ -55,21 +63,23 @@ pub fn read(contents: [u8]) -> Programme {
     fail Mistake { message: "the waves go past the year 9999, so a plan couldn't be saved" }
   }
 
-  var programme = Programme {
+  office_names: List<Text> = file.offices.map(entry => entry.name)
+  listed = read_applications(file)
+  applications = Names("application", listed.map(application => application.name))
+  offices = Names("office", office_names)
+  var programme = Programme(
     first_wave,
-    places: file.trainer_places,
-    offices: file.offices.map(office => office.name),
-    applications: read_applications(file),
-    moves: [],
-    contracts: file.contracts.map(entry => read_contract(entry, first_wave)),
-    converters: file.converters.map(entry => {
+    file.trainer_places,
+    office_names,
+    listed,
+    file.contracts.map(entry => read_contract(entry, first_wave)),
+    file.converters.map(entry => {
       Converter { name: entry.name, cost_per_quarter: entry.cost_per_quarter, links: [] }
     }),
-  }
+  )
 
-  applications = Names("application", file.applications.map(entry => entry.name))
   add_moves(edit programme, file.offices, applications)
-  add_links(edit programme, file, applications)
+  add_links(edit programme, file.links, offices, applications)
   if programme.moves.is_empty() {
     fail Mistake { message: "no office has an application to move" }
   }
@@ -96,32 +106,51 @@ fn read_contract(entry: ContractEntry, first_wave: Quarter) -> Contract {
 }
 
 fn read_applications(file: File) -> List<Application> {
+  claim if succeeds {
+    every application in result {
+      application.contract < file.contracts.size
+        and if application.converter is some(id) { id < file.converters.size }
+    }
+  }
+
   contracts = Names("contract", file.contracts.map(entry => entry.name))
   converters = Names("converter", file.converters.map(entry => entry.name))
-  file.applications.map(entry => Application {
-    name: entry.name,
-    contract: contracts.find(entry.contract),
-    converter: if entry.converter is some(name) { converters.find(name) } else { none },
-  })
+  var applications = List<Application>()
+  for entry in file.applications {
+    applications.push(Application {
+      name: entry.name,
+      contract: contracts.find(entry.contract),
+      converter: if entry.converter is some(name) { converters.find(name) } else { none },
+    })
+  }
+
+  applications
 }
 
 fn add_moves(edit programme: Programme, offices: [OfficeEntry], applications: Names) {
+  proved require programme.moves.is_empty()
+  proved require applications.lists(programme.applications.map(application => application.name))
+
   for office, entry in offices {
+    invariant every move in programme.moves { move.office < office }
+
     for name, people in entry.people {
-      application = applications.find(name)
-      contract = programme.applications[application].contract
-      programme.contracts[contract].users.push(programme.moves.size)
-      programme.moves.push(Move { office, application, people })
+      invariant every move in programme.moves {
+        move.office < office
+          or (move.office == office
+            and not _rest.has(programme.applications[move.application].name))
+      }
+
+      programme.add_move(Move { office, application: applications.find(name), people })
     }
   }
 }
 
-fn add_links(edit programme: Programme, file: File, applications: Names) {
-  offices = Names("office", file.offices.map(entry => entry.name))
+fn add_links(edit programme: Programme, links: [LinkEntry], offices: Names, applications: Names) {
   var moves = Map<(Size, Size), MoveId>()
   for id, move in programme.moves { moves[(move.office, move.application)] = id }
 
-  for entry in file.links {
+  for entry in links {
     (first_name, second_name) = entry.offices
     (first, second) = (offices.find(first_name), offices.find(second_name))
     if first == second {
@@ -135,9 +164,9 @@ fn add_links(edit programme: Programme, file: File, applications: Names) {
         moves.get((first, application)),
         moves.get((second, application)),
       ) else fail Mistake { message: "{intro}, but they don't both use it" }
-      converter = programme.applications[application].converter
-        else fail Mistake { message: "{intro}, but it has no converter" }
-      programme.converters[converter].links.push(Link { first: first_move, second: second_move })
+      if not programme.add_link(Link { first: first_move, second: second_move }) {
+        fail Mistake { message: "{intro}, but it has no converter" }
+      }
     }
   }
 }
