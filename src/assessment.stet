@@ -40,11 +40,23 @@ fn bookings(moves: [Move], plan: Plan, wave_count: Size) -> List<Int> {
 pub fn assess(programme: Programme, plan: Plan) -> Assessment {
   require plan.size == programme.moves.size
 
+  // Each wave's bookings are the people of its moves, and nobody is left out or counted twice.
+  claim result.booked.size == programme.places.size
+  claim every wave, booked in result.booked {
+    booked == people_in(wave, programme.moves, plan, plan.size)
+  }
+
+  claim result.booked.sum() == programme.moves.sum(move => Int(move.people))
+
   // A wave is listed as overfilled exactly when it has more people than places.
   claim every wave in 0..programme.places.size {
     result.overfilled.has(wave)
       == (people_in(wave, programme.moves, plan, plan.size) > programme.places[wave])
   }
+
+  // The screens count that list and join its neighbors, so it has each wave once, in order.
+  claim every wave in result.overfilled { wave < programme.places.size }
+  claim every at in 1..result.overfilled.size { result.overfilled[at - 1] < result.overfilled[at] }
 
   // Each contract and each converter has one charge, which follows its rule.
   claim result.contracts.size == programme.contracts.size
@@ -56,6 +68,26 @@ pub fn assess(programme: Programme, plan: Plan) -> Assessment {
   claim result.converters.size == programme.converters.size
   claim every id, converter in programme.converters {
     converter.is_charged(plan, programme.places.size, result.converters[id])
+  }
+
+  // No office loses its old software before it has moved.
+  claim every move, wave in plan {
+    every id, charge in result.contracts {
+      if programme.uses_contract(move, id) { wave <= charge.end }
+    }
+  }
+
+  // No two linked offices are left on different software without their application's converter.
+  claim every converter in programme.converters {
+    every link in converter.links {
+      every wave: Int {
+        if link.differs(plan, wave) {
+          programme.application_of(link.first).converter is some(id)
+            and 0 <= wave < result.converters[id].runs.size
+            and result.converters[id].runs[wave]
+        }
+      }
+    }
   }
 
   // The total is those charges and nothing else.
@@ -87,4 +119,18 @@ pub fn assess(programme: Programme, plan: Plan) -> Assessment {
 
 pub fn Assessment.is_straggler(self, programme: Programme, move: MoveId) -> Bool {
   @contracts[programme.application_of(move).contract].stragglers.has(move)
+}
+
+// The * mark is on just the moves that come after their own contract's missed end.
+pub proof fn marks_just_the_late_moves(programme: Programme, plan: Plan, move: MoveId) {
+  require plan.size == programme.moves.size, move < plan.size
+
+  claim if assess(programme, plan) returns assessed {
+    every id, charge in assessed.contracts {
+      if programme.uses_contract(move, id) {
+        assessed.is_straggler(programme, move)
+          == (charge.missed_end is some(missed) and plan[move] > missed)
+      }
+    }
+  }
 }

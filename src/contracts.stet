@@ -96,3 +96,25 @@ pub fn Contract.charge(self, plan: Plan) -> Charge {
 
   Charge { end, cost: (end + 1) * @cost_per_quarter, missed_end, stragglers }
 }
+
+// What the planner is told about stragglers is true. `tried` is the charge under any `other` plan.
+pub proof fn Contract.stragglers_decide_the_end(
+  self,
+  plan: Plan,
+  now: Charge,
+  other: Plan,
+  tried: Charge,
+) {
+  require @is_charged(plan, now), @names_stragglers(plan, now), @is_charged(other, tried)
+
+  // It can't end on the date that it missed unless each straggler moves earlier.
+  claim if now.missed_end is some(missed) and tried.end <= missed {
+    every late in now.stragglers { other[late] < plan[late] }
+  }
+
+  // If they all move by then, nobody else has to.
+  spec others_stay = every user in @users { now.stragglers.has(user) or other[user] == plan[user] }
+  claim if now.missed_end is some(missed) and others_stay {
+    if every late in now.stragglers { other[late] <= missed } { tried.end <= missed }
+  }
+}
