@@ -23,6 +23,25 @@ spec fn people_in(wave: Int, moves: [Move], plan: Plan, count: Int) -> Int {
   people_in(wave, moves, plan, count - 1) + people
 }
 
+// Each contract and each converter has one charge, which follows its rule.
+pub spec fn Assessment.has_charges_of(self, programme: Programme, plan: Plan) -> Bool {
+  @contracts.size == programme.contracts.size
+    and @converters.size == programme.converters.size
+    and (every id, contract in programme.contracts {
+      contract.is_charged(plan, @contracts[id]) and contract.names_stragglers(plan, @contracts[id])
+    })
+    and every id, converter in programme.converters {
+      converter.is_charged(plan, programme.places.size, @converters[id])
+    }
+}
+
+// The total is those charges and nothing else.
+pub spec fn Assessment.adds_up(self) -> Bool {
+  @contract_cost == @contracts.sum(charge => charge.cost)
+    and @converter_cost == @converters.sum(charge => charge.cost)
+    and @total == @contract_cost + @converter_cost
+}
+
 fn bookings(moves: [Move], plan: Plan, wave_count: Size) -> List<Int> {
   require plan.size == moves.size
   claim result.size == wave_count
@@ -58,17 +77,8 @@ pub fn assess(programme: Programme, plan: Plan) -> Assessment {
   claim every wave in result.overfilled { wave < programme.places.size }
   claim every at in 1..result.overfilled.size { result.overfilled[at - 1] < result.overfilled[at] }
 
-  // Each contract and each converter has one charge, which follows its rule.
-  claim result.contracts.size == programme.contracts.size
-  claim every id, contract in programme.contracts {
-    contract.is_charged(plan, result.contracts[id])
-      and contract.names_stragglers(plan, result.contracts[id])
-  }
-
-  claim result.converters.size == programme.converters.size
-  claim every id, converter in programme.converters {
-    converter.is_charged(plan, programme.places.size, result.converters[id])
-  }
+  claim result.has_charges_of(programme, plan)
+  claim result.adds_up()
 
   // No office loses its old software before it has moved.
   claim every move, wave in plan {
@@ -89,11 +99,6 @@ pub fn assess(programme: Programme, plan: Plan) -> Assessment {
       }
     }
   }
-
-  // The total is those charges and nothing else.
-  claim result.contract_cost == result.contracts.sum(charge => charge.cost)
-  claim result.converter_cost == result.converters.sum(charge => charge.cost)
-  claim result.total == result.contract_cost + result.converter_cost
 
   wave_count = programme.wave_count()
   booked = bookings(programme.moves, plan, wave_count)

@@ -1,5 +1,9 @@
 // The plan that's being worked on, with what follows from it and the way back to earlier ones.
+part proofs/board
+
 import ./assessment { Assessment, assess }
+import ./contracts { Contract }
+import ./converters { Converter }
 import ./programme { Programme }
 import ./units { MoveId, Plan, Wave }
 
@@ -16,6 +20,7 @@ pub type Board {
   // The costs and the marks are never left over from an earlier plan.
   claim @current.plan.size == @programme.moves.size
   claim @assessment == assess(@programme.value, @current.plan)
+  claim @assessment.has_charges_of(@programme.value, @current.plan) and @assessment.adds_up()
 
 pub fn Board.new(take programme: Programme, take current: NamedPlan) -> Board {
   assessment = assess(programme, current.plan)
@@ -52,8 +57,17 @@ pub fn Board.move_to(edit self, moves: [MoveId], wave: Wave) {
 // How much the total would rise if one move were in another wave. Only its own contract and
 // converter can change, so this leaves out the others.
 pub fn Board.cost_of_moving(self, move: MoveId, wave: Wave) -> Int {
+  // It's the change that assessing the whole plan again would find.
+  claim if assess(@programme.value, @current.plan.with_item_at(move, wave)) returns moved {
+    result == moved.total - @assessment.total
+  }
+
   var plan = copy @current.plan
   plan[move] = wave
+  proof if assess(@programme.value, plan) returns moved {
+    only_its_own_charges_change(@programme.value, @current.plan, @assessment, move, wave, moved)
+  }
+
   application = @programme.application_of(move)
   contract = application.contract
   change = @programme.contracts[contract].charge(plan).cost - @assessment.contracts[contract].cost
