@@ -17,8 +17,12 @@ pub type Board {
   past: List<Frozen<NamedPlan>> = [],
   undone: List<Frozen<NamedPlan>> = [],
 }
+  // Every move is always in some wave.
+  claim @programme.fits(@current.plan)
+  claim every earlier in @past { @programme.fits(earlier.plan) }
+  claim every later in @undone { @programme.fits(later.plan) }
+
   // The costs and the marks are never left over from an earlier plan.
-  claim @current.plan.size == @programme.moves.size
   claim @assessment == assess(@programme.value, @current.plan)
   claim @assessment.has_charges_of(@programme.value, @current.plan) and @assessment.adds_up()
 

@@ -82,6 +82,11 @@ pub spec fn Programme.uses_converter(self, move: Int, id: Int) -> Bool {
     and own == id
 }
 
+// Whether the plan puts each move in one of the waves.
+pub spec fn Programme.fits(self, plan: Plan) -> Bool {
+  plan.size == @moves.size and every wave in plan { wave < @places.size }
+}
+
 // Returns a programme that has no moves or links yet.
 pub fn Programme.new(
   first_wave: Quarter,
@@ -146,7 +151,7 @@ pub fn Programme.moves_of(self, office: Size) -> List<MoveId> {
 // Returns a plan to start from. Each move goes in the first wave that has room for it, or in the
 // last wave if none has.
 pub fn Programme.first_plan(self) -> Plan {
-  claim result.size == @moves.size and every wave in result { wave < @places.size }
+  claim @fits(result)
 
   var room: List<People> = copy @places, plan: Plan = []
   for move in @moves {

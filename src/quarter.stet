@@ -28,3 +28,10 @@ pub fn name(quarter: Quarter) -> Text { "{year(quarter)}-{short_name(quarter)}" 
 pub fn first_day(quarter: Quarter) -> Text { "{first_days[quarter % 4]} {year(quarter)}" }
 
 pub fn last_day(quarter: Quarter) -> Text { "{last_days[quarter % 4]} {year(quarter)}" }
+
+// A saved plan goes by these names.
+pub proof fn reads_back(quarter: Quarter) {
+  require quarter <= latest
+
+  claim parse(name(quarter)) == quarter
+}

@@ -2,8 +2,8 @@
 // the planner has edited the programme.
 import json { Json }
 import ./board { NamedPlan }
-import ./programme { Programme }
-import ./quarter
+import ./programme { Move, Programme }
+import ./quarter { Quarter }
 import ./units { Plan }
 
 // `offices` has the quarter of each application of each office.
@@ -14,9 +14,33 @@ pub StoredPlan is Json { is_saved = true }
 // `adjusted` is the number of moves that the stored plan had in none of the programme's waves.
 pub data Restored { named: NamedPlan, adjusted: Size }
 
+// The quarter that's written under the names of this move's office and application.
+pub spec fn entry_for(
+  move: Move,
+  programme: Programme,
+  offices: Map<Text, Map<Text, Text>>,
+) -> Quarter? {
+  applications = try offices.get(try programme.offices.get(move.office))
+  quarter.parse(try applications.get((try programme.applications.get(move.application)).name))
+}
+
 pub fn StoredPlan.new(programme: Programme, named: NamedPlan) -> StoredPlan {
+  proved require programme.fits(named.plan)
+
+  claim result.name == named.name
+  claim every id, move in programme.moves {
+    entry_for(move, programme, result.offices) is some(when)
+      and when == programme.first_wave + named.plan[id]
+  }
+
   var offices = Map<Text, Map<Text, Text>>()
   for move, wave in named.plan {
+    invariant every id in 0..move {
+      entry_for(programme.moves[id], programme, offices) is some(when)
+        and when == programme.first_wave + named.plan[id]
+    }
+
+    proof quarter.reads_back(programme.first_wave + wave)
     edit applications = offices.get_or_insert(programme.office_name(move), Map())
     applications[programme.application_of(move).name] = programme.wave_name(wave)
   }
@@ -24,10 +48,25 @@ pub fn StoredPlan.new(programme: Programme, named: NamedPlan) -> StoredPlan {
   StoredPlan { name: named.name, offices }
 }
 
+pub spec fn StoredPlan.is_in_a_wave(self, move: Move, programme: Programme) -> Bool {
+  entry_for(move, programme, @offices) is some(when)
+    and 0 <= when - programme.first_wave < programme.places.size
+}
+
 // A move that's outside the waves goes in the nearest one, and one that's missing in the last.
 pub fn StoredPlan.restore(self, programme: Programme) -> Restored {
-  claim result.named.plan.size == programme.moves.size
-  claim every wave in result.named.plan { wave < programme.places.size }
+  claim result.named.name == @name and programme.fits(result.named.plan)
+
+  // A move keeps its calendar quarter, or comes as close to it as the waves allow.
+  claim every id, move in programme.moves {
+    result.named.plan[id] == match entry_for(move, programme, @offices) {
+      some(when) => min(max(when - programme.first_wave, 0), programme.places.size - 1)
+      none => programme.places.size - 1
+    }
+  }
+
+  // The planner is told of just the moves that didn't keep it.
+  claim result.adjusted == programme.moves.count(move => not @is_in_a_wave(move, programme))
 
   var plan: Plan = [], adjusted: Size = 0
   for move in 0..programme.moves.size {
@@ -45,6 +84,13 @@ pub fn StoredPlan.restore(self, programme: Programme) -> Restored {
   Restored { named: NamedPlan { name: @name, plan }, adjusted }
 }
 
-fn StoredPlan.quarter_of(self, office: Str, application: Str) -> quarter.Quarter? {
+fn StoredPlan.quarter_of(self, office: Str, application: Str) -> Quarter? {
   quarter.parse(try (try @offices.get(office)).get(application))
+}
+
+// If the programme hasn't been edited, a plan comes back just as it was.
+pub proof fn comes_back(programme: Programme, named: NamedPlan) {
+  require programme.fits(named.plan)
+
+  claim StoredPlan(programme, named).restore(programme) == Restored { named, adjusted: 0 }
 }
