@@ -49,9 +49,9 @@ pub fn read_draft(folder: Path) -> StoredPlan? { read_saved<StoredPlan>(folder, 
 
 pub fn save_draft(folder: Path, draft: StoredPlan) {
   claim never uses files except [save]
-  claim before save(_, name, _) { name == "draft.json" }
+  claim before save(_, name, text) { name == "draft.json" and text == file_text(draft) }
 
-  save(folder, "draft.json", json.encode(draft))
+  save(folder, "draft.json", file_text(draft))
 }
 
 pub fn read_plans(folder: Path) -> List<StoredPlan> {
@@ -61,11 +61,13 @@ pub fn read_plans(folder: Path) -> List<StoredPlan> {
 
 pub fn save_plans(folder: Path, take plans: List<StoredPlan>) {
   claim never uses files except [save]
-  claim if succeeds {
-    any save(_, name, _) returned _ { name == "plans.json" }
+  claim before save(_, name, text) {
+    name == "plans.json" and text == file_text(PlansFile { plans: old plans })
   }
 
-  save(folder, "plans.json", json.encode(PlansFile { plans }))
+  claim if succeeds { save returned _ }
+
+  save(folder, "plans.json", file_text(PlansFile { plans }))
 }
 
 pub fn save_timetables(folder: Path, timetables: [Timetable]) {
@@ -89,14 +91,20 @@ fn read_saved<T: Json + Owned>(folder: Path, name: Str) -> T? {
   json.decode_saved<T>(contents) catch e { fail Problem { message: "{name} is damaged: {e}" } }
 }
 
-fn save(folder: Path, name: Str, encoded: Str) {
+fn save(folder: Path, name: Str, text: Str) {
   // The file is replaced whole or not at all, and it's on the disk before anyone is told so.
   claim never uses files except [io.save]
   claim if succeeds {
-    any io.save(_, _, durable) returned _ { durable }
+    any io.save(_, written, durable) returned _ { written == text and durable }
   }
 
-  io.save("{folder}/{name}", json.pretty(encoded) + "\n") catch e {
-    fail Problem { message: "can't save {e}" }
-  }
+  io.save("{folder}/{name}", text) catch e { fail Problem { message: "can't save {e}" } }
+}
+
+fn file_text<T: Json>(value: T) -> Text { json.pretty(json.encode(value)) + "\n" }
+
+// Whatever their names hold, the draft and the plans are read from their text as they were.
+pub proof fn files_read_back(draft: StoredPlan, plans: List<StoredPlan>) {
+  claim json.decode_saved<StoredPlan>(file_text(draft)) == draft
+  claim json.decode_saved<PlansFile>(file_text(PlansFile { plans })).plans == plans
 }
