@@ -1,9 +1,9 @@
 // Writes small programmes as files, and compares the program's answers with those of a model that
 // lives through the quarters one at a time. The model calls nothing of the program's.
-import ./assessment
+import ./board { Board, NamedPlan }
 import ./programme_file
 
-const wave_count = 6
+pub const wave_count = 6
 
 type Slot = Int where 0 <= it < wave_count
 type Office = Int where 0 <= it < 4
@@ -12,85 +12,131 @@ type Pick = Int where 0 <= it < 2
 type Head = Int where 0 <= it <= 5
 type Offset = Int where -8 <= it <= 9
 type Length = Int where 1 <= it <= 5
+type Season = Int where 0 <= it < 4
+type Order = Int where 0 <= it < orders.size
 
-data Lease { cost: u8, earliest_end: Offset, term: Length }
-data Software { contract: Pick, converter: Pick }
-data Use { people: Head, wave: Slot }
-data Exchange { first: Office, second: Office, app: App }
+// The orders in which an office may list its applications.
+const orders = [[0, 1, 2], [0, 2, 1], [1, 0, 2], [1, 2, 0], [2, 0, 1], [2, 1, 0]]
 
-data World {
+// The wave in which each office moves each application, if it has it.
+pub type Waves = [[Slot; 3]; 4]
+
+pub data Lease { cost: u8, earliest_end: Offset, term: Length }
+pub data Software { contract: Pick, converter: Pick? }
+pub data Staff { people: [Head; 3], lacks: List<App>, order: Order }
+pub data Exchange { first: Office, second: Office, apps: List<App> }
+
+pub data World {
+  first_season: Season,
   places: [Head; wave_count],
   leases: [Lease; 2],
   converter_costs: [u8; 2],
   software: [Software; 3],
-  used: [[Use; 3]; 4],
+  staff: [Staff; 4],
   exchanges: List<Exchange>,
+  waves: Waves,
 }
 
-// The first wave is 2030-Q2.
-fn quarter_text(offset: Int) -> Text {
-  count = 2030 * 4 + 1 + offset
+// The last office lacks nothing, since a programme with nothing to move is refused.
+fn World.has(self, office: Int, app: Int) -> Bool {
+  office == 3 or not @staff[office].lacks.has(App(app))
+}
+
+// The office's applications, in the order in which the file lists them.
+pub fn World.apps_of(self, office: Int) -> List<Int> {
+  orders[@staff[office].order].filter(app => @has(office, app))
+}
+
+// Each move as (office, application), in the order in which the file lists them.
+pub fn World.moves(self) -> List<(Int, Int)> {
+  [0, 1, 2, 3].flat_map(office => @apps_of(office).map(app => (office, app)))
+}
+
+// The exchanges, without what a file is refused for: a link from an office to itself, or by an
+// application that one of them lacks or that has no converter.
+pub fn World.links(self) -> List<Exchange> {
+  @exchanges.filter(link => link.first != link.second).map(link => Exchange {
+    ..link,
+    apps: link.apps.filter(app => {
+      @has(link.first, app) and @has(link.second, app) and @software[app].converter is not none
+    }),
+  })
+}
+
+// The first wave is in 2030.
+pub fn World.quarter_text(self, offset: Int) -> Text {
+  count = 2030 * 4 + @first_season + offset
   "{count / 4}-Q{count % 4 + 1}"
 }
 
 fn items(count: Size, item: fn(Size) -> Text) -> Text { List.filled_by(count, item).join(",") }
 
-fn World.file(self) -> Text {
+pub fn World.file(self) -> Text {
   contracts = items(2, id => """
     \{"name": "k{id}", "cost_per_quarter": {@leases[id].cost}, "term_quarters": {@leases[id].term},
-    "earliest_end": "{quarter_text(@leases[id].earliest_end)}"}
+    "earliest_end": "{@quarter_text(@leases[id].earliest_end)}"}
     """)
   converters =
     items(2, id => "\{\"name\": \"c{id}\", \"cost_per_quarter\": {@converter_costs[id]}}")
-  applications = items(3, id => """
-    \{"name": "a{id}", "contract": "k{@software[id].contract}", "converter": "c{@software[id].converter}"}
-    """)
+  applications = items(3, id => {
+    converter = if @software[id].converter is some(pick) {
+      ", \"converter\": \"c{pick}\""
+    } else {
+      ""
+    }
+
+    "\{\"name\": \"a{id}\", \"contract\": \"k{@software[id].contract}\"{converter}}"
+  })
+
   offices = items(4, id => {
-    people = items(3, app => "\"a{app}\": {@used[id][app].people}")
+    people = @apps_of(id).map(app => "\"a{app}\": {@staff[id].people[app]}").join(",")
     "\{\"name\": \"o{id}\", \"people\": \{{people}}}"
   })
 
-  // An office always agrees with itself, and a file can't link it to itself.
-  links = @exchanges.filter(link => link.first != link.second).map(link => """
-    \{"offices": ["o{link.first}", "o{link.second}"], "applications": ["a{link.app}"]}
-    """)
+  links = @links().map(link => {
+    apps = link.apps.map(app => "\"a{app}\"").join(",")
+    "\{\"offices\": [\"o{link.first}\", \"o{link.second}\"], \"applications\": [{apps}]}"
+  })
 
   """
-    \{"first_wave": "{quarter_text(0)}", "trainer_places": [{items(wave_count, wave => "{@places[wave]}")}],
+    \{"first_wave": "{@quarter_text(0)}", "trainer_places": [{items(wave_count, wave => "{@places[wave]}")}],
     "contracts": [{contracts}], "converters": [{converters}], "applications": [{applications}],
     "offices": [{offices}], "links": [{links.join(",")}]}
     """
 }
 
-data History {
+pub data History {
   total: Int = 0,
   ends: [Int?; 2] = [none, none],
-  // Who was still there the last time that each contract renewed, as (office, application).
+  // The last time that each contract renewed, and who was still there, as (office, application).
+  renewals: [Int?; 2] = [none, none],
   stragglers: [List<(Int, Int)>; 2] = [[], []],
   runs: [List<Bool>; 2] = [[], []],
+  booked: List<Int> = [],
   overfilled: List<Int> = [],
 }
 
-fn World.live_through(self) -> History {
+pub fn World.live_through(self) -> History {
   var history = History {}, has_moved = [[false; 3]; 4]
   var next_chance = [Int(@leases[0].earliest_end), Int(@leases[1].earliest_end)]
+  links = @links()
   for now in 0..20 {
     var trained = 0
-    for office in 0..4 {
-      for app in 0..3 {
-        if @used[office][app].wave != now { continue }
-        has_moved[office][app] = true
-        trained += @used[office][app].people
-      }
+    for (office, app) in @moves() {
+      if @waves[office][app] != now { continue }
+      has_moved[office][app] = true
+      trained += @staff[office].people[app]
     }
 
+    if now < wave_count { history.booked.push(trained) }
     if now < wave_count and trained > @places[now] { history.overfilled.push(now) }
 
     for id in 0..2 {
-      is_needed = @exchanges.any(
-        link => @software[link.app].converter == id
-          and has_moved[link.first][link.app] != has_moved[link.second][link.app]
-      )
+      is_needed = links.any(link => link.apps.any(app => {
+        @software[app].converter == Pick(id)
+          and has_moved[link.first][app] != has_moved[link.second][app]
+      }))
+
       if is_needed { history.total += @converter_costs[id] }
       if now < wave_count { history.runs[id].push(is_needed) }
     }
@@ -101,44 +147,62 @@ fn World.live_through(self) -> History {
       while next_chance[id] < now { next_chance[id] += lease.term }
       if next_chance[id] > now { continue }
 
-      left = @users_left(id, has_moved)
-      if left.is_empty() { history.ends[id] = now } else { history.stragglers[id] = left }
+      left = @moves()
+        .filter(((office, app)) => { @software[app].contract == id and not has_moved[office][app] })
+
+      if left.is_empty() {
+        history.ends[id] = now
+      } else {
+        (history.renewals[id], history.stragglers[id]) = (now, left)
+      }
     }
   }
 
   history
 }
 
-fn World.users_left(self, contract: Int, has_moved: [[Bool; 3]; 4]) -> List<(Int, Int)> {
-  var left = List<(Int, Int)>()
-  for office in 0..4 {
-    for app in 0..3 {
-      if @software[app].contract == contract and not has_moved[office][app] {
-        left.push((office, app))
-      }
-    }
-  }
+pub fn History.is_straggler(self, office: Int, app: Int) -> Bool {
+  @stragglers.any(left => left.has((office, app)))
+}
 
-  left
+// How much the total would rise if the office moved this application in another wave.
+pub fn World.cost_of_moving(self, office: Int, app: Int, wave: Int) -> Int {
+  var moved = copy self
+  moved.waves[office][app] = Slot(wave)
+  moved.live_through().total - @live_through().total
+}
+
+// The program's board for this world. It's what the model is compared with.
+pub fn board_of(world: World) -> Board {
+  plan: List<Size> = world.moves().map(((office, app)) => Size(world.waves[office][app]))
+  Board(programme_file.read(world.file()), NamedPlan { name: "Draft", plan })
 }
 
 test "the charges and the marks match a model" (world: World) {
-  programme = programme_file.read(world.file())
-  plan: List<Size> =
-    programme.moves.map(move => Size(world.used[move.office][move.application].wave))
-  assessed = assessment.assess(programme, plan)
+  board = board_of(world)
+  (programme, assessed) = (board.programme.value, board.assessment)
   history = world.live_through()
 
-  expect programme.moves.size == 12
+  expect programme.moves.map(move => (Int(move.office), Int(move.application))) == world.moves()
   expect assessed.total == history.total
+  expect assessed.booked == history.booked
   expect assessed.overfilled.map(wave => Int(wave)) == history.overfilled
   for id in 0..2 {
     expect history.ends[id] == Int(assessed.contracts[id].end)
+    expect history.renewals[id] == assessed.contracts[id].missed_end.map(wave => Int(wave))
     expect history.runs[id] == assessed.converters[id].runs
   }
 
-  for id, move in programme.moves {
-    expected = history.stragglers.any(left => left.has((move.office, move.application)))
-    expect assessed.is_straggler(programme, id) == expected
+  for id, (office, app) in world.moves() {
+    expect assessed.is_straggler(programme, id) == history.is_straggler(office, app)
+  }
+}
+
+test "the cost of every possible move matches the model" (world: World) {
+  board = board_of(world)
+  for id, (office, app) in world.moves() {
+    for wave in 0..wave_count {
+      expect board.cost_of_moving(id, wave) == world.cost_of_moving(office, app, wave)
+    }
   }
 }
