@@ -69,6 +69,19 @@ pub fn World.quarter_text(self, offset: Int) -> Text {
   "{count / 4}-Q{count % 4 + 1}"
 }
 
+const months = ["Jan", "Feb", "Mar", "Apr", "May", "Jun", "Jul", "Aug", "Sep", "Oct", "Nov", "Dec"]
+const days_in_month = [31, 28, 31, 30, 31, 30, 31, 31, 30, 31, 30, 31]
+
+pub fn World.first_day(self, offset: Int) -> Text {
+  month = 3 * (@first_season + offset)
+  "1 {months[month % 12]} {2030 + month / 12}"
+}
+
+pub fn World.last_day(self, offset: Int) -> Text {
+  month = 3 * (@first_season + offset) + 2
+  "{days_in_month[month % 12]} {months[month % 12]} {2030 + month / 12}"
+}
+
 fn items(count: Size, item: fn(Size) -> Text) -> Text { List.filled_by(count, item).join(",") }
 
 pub fn World.file(self) -> Text {

@@ -1,4 +1,5 @@
 import ./board { NamedPlan }
+import ./model { History, World, board_of, wave_count }
 import ./programme_file
 
 fn board_for(contents: [u8]) -> Board {
@@ -52,4 +53,85 @@ test "a name can't choose another folder, or another office's file" {
 test "a name can't put control characters in a timetable" {
   board = board_for(programme_file.sample.replace("Treasury", `Trea\u001b\nsury`))
   expect lines(board, "Steady", 0)[0] == "Timetable for Trea\u{fffd}\u{fffd}sury"
+}
+
+fn expected_moves(world: World, history: History, office: Int) -> List<Text> {
+  var found = List<Text>()
+  for now in 0..wave_count {
+    for app in world.apps_of(office) {
+      if world.waves[office][app] != now { continue }
+      count = world.staff[office].people[app]
+      noun = if count == 1 { "person" } else { "people" }
+      found.push("{world.first_day(now)}  a{app}, {count} {noun} to train")
+      if history.booked[now] > world.places[now] {
+        load = "{history.booked[now]} booked, room for {world.places[now]}"
+        found.push("  ! {world.quarter_text(now)} is overfilled: {load}")
+      }
+    }
+  }
+
+  found
+}
+
+fn expected_converters(world: World, office: Int) -> List<Text> {
+  var found = Set<(Int, Text)>()
+  for link in world.links() {
+    if link.first != office and link.second != office { continue }
+    other = link.first + link.second - office
+    for app in link.apps {
+      differing = List.filled_by(wave_count, now => Int(now)).filter(now => {
+        (world.waves[office][app] <= now) != (world.waves[other][app] <= now)
+      })
+
+      (some(first), some(last)) = (differing.first(), differing.last()) else continue
+      converter = world.software[app].converter else panic("it's linked")
+      days = "{world.first_day(first)} to {world.last_day(last)}"
+      found.add((first, "{days}  c{converter}, for a{app} with o{other}"))
+    }
+  }
+
+  found.keys().sorted().map(((_, line)) => line)
+}
+
+fn expected_contracts(world: World, history: History, office: Int) -> List<Text> {
+  var found = List<Text>()
+  for id in 0..2 {
+    apps = world.apps_of(office).filter(app => world.software[app].contract == id)
+    if apps.is_empty() { continue }
+    found.push("k{id} ends on {world.last_day(history.ends[id] else panic("it has ended"))}")
+    for app in apps.sorted_by(each_app => world.waves[office][each_app]) {
+      if not history.is_straggler(office, app) { continue }
+      renewal = history.renewals[id] else panic("it has a straggler")
+      found.push("  * This office's a{app} keeps it past {world.last_day(renewal)}")
+    }
+  }
+
+  found
+}
+
+fn indented(body: [Text]) -> Text {
+  if body.is_empty() { "  None" } else { "  " + body.join("\n  ") }
+}
+
+test "every date and every mark in every timetable matches the model" (world: World) {
+  history = world.live_through()
+  timetables = for_every_office(board_of(world), "Steady")
+  expect timetables.map(timetable => timetable.file_name)
+    == ["o0.txt", "o1.txt", "o2.txt", "o3.txt"]
+  for office, timetable in timetables {
+    expect timetable.text == """
+      Timetable for o{office}
+      Plan: Steady
+
+      Moves to the new software
+      {indented(expected_moves(world, history, office))}
+
+      Temporary converters
+      {indented(expected_converters(world, office))}
+
+      Old contracts
+      {indented(expected_contracts(world, history, office))}
+
+      """
+  }
 }
