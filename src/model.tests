@@ -118,8 +118,20 @@ pub fn World.file(self) -> Text {
     """
 }
 
+// The plan as the program would save it.
+pub fn World.stored_plan(self, name: Str) -> Text {
+  offices = items(4, id => {
+    waves = @apps_of(id).map(app => "\"a{app}\": \"{@quarter_text(@waves[id][app])}\"").join(",")
+    "\"o{id}\": \{{waves}}"
+  })
+
+  "\{\"name\": \"{name}\", \"offices\": \{{offices}}}"
+}
+
 pub data History {
   total: Int = 0,
+  contract_costs: [Int; 2] = [0, 0],
+  converter_costs: [Int; 2] = [0, 0],
   ends: [Int?; 2] = [none, none],
   // The last time that each contract renewed, and who was still there, as (office, application).
   renewals: [Int?; 2] = [none, none],
@@ -150,13 +162,13 @@ pub fn World.live_through(self) -> History {
           and has_moved[link.first][app] != has_moved[link.second][app]
       }))
 
-      if is_needed { history.total += @converter_costs[id] }
+      if is_needed { history.converter_costs[id] += @converter_costs[id] }
       if now < wave_count { history.runs[id].push(is_needed) }
     }
 
     for id, lease in @leases {
       if history.ends[id] is not none { continue }
-      history.total += lease.cost
+      history.contract_costs[id] += lease.cost
       while next_chance[id] < now { next_chance[id] += lease.term }
       if next_chance[id] > now { continue }
 
@@ -171,6 +183,7 @@ pub fn World.live_through(self) -> History {
     }
   }
 
+  history.total = history.contract_costs.sum() + history.converter_costs.sum()
   history
 }
 

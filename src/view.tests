@@ -5,7 +5,7 @@ import ./programme_file
 
 const left = "\x1b[D"
 const right = "\x1b[C"
-const down = "\x1b[B"
+pub const down = "\x1b[B"
 
 fn disk_with_sample() -> FakeDisk {
   var disk = FakeDisk.new()
@@ -16,7 +16,7 @@ fn disk_with_sample() -> FakeDisk {
 with Fs, Disk, FileInfo, FileControl = disk_with_sample()
 
 // Returns the text on the screen after these keys are typed.
-fn type_into(edit app: App, keys: Str, size: (Int, Int) = (80, 24)) -> Text {
+pub fn type_into(edit app: App, keys: Str, size: (Int, Int) = (80, 24)) -> Text {
   var session = ui.Session.new(size)
   session.send_keys(keys, uses_alt: false)
   session.render((edit provider) => with ui.View = edit provider { show(edit app) }).text()
@@ -28,7 +28,7 @@ fn screen_after(keys: Str, size: (Int, Int) = (80, 24)) -> Text {
 }
 
 // Returns the first line that starts with this text, with single spaces between its words.
-fn line(screen: Str, start: Str) -> Text {
+pub fn line(screen: Str, start: Str) -> Text {
   lines = screen.lines().map(each_line => each_line.words().list().join(" "))
   lines.first_where(each_line => each_line.starts_with(start)) else panic("no {start} in {screen}")
 }
@@ -179,6 +179,16 @@ test "saved plans are compared, cheapest first, with the overfilled ones marked"
   expect line(screen, "Steady") == "Steady 5,109,000 same none"
   expect screen.contains("╭ Rushed") and screen.contains("! Overfilled: 2027-Q4")
   expect line(screen, "│ Mail gateway") == "│ Mail gateway runs 6 quarters 108,000 -18,000 │"
+}
+
+test "the comparison marks an overfilled plan on a terminal of any width, whatever its name" {
+  name = each("A", "界".repeat(60))
+  var app = App.open("state")
+  _ = type_into(edit app, "{right}s{name}\r{left}")
+  for columns in 10..100 {
+    screen = type_into(edit app, "4", (columns, 24))
+    expect screen.lines().count(each_line => each_line.starts_with("!")) == 1
+  }
 }
 
 test "Enter opens a saved plan, but asks first if that would lose the draft" {

@@ -1,0 +1,159 @@
+// Opens folders that the model has written, and compares what the screens show with its answers.
+import system { FakeDisk }
+import ./app { App, Screen }
+import ./model { History, Waves, World, wave_count }
+import ./view { down, line, type_into }
+
+// Every wave and every row fits on a terminal of this size, and a cell is this wide.
+const roomy = (120, 50)
+const cell_width = 9
+
+type Rivals = List<Waves> where 1 <= it.size <= 3
+
+with Fs, Disk, FileInfo, FileControl = FakeDisk.new()
+
+// The world's plan is the draft, and the rivals are saved as p0, p1 and so on.
+fn open(world: World, rivals: [Waves] = []) -> App {
+  plans =
+    List.filled_by(rivals.size, at => World { ..world, waves: rivals[at] }.stored_plan("p{at}"))
+  Fs.files["state/programme.json"] = world.file().into_bytes()
+  Fs.files["state/draft.json"] = world.stored_plan("Draft").into_bytes()
+  Fs.files["state/plans.json"] = "\{\"plans\": [{plans.join(",")}]}".into_bytes()
+  App.open("state")
+}
+
+fn cells(cell: fn(Int) -> Text) -> Text { List.filled_by(wave_count, wave => cell(wave)).join(" ") }
+
+fn mark(history: History, wave: Int) -> Str {
+  if history.overfilled.has(wave) { "!" } else { "" }
+}
+
+fn signed(change: Int, digits: Str) -> Text {
+  if change == 0 { "same" } else if change > 0 { "+{digits}" } else { "-{digits}" }
+}
+
+fn difference(change: Int) -> Text { signed(change, change.abs().with_commas()) }
+
+// Names the waves, and leaves out those that have a neighbor on both sides.
+fn spans(world: World, waves: [Int]) -> Text {
+  var text = ""
+  for wave in waves {
+    if not waves.has(wave - 1) {
+      text += "{if text.is_empty() { "" } else { ", " }}{world.quarter_text(wave)}"
+    } else if not waves.has(wave + 1) {
+      text += " to {world.quarter_text(wave)}"
+    }
+  }
+
+  text
+}
+
+test "every screen has the model's total and overfilled waves" (world: World) {
+  history = world.live_through()
+  (contracts, converters) = (history.contract_costs.sum(), history.converter_costs.sum())
+  parts = "contracts {contracts.with_commas()} + converters {converters.with_commas()}"
+  count = history.overfilled.size
+  banner: Text = if count == 0 {
+    "Every wave is within the trainers' capacity."
+  } else {
+    "! {count.with_noun("wave", "waves")} overfilled: {spans(world, history.overfilled)}"
+  }
+
+  var app = open(world)
+  for screen in Screen.all {
+    lines = type_into(edit app, "{screen.key}").lines().map(each_line => "{each_line.trim()}")
+    expect lines[1] == "Draft (draft)  Total {history.total.with_commas()} = {parts}"
+    expect lines[2] == banner
+  }
+}
+
+test "the board has the model's bookings, marks and costs of moving" (world: World, pick: u8) {
+  history = world.live_through()
+  selected = Int(pick) % world.moves().size
+  var app = open(world)
+  screen = type_into(edit app, down.repeat(selected), roomy)
+
+  expect line(screen, "Wave")
+    == "Wave {cells(wave => mark(history, wave) + world.quarter_text(wave)[2..].replace("-", ""))}"
+  expect line(screen, "Trainers") == "Trainers' places {cells(wave => "{world.places[wave]}")}"
+  expect line(screen, "People")
+    == "People booked {cells(wave => "{mark(history, wave)}{history.booked[wave]}")}"
+
+  for (office, application) in world.moves() {
+    wave = world.waves[office][application]
+    star = if history.is_straggler(office, application) { "*" } else { "" }
+    cell = "{mark(history, wave)}{star}{world.staff[office].people[application]}"
+    (before, after) =
+      ("─".repeat(cell_width * wave), "·".repeat(cell_width * (wave_count - 1 - wave)))
+    label = "o{office} a{application}"
+    expect line(screen, label) == "{label} {before} {cell}{after}".replace("  ", " ")
+  }
+
+  (office, application) = world.moves()[selected]
+  costs = cells(wave => {
+    if wave == world.waves[office][application] { return "here" }
+    change = world.cost_of_moving(office, application, wave)
+    signed(change, "{change.abs()}")
+  })
+
+  expect line(screen, "Cost of") == "Cost of moving it {costs}"
+}
+
+test "the contracts and the converters are listed with the model's charges" (world: World) {
+  history = world.live_through()
+  var app = open(world)
+  contracts = type_into(edit app, "2", roomy)
+  converters = type_into(edit app, "3", roomy)
+  for id, lease in world.leases {
+    end = world.last_day(history.ends[id] else panic("it has ended"))
+    (stragglers, cost) = (history.stragglers[id].size, history.contract_costs[id].with_commas())
+    expect line(contracts, "k{id}") == "k{id} {lease.cost} {end} {stragglers} {cost}"
+  }
+
+  for id, price in world.converter_costs {
+    (quarters, cost) =
+      (history.runs[id].count(runs => runs), history.converter_costs[id].with_commas())
+    expect line(converters, "c{id}") == "c{id} {price} {quarters} {cost}"
+  }
+}
+
+test "the comparison ranks the plans, and marks each one's own overfilled waves" (
+  world: World,
+  rivals: Rivals,
+) {
+  on_board = world.live_through()
+  histories = rivals.map(waves => World { ..world, waves }.live_through())
+  ranked = List.filled_by(rivals.size, at => at).sorted_by(at => (histories[at].total, at))
+
+  var app = open(world, rivals)
+  for rank, at in ranked {
+    history = histories[at]
+    count = history.overfilled.size
+    label: Text = if count > 0 { "! p{at}" } else { "p{at}" }
+    totals = "{history.total.with_commas()} {difference(history.total - on_board.total)}"
+    waves: Text = if count > 0 { count.with_noun("wave", "waves") } else { "none" }
+
+    screen = type_into(edit app, if rank == 0 { "4" } else { down }, roomy)
+    expect screen.lines()[4 + rank].words().list().join(" ") == "{label} {totals} {waves}"
+    expect screen.contains("╭ p{at} ")
+    if count > 0 {
+      expect line(screen, "│ !") == "│ ! Overfilled: {spans(world, history.overfilled)} │"
+    } else {
+      expect not screen.contains("! Overfilled")
+    }
+
+    for id in 0..2 {
+      end = world.last_day(history.ends[id] else panic("it has ended"))
+      cost = history.contract_costs[id]
+      change = difference(cost - on_board.contract_costs[id])
+      expect line(screen, "│ k{id}") == "│ k{id} ends {end} {cost.with_commas()} {change} │"
+    }
+
+    for id in 0..2 {
+      quarters = history.runs[id].count(runs => runs).with_noun("quarter", "quarters")
+      cost = history.converter_costs[id]
+      change = difference(cost - on_board.converter_costs[id])
+      expect line(screen, "│ c{id}") == "│ c{id} runs {quarters} {cost.with_commas()} {change} │"
+    }
+  }
+}
