@@ -31,6 +31,11 @@ pub fn Board.new(take programme: Programme, take current: NamedPlan) -> Board {
   Board { programme: Frozen.of(programme), current, assessment }
 }
 
+// Every plan that undo and redo can reach, the oldest first.
+spec fn Board.history(self) -> [NamedPlan] {
+  @past.map(earlier => earlier.value) + [@current] + @undone.map(later => later.value).reversed()
+}
+
 fn Board.show(edit self, take next: NamedPlan) {
   @assessment = assess(@programme.value, next.plan)
   @current = next
@@ -38,6 +43,13 @@ fn Board.show(edit self, take next: NamedPlan) {
 
 // Replaces the plan, in a way that can be undone.
 pub fn Board.open(edit self, take next: NamedPlan) {
+  claim @current == old next
+  claim if old next == old @current {
+    identical(self, old self)
+  } else {
+    @history() == (old self).history()[..=(old @past).size] + [old next]
+  }
+
   if next == @current { return }
   @past.push(Frozen.of(@current))
   @undone.clear()
@@ -82,6 +94,10 @@ pub fn Board.cost_of_moving(self, move: MoveId, wave: Wave) -> Int {
 
 // Returns false if there's nothing to undo.
 pub fn Board.undo(edit self) -> Bool {
+  // It goes one step back, and forgets nothing.
+  claim result == ((old @past).size > 0)
+  claim @history() == (old self).history() and @past.size == (old @past).size - Int(result)
+
   earlier = @past.pop() else return false
   @undone.push(Frozen.of(@current))
   @show(earlier.into_owned())
@@ -90,6 +106,9 @@ pub fn Board.undo(edit self) -> Bool {
 
 // Returns false if there's nothing to redo.
 pub fn Board.redo(edit self) -> Bool {
+  claim result == ((old @undone).size > 0)
+  claim @history() == (old self).history() and @past.size == (old @past).size + Int(result)
+
   later = @undone.pop() else return false
   @past.push(Frozen.of(@current))
   @show(later.into_owned())
