@@ -56,6 +56,42 @@ test "costs that could overflow a total are refused" {
   expect mistake_after(each("90000", "18000"), "90000000000000000") == "no mistake"
 }
 
+// Two linked offices, whose contract and converter each cost this much in a quarter.
+fn priced(cost: Int, wave_count: Size, earliest_end: Quarter, term: Term) -> Programme? {
+  places = List.filled(wave_count, "1").join(",")
+  contents = """
+    \{"first_wave": "2030-Q1", "trainer_places": [{places}],
+    "contracts": [\{"name": "Old", "cost_per_quarter": {cost}, "term_quarters": {term},
+      "earliest_end": "{quarter.name(earliest_end)}"}],
+    "converters": [\{"name": "Gate", "cost_per_quarter": {cost}}],
+    "applications": [\{"name": "Mail", "contract": "Old", "converter": "Gate"}],
+    "offices": [\{"name": "A", "people": \{"Mail": 1}}, \{"name": "B", "people": \{"Mail": 1}}],
+    "links": [\{"offices": ["A", "B"], "applications": ["Mail"]}]}
+    """
+  read(contents) catch _ { none }
+}
+
+test "the dearest plan of the dearest programme that's accepted can be added up" {
+  wave_count = each(1, 2, 40)
+  earliest_end = each(0, 2030 * 4, 2030 * 4 + 38, quarter.latest)
+  term = Term(each(1, 7, 65_535))
+
+  var accepted = 0, refused = Int.max_value()
+  while refused - accepted > 1 {
+    cost = accepted + (refused - accepted) / 2
+    if priced(cost, wave_count, earliest_end, term) is none {
+      refused = cost
+    } else {
+      accepted = cost
+    }
+  }
+
+  programme = priced(accepted, wave_count, earliest_end, term) else panic("it was accepted")
+  assessed = assessment.assess(programme, [0, wave_count - 1])
+  expect accepted > 1_000_000_000_000
+  expect assessed.total == accepted * (assessed.contracts[0].end + wave_count)
+}
+
 test "there has to be something to plan" {
   empty =
     `{"first_wave":"2027-Q1","trainer_places":[1],"contracts":[],"applications":[],"offices":[]}`
