@@ -172,6 +172,11 @@ pub fn App.confirm(edit self) {
 }
 
 pub fn App.ask_to_open(edit self, at: Size) {
+  // A plan that isn't saved stays on the board until the planner has answered.
+  claim if every saved in @shelf.plans { saved.plan != (old @board).current.plan } {
+    identical(@board, old @board) and @question == :leave_draft_for(at)
+  }
+
   is_kept = @shelf.plans.any(saved => saved.plan == @board.current.plan)
   if is_kept { @open_saved(at) } else { @question = :leave_draft_for(at) }
 }

@@ -146,3 +146,14 @@ test "a power cut during any write leaves the plans and the draft as they were, 
   Disk.restart(each(0..10))
   expect_both_intact(App.open("state"))
 }
+
+// A save can fail after it has replaced the file, so going back to the old draft isn't enough.
+test "a move that's undone after its save failed doesn't come back" {
+  save_three_plans()
+  var app = App.open("state")
+  app.shift_selected(1)
+  simulate(() => app.save_draft())
+  app.undo()
+  app.save_draft()
+  expect app.save_problem is none and App.open("state").selected_wave() == 0
+}
