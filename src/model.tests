@@ -8,7 +8,7 @@ pub const wave_count = 6
 type Slot = Int where 0 <= it < wave_count
 type Office = Int where 0 <= it < 4
 type App = Int where 0 <= it < 3
-type Pick = Int where 0 <= it < 2
+pub type Pick = Int where 0 <= it < 2
 type Head = Int where 0 <= it <= 5
 type Offset = Int where -8 <= it <= 9
 type Length = Int where 1 <= it <= 5

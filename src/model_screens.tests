@@ -1,7 +1,7 @@
 // Opens folders that the model has written, and compares what the screens show with its answers.
 import system { FakeDisk }
 import ./app { App, Screen }
-import ./model { History, Waves, World, wave_count }
+import ./model { History, Pick, Waves, World, wave_count }
 import ./view { down, line, type_into }
 
 // Every wave and every row fits on a terminal of this size, and a cell is this wide.
@@ -23,6 +23,8 @@ fn open(world: World, rivals: [Waves] = []) -> App {
 }
 
 fn cells(cell: fn(Int) -> Text) -> Text { List.filled_by(wave_count, wave => cell(wave)).join(" ") }
+
+fn short_name(world: World, wave: Int) -> Text { world.quarter_text(wave)[2..].replace("-", "") }
 
 fn mark(history: History, wave: Int) -> Str {
   if history.overfilled.has(wave) { "!" } else { "" }
@@ -74,7 +76,7 @@ test "the board has the model's bookings, marks and costs of moving" (world: Wor
   screen = type_into(edit app, down.repeat(selected), roomy)
 
   expect line(screen, "Wave")
-    == "Wave {cells(wave => mark(history, wave) + world.quarter_text(wave)[2..].replace("-", ""))}"
+    == "Wave {cells(wave => mark(history, wave) + short_name(world, wave))}"
   expect line(screen, "Trainers") == "Trainers' places {cells(wave => "{world.places[wave]}")}"
   expect line(screen, "People")
     == "People booked {cells(wave => "{mark(history, wave)}{history.booked[wave]}")}"
@@ -114,6 +116,45 @@ test "the contracts and the converters are listed with the model's charges" (wor
     (quarters, cost) =
       (history.runs[id].count(runs => runs), history.converter_costs[id].with_commas())
     expect line(converters, "c{id}") == "c{id} {price} {quarters} {cost}"
+  }
+}
+
+test "the board's bars cover just the quarters that the model pays for" (world: World) {
+  history = world.live_through()
+  var app = open(world)
+  screen = type_into(edit app, "", roomy)
+  for id in 0..2 {
+    end = history.ends[id] else panic("it has ended")
+    paid = "━".repeat(cell_width * wave_count)
+    bar = if end < wave_count { "━".repeat(cell_width * (end + 1) - 3) + "end" } else { paid }
+    expect line(screen, "k{id}") == "k{id} {short_name(world, end)} {bar}"
+
+    quarters = history.runs[id].count(runs => runs).with_noun("qtr", "qtrs")
+    bars = history.runs[id].map(runs => (if runs { "═" } else { " " }).repeat(cell_width)).join("")
+    expect screen.lines()
+      .any(row => row.starts_with("c{id}") and row.trim().ends_with("{quarters} {bars}".trim()))
+  }
+}
+
+test "a contract's screen names the model's stragglers, and what they cost" (
+  world: World,
+  id: Pick,
+) {
+  history = world.live_through()
+  var app = open(world)
+  screen = type_into(edit app, "2{down.repeat(id)}", roomy)
+  expect screen.count(" / ") == history.stragglers[id].size
+  (some(end), some(renewal)) = (history.ends[id], history.renewals[id]) else {
+    expect screen.contains("nobody is holding it up")
+    return
+  }
+
+  saving = ((end - renewal) * world.leases[id].cost).with_commas()
+  expect screen.contains("Ending it on {world.last_day(renewal)} would save {saving}.")
+  expect screen.contains("have to move by {world.quarter_text(renewal)}:")
+  for (office, application) in history.stragglers[id] {
+    when = world.quarter_text(world.waves[office][application])
+    expect screen.contains("{when}  o{office} / a{application},")
   }
 }
 
