@@ -40,14 +40,6 @@ proof fn only_its_own_charges_change(
   } by {
     same_links_same_cost(converter, plan, now.converters[id], other, moved.converters[id])
   }
-
-  sums_differ_at(now.contracts, moved.contracts, own, charge => charge.cost)
-  sums_differ_at(
-    now.converters,
-    moved.converters,
-    application.converter else 0,
-    charge => charge.cost,
-  )
 }
 
 proof fn same_users_same_cost(
@@ -79,16 +71,4 @@ proof fn same_links_same_cost(
   }
 
   claim tried.runs == now.runs and tried.cost == now.cost
-}
-
-proof fn sums_differ_at<T: Exact>(before: [T], after: [T], at: Int, cost: fn(T) -> Int) {
-  require before.size == after.size
-  require every id in 0..before.size { id == at or cost(before[id]) == cost(after[id]) }
-
-  claim after.sum(cost) - before.sum(cost)
-    == if 0 <= at < before.size { cost(after[at]) - cost(before[at]) } else { 0 }
-
-  if before.size > 0 {
-    sums_differ_at(before[..before.size - 1], after[..after.size - 1], at, cost)
-  }
 }
