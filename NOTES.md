@@ -36,6 +36,8 @@
 - Saving under a blank name uses the plan's present name. Names are compared exactly.
 - Opening a saved plan asks first if the board's plan isn't saved, and can be undone. Replacing or
   deleting a saved plan can't be.
+- If another program adds or changes a plan in plans.json while the board is open, saving or deleting
+  a plan is refused until the board has been started again.
 - The draft is saved within half a second of a change, and at exit. If that fails, the screen says
   so and it's tried again, and if it still fails at exit, the exit code is 1.
 - The program won't start on a folder that another board has open, or whose files are damaged. A

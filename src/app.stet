@@ -29,6 +29,8 @@ pub type App {
   pub readonly save_problem: Text? = none,
   // It always has what plans.json was last known to have.
   pub readonly shelf: Shelf,
+  // The lists whose saves have failed since then. The file may hold any of them instead.
+  failed_shelves: List<Shelf> = [],
   pub screen: Screen = :board,
   pub selected: MoveId = 0,
   pub selected_contract: Size = 0,
@@ -212,6 +214,10 @@ fn App.save_as(edit self, name: Str) {
   @notice = "Saved \"{name}\"."
 }
 
+fn App.knows(self, stored: StoredPlan) -> Bool {
+  @shelf.has(stored) or @failed_shelves.any(failed => failed.has(stored))
+}
+
 // Whether the latest save of the plans succeeded, and wrote just those that are on the shelf.
 spec fn App.has_written_shelf(self) -> Bool {
   last folder.save_plans(_, written) returned _ and @shelf.holds(written)
@@ -222,15 +228,31 @@ fn App.replace_shelf(edit self, take next: Shelf) -> Bool {
   claim if result {
     identical(@shelf, old next) and @has_written_shelf()
   } else {
-    identical(@shelf, old @shelf) and folder.save_plans failed _
+    identical(@shelf, old @shelf) and not folder.save_plans returned _
   }
 
-  folder.save_plans(@path, next.plans.map(saved => saved.stored)) catch problem {
+  // It doesn't write over a plan that this board has neither read nor tried to write.
+  claim before folder.save_plans(_, _) {
+    last folder.read_plans(_) returned found and every stored in found { (old self).knows(stored) }
+  }
+
+  found = folder.read_plans(@path) catch problem {
     @notice = "Failed: {problem.message}"
     return false
   }
 
-  @shelf = next
+  if not found.all(stored => @knows(stored)) {
+    @notice = "Failed: plans.json was changed by another program. Start the board again."
+    return false
+  }
+
+  folder.save_plans(@path, next.plans.map(saved => saved.stored)) catch problem {
+    @notice = "Failed: {problem.message}"
+    @failed_shelves.push(next)
+    return false
+  }
+
+  (@shelf, @failed_shelves) = (next, [])
   true
 }
 

@@ -157,3 +157,12 @@ test "a move that's undone after its save failed doesn't come back" {
   app.save_draft()
   expect app.save_problem is none and App.open("state").selected_wave() == 0
 }
+
+test "what a failed save left in the file doesn't stop the next one" {
+  save_three_plans()
+  var app = App.open("state")
+  app.shift_selected(1)
+  simulate(() => for name in ["Replaced", "New"] { app.save_as(name) })
+  app.save_as("Later")
+  expect app.notice == `Saved "Later".` and plans_of(App.open("state")) == plans_of(app)
+}

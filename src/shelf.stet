@@ -62,6 +62,8 @@ pub fn Shelf.find(self, name: Str) -> Size? {
   @plans.find_where(saved => saved.stored.name == name)
 }
 
+pub fn Shelf.has(self, stored: StoredPlan) -> Bool { @plans.any(saved => saved.stored == stored) }
+
 // Adds the plan, or replaces the one that has its name.
 pub fn Shelf.put(edit self, take saved: SavedPlan) {
   // It takes the place of its namesake, or else goes last.

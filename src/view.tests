@@ -156,6 +156,17 @@ test "a plan that can't be saved isn't said to be" {
   expect screen.contains("Failed: can't save") and screen.contains("First plan (draft)")
 }
 
+// A synced folder, or a backup that's put back, can do this despite the lock.
+test "a plan that another program has put in the file is never overwritten" {
+  var app = App.open("state")
+  _ = type_into(edit app, "sA\r")
+  ours = Fs.files["state/plans.json"]
+  theirs = each(ours.replace(`"A"`, `"B"`), ours.replace("2027-Q3", "2028-Q3"), copy "notes".bytes)
+  Fs.files["state/plans.json"] = theirs
+  expect type_into(edit app, each("sC\r", "sA\ry", "4dy")).contains("Failed: plans.json")
+  expect Fs.files["state/plans.json"] == theirs
+}
+
 test "a slip in the programme doesn't spoil a saved plan" {
   _ = screen_after("sA\r")
   before = folder.read_plans("state")[0]
