@@ -58,22 +58,49 @@ Edit programme.json in the folder, and start the board again.
 
 ## What's proved, and what's tested
 Proved, for every plan of a programme that has been read:
-- A contract ends on the first permitted date on which all of its users have left, and is charged
-  for each quarter from the first wave until then.
-- Its stragglers are exactly the users who leave after the permitted date before that one.
-- A converter is charged for exactly the quarters in which some linked offices differ, once each.
-- A wave counts as overfilled exactly when it has more people than places.
-- The total is one charge for each contract and each converter. The board's charges, total and list
-  of overfilled waves are always those of its present plan.
-- Adding a plan to the list of saved ones leaves those with other names as they were. The comparison
-  ranks all of them, cheapest first.
+- **Contracts.** A contract's users are just the moves of its applications. It ends on the first
+  permitted date on which all of them have left, and is charged for each quarter from the first wave
+  until then. So no office loses its old software before it has moved.
+- **Stragglers.** The moves that count as stragglers are exactly the users who leave after the
+  permitted date before that one. The contract can't end on that date unless each of them moves
+  earlier, and it ends by then if they all move in time and the rest stay where they are.
+- **Converters.** Each of the programme's links belongs to its application's converter, which is
+  charged for exactly the quarters in which some linked offices differ, once each.
+- **Waves.** A wave's bookings are the people of its moves, and everyone is booked once. A wave
+  counts as overfilled exactly when it has more people than places.
+- **Totals.** The total is one charge for each contract and each converter. The cost of a move is
+  exactly what it would add to that total.
+- **The board.** Every move is always in some wave, and the charges, total and overfilled waves are
+  always those of the present plan. Undo and redo go one step, and forget no plan.
 
-Only tested:
-- Reading programme.json, which includes finding each contract's users and each converter's links.
-  The charges are compared with a separate model on generated files.
-- What the screens and the timetables show, including the `!` marks and the cost of moving.
-- Undo, and that a plan is replaced or deleted only after a yes.
-- Writing and reading the saved files, with simulated crashes, disk failures and power cuts.
+Proved of saved plans:
+- No two have the same name, and the comparison ranks all of them, cheapest first.
+- Whenever the list is written, it has every plan that was read or successfully saved before, as it
+  was, unless the planner has pressed `y` to replace or delete that one. Saving under a name writes
+  the board's plan.
+- A plan that's stored comes back as it was, and so does the text of draft.json and plans.json,
+  whatever the names in them. After an edit to the programme, each move keeps its calendar quarter,
+  or goes in the nearest wave, or if it's missing in the last. Those that didn't keep it are counted.
+- Choosing a saved plan to open leaves an unsaved one on the board, and raises a question instead.
+
+Those proofs start once the files have been read, and stop at the numbers that are handed to the
+screens and the text that's handed to the disk. The rest is only tested:
+- That the programme has just what programme.json says: its people, prices, dates and links.
+- What the screens and the timetables show, including the dates and the `!` and `*` marks. The board,
+  the lists of contracts and converters, the comparison and whole timetables are compared with a
+  separate model, on generated programmes of 4 offices, 3 applications and 6 waves. The explanation
+  of a converter, scrolling and small terminals are tested only on the sample.
+- That a question names the plan that it's about, and that it's the selected one.
+- That the draft is saved in time, that a second board is kept out, and that damaged files are
+  refused and left alone.
+- That the files survive simulated crashes, disk failures and power cuts, while a plan is added,
+  replaced or deleted, or the draft is saved.
+- That a programme whose total could overflow is refused.
 - Size: a script drives a state of 1,000 offices, 20 applications and 40 waves.
 
-Indexes and sums are checked as the program runs. It isn't proved that those checks never fail.
+Indexes and sums are checked as the program runs. It isn't proved that those checks never fail, and
+the proofs are about the calls in which they don't.
+
+Before each write of plans.json, the board reads it again, and refuses if it has a plan that came
+from somewhere else. That's checked at each save, so it misses a change that another program makes
+between that read and the write. draft.json is simply replaced.
