@@ -66,6 +66,7 @@ pub fn App.open(path: Path) -> App {
   }
 
   programme = folder.read_programme(path)
+  folder.finish_saves(path)
   draft = if folder.read_draft(path) is some(stored) {
     stored.restore(programme)
   } else {

@@ -166,3 +166,18 @@ test "what a failed save left in the file doesn't stop the next one" {
   app.save_as("Later")
   expect app.notice == `Saved "Later".` and plans_of(App.open("state")) == plans_of(app)
 }
+
+// The crash can come after a file has been renamed into place, but before its folder is synced.
+test "what a board shows as saved when it starts outlasts a power cut" {
+  save_three_plans()
+  simulate(only: [:crash], () => sim.with_crashes(() => {
+    var app = App.open("state")
+    if app.shelf.find("New") is none { app.save_as("New") }
+    app.save_draft()
+  }))
+
+  shown = App.open("state")
+  Disk.restart(each(0..10))
+  reopened = App.open("state")
+  expect plans_of(reopened) == plans_of(shown) and reopened.board.current == shown.board.current
+}

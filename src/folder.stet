@@ -45,6 +45,14 @@ pub fn read_programme(folder: Path) -> Programme {
   }
 }
 
+// A board that crashed may have put a file in place without syncing its name. This finishes that
+// save, so that a power cut can't take back what the next board has shown as saved.
+pub fn finish_saves(folder: Path) {
+  claim never uses files except [io.sync_parent]
+
+  io.sync_parent("{folder}/plans.json") catch e { fail Problem { message: "can't sync {e}" } }
+}
+
 pub fn read_draft(folder: Path) -> StoredPlan? { read_saved<StoredPlan>(folder, "draft.json") }
 
 pub fn save_draft(folder: Path, draft: StoredPlan) {

@@ -22,6 +22,7 @@ claim never uses files except [
   files.read,
   folder.lock,
   folder.add_sample,
+  folder.finish_saves,
   folder.save_draft,
   folder.save_plans,
   folder.save_timetables,
