@@ -75,9 +75,9 @@ Proved, for every plan of a programme that has been read:
 
 Proved of saved plans:
 - No two have the same name, and the comparison ranks all of them, cheapest first.
-- Whenever the list is written, it has every plan that was read or successfully saved before, as it
-  was, unless the planner has pressed `y` to replace or delete that one. Saving under a name writes
-  the board's plan.
+- Whenever the list is written, it has every plan that was read at the start or successfully saved
+  since, as it was, unless the planner has pressed `y` to replace or delete that one. Saving under a
+  name writes the board's plan.
 - A plan that's stored comes back as it was, and so does the text of draft.json and plans.json,
   whatever the names in them. After an edit to the programme, each move keeps its calendar quarter,
   or goes in the nearest wave, or if it's missing in the last. Those that didn't keep it are counted.
