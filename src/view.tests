@@ -150,6 +150,12 @@ test "a saved plan is replaced only after a yes" {
   expect saved_plans() == [("A", "2027-Q3"), ("B", "2027-Q4")]
 }
 
+test "an earlier plan can be saved under a new name, and the later one redone" {
+  var app = App.open("state")
+  _ = type_into(edit app, "{right.repeat(3)}uusEarly\rrrsLate\r")
+  expect saved_plans() == [("Early", "2027-Q4"), ("Late", "2028-Q2")]
+}
+
 test "a plan that can't be saved isn't said to be" {
   Fs.free_bytes = 0
   screen = screen_after("sA\r")
