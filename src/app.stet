@@ -22,7 +22,7 @@ pub type Question = name_to_save | replace(Text) | delete(Size) | leave_draft_fo
 
 pub type App {
   path: Path,
-  pub board: Board,
+  pub readonly board: Board,
   // What the board would show if the program were started again now.
   saved_draft: NamedPlan,
   // Why the draft couldn't be saved, for as long as it can't.
@@ -48,6 +48,11 @@ pub type App {
   // The shelf changes only by way of `replace_shelf`.
   claim every method except [accept_name, confirm, save_as, delete, replace_shelf] {
     identical(@shelf, old @shelf)
+  }
+
+  // Only moving something or opening a plan can put a plan out of reach of undo and redo.
+  claim every method except [shift_selected, gather_office, ask_to_open, open_saved, confirm] {
+    @board.reaches_same_plans(old @board)
   }
 
 // Whether a yes to this question gives up the saved plan that's at this position.
@@ -164,6 +169,9 @@ pub fn App.confirm(edit self) {
   }
 
   claim identical(@shelf, old @shelf) or @has_written_shelf()
+
+  // A yes to replacing or deleting a saved plan costs none of the board's.
+  claim old @question is some(:leave_draft_for(_)) or @board.reaches_same_plans(old @board)
 
   question = @question.take() else return
   match question {

@@ -36,6 +36,12 @@ spec fn Board.history(self) -> [NamedPlan] {
   @past.map(earlier => earlier.value) + [@current] + @undone.map(later => later.value).reversed()
 }
 
+// Whether undo and redo lead to the same plans on both boards, whatever those are named.
+pub spec fn Board.reaches_same_plans(self, other: Board) -> Bool {
+  @history().size == other.history().size
+    and every at, named in @history() { named.plan == other.history()[at].plan }
+}
+
 fn Board.show(edit self, take next: NamedPlan) {
   @assessment = assess(@programme.value, next.plan)
   @current = next
