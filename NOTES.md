@@ -33,7 +33,8 @@
 - Plans go by names and calendar quarters. After an edit to the programme, a move that a plan lacks
   goes in the last wave, and one that's outside the waves in the nearest. The planner is told, and a
   named plan stays as it was in its file until it's replaced.
-- Saving under a blank name uses the plan's present name. Names are compared exactly.
+- Saving under a blank name uses the plan's present name. Names are compared exactly. Saving
+  isn't a step for undo, and leaves what can be undone or redone.
 - Opening a saved plan asks first if the board's plan isn't saved, and can be undone. Replacing or
   deleting a saved plan can't be.
 - If another program adds or changes a plan in plans.json while the board is open, saving or deleting

@@ -219,7 +219,7 @@ fn App.save_as(edit self, name: Str) {
   var next = copy @shelf
   next.put(SavedPlan(programme.value, StoredPlan(programme.value, named)))
   if not @replace_shelf(next) { return }
-  @board.open(named)
+  @board.rename(name)
   @notice = "Saved \"{name}\"."
 }
 

@@ -62,6 +62,14 @@ pub fn Board.open(edit self, take next: NamedPlan) {
   @show(next)
 }
 
+// A new name isn't a step, so whatever could be undone or redone still can.
+pub fn Board.rename(edit self, name: Str) {
+  claim @current == NamedPlan { name, plan: old @current.plan }
+  claim @reaches_same_plans(old self)
+
+  @current.name = name
+}
+
 pub fn Board.move_to(edit self, moves: [MoveId], wave: Wave) {
   require wave < @programme.places.size
 
