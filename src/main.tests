@@ -190,6 +190,25 @@ test "a draft that can't be saved is reported, on the screen and at the end" wit
   })
 }
 
+test "a first plan keeps its timetables' dates when an office is added" with scenarios {
+  with_sample(() => {
+    waves = start()
+    press(waves, "5w", "Wrote 8 timetables")
+    quit(waves)
+    sent = scenarios.read_file("state/timetables/treasury.txt") else panic("it was written")
+    expect sent.contains("1 Jul 2027  Mail")
+
+    added = `"offices": [{"name": "Mint", "people": {"Mail": 300}},`
+    scenarios.write_file(
+      "state/programme.json",
+      programme_file.sample.replace("\"offices\": [\n", added),
+    )
+    again = start()
+    press(again, "5\x1b[B", "Timetable for Treasury")
+    expect screen(again).contains("1 Jul 2027  Mail")
+  })
+}
+
 test "the planner is told when an edited programme changes the draft" with scenarios {
   with_sample(() => {
     waves = start()
