@@ -295,6 +295,32 @@ test "whatever is typed, overfilled waves are marked and saved plans go only at 
   }
 }
 
+// The office that's added comes first and takes a whole wave, and the last wave is a later one.
+fn enlarge_programme() {
+  Fs.files["state/programme.json"] = programme_file.sample
+    .replace("\"offices\": [\n", `"offices": [{"name": "Mint", "people": {"Mail": 400}},`)
+    .replace("600]", "600, 600]")
+}
+
+test "a plan that's been saved or sent out keeps its quarters when the programme grows" (
+  picks: List<u8>,
+) {
+  set_time_limit(120s)
+
+  // The board starts with a first plan, or with a draft that it has to fill in.
+  if each(false, true) {
+    Fs.files["state/draft.json"] = copy `{"name": "Old", "offices": {}}`.bytes
+  }
+
+  var app = App.open("state")
+  _ = type_into(edit app, each("s\r", "sNew\r", "5w"))
+  for pick in picks.first_items(8) { _ = type_into(edit app, all_keys[pick % all_keys.size]) }
+
+  app.save_draft()
+  enlarge_programme()
+  expect App.open("state").board.current.plan[1..] == app.board.current.plan
+}
+
 test "every screen can be drawn on a terminal of any size" (columns: u8, rows: u8) {
   var app = app_with_two_plans()
   for screen in Screen.all {
