@@ -25,6 +25,8 @@
 ## Other rules
 - Every application of every office is always in some wave, so every plan has a total.
 - A new board puts each move, in the file's order, in the first wave that has room, or else the last.
+  It does so afresh at each start, until the planner moves something, saves the plan or writes its
+  timetables.
 - A contract is charged from the first wave, and after the last one if it ends later. One that
   nobody uses ends on its first permitted date from the first wave on.
 - An application has one old contract and one converter for all offices. Linked offices differ when

@@ -30,7 +30,8 @@ The plan on the board is saved in the folder's draft.json as you work. Named pla
 and timetables in timetables/.
 
 ## Describing your own state
-Edit programme.json in the folder, and start the board again.
+Edit programme.json in the folder, and start the board again. The draft keeps its quarters, and
+new moves go in the last wave. To start from a fresh first plan instead, delete draft.json.
 
 ```json
 {

@@ -23,8 +23,8 @@ pub type Question = name_to_save | replace(Text) | delete(Size) | leave_draft_fo
 pub type App {
   path: Path,
   pub readonly board: Board,
-  // What the board would show if the program were started again now.
-  saved_draft: NamedPlan,
+  // What the board would show if the program were started again now, or none after `pin_draft`.
+  saved_draft: NamedPlan?,
   // Why the draft couldn't be saved, for as long as it can't.
   pub readonly save_problem: Text? = none,
   // It always has what plans.json was last known to have.
@@ -96,6 +96,10 @@ pub fn App.open(path: Path) -> App {
 pub fn App.has_draft_to_save(self) -> Bool {
   @board.current != @saved_draft or @save_problem is not none
 }
+
+// Has the draft saved even if nothing was moved. Until then, the waves that the program chose at
+// the start are chosen afresh at the next one, and an edit to the programme can change them.
+fn App.pin_draft(edit self) { @saved_draft = none }
 
 pub fn App.save_draft(edit self) {
   if not @has_draft_to_save() { return }
@@ -220,6 +224,7 @@ fn App.save_as(edit self, name: Str) {
   next.put(SavedPlan(programme.value, StoredPlan(programme.value, named)))
   if not @replace_shelf(next) { return }
   @board.rename(name)
+  @pin_draft()
   @notice = "Saved \"{name}\"."
 }
 
@@ -266,6 +271,7 @@ fn App.replace_shelf(edit self, take next: Shelf) -> Bool {
 }
 
 pub fn App.write_timetables(edit self) {
+  @pin_draft()
   timetables = timetable.for_every_office(@board, @plan_title())
   folder.save_timetables(@path, timetables) catch problem {
     @notice = "Failed, so some timetables may be missing or out of date: {problem.message}"
