@@ -127,6 +127,18 @@ test "details that don't fit can be scrolled" {
   expect screen_after("3  ", (80, 13)).contains("Police and Transport")
 }
 
+test "the end of a comparison can be reached when its last line wraps" {
+  long_name = "Case file bridge from CaseVault to OpenDocket, hosted"
+  Fs.files["state/programme.json"] = programme_file.sample.replace("Case file bridge", long_name)
+  expect screen_after("sA\r4{" ".repeat(20)}", (80, each(20..=26))).contains("325,000")
+}
+
+test "a plan's comparison can be scrolled whatever its name" {
+  name = each("A", "plans")
+  expect not screen_after("s{name}\r4", (80, 16)).contains("Case file bridge")
+  expect screen_after("4 ", (80, 16)).contains("Case file bridge")
+}
+
 // Returns the name of each plan in the file, and the quarter in which it moves the Treasury's mail.
 fn saved_plans() -> List<(Text, Text)> {
   folder.read_plans("state").map(stored => (stored.name, stored.offices["Treasury"]["Mail"]))
