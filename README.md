@@ -19,6 +19,7 @@ keep one alive past a renewal. It compares saved plans, and writes a timetable f
 | `u`, `r` | Undo, redo |
 | `s` | Save the plan under a name |
 | `1` to `5`, Tab | Show the board, the contracts, the converters, the saved plans or the timetables |
+| Space, `b` | Scroll the panel below a list, down or back |
 | Enter, `d` | Open or delete a saved plan, on screen 4 |
 | `w` | Write the timetables, on screen 5 |
 | `?`, `q` | Explain the keys and the marks, quit |
