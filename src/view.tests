@@ -83,6 +83,12 @@ test "the board shows when each contract ends and each converter runs" {
   expect line(screen, "Cost of") == "Cost of moving it here -18k same +18k +18k +18k +18k +18k +18k"
 }
 
+test "a tab in an office's name doesn't put its move under another wave" {
+  Fs.files["state/programme.json"] = programme_file.sample.replace("Treasury", `Treasury\t`)
+  rows = screen_after("").lines().map(row => "{row}")
+  expect rows[6].cut_text("180").0.char_count() + 3 == rows[3].cut_text("27Q3").0.char_count() + 4
+}
+
 test "a short screen shows the selected move's contract and converter" {
   screen = screen_after(down, (80, 16))
   expect screen.contains("DeskWriter suite") and screen.contains("Format converter")
