@@ -1,5 +1,7 @@
 // A Session runs the view with no terminal.
+import json
 import system { FakeDisk }
+import extra/tui
 import ./folder
 import ./programme_file
 
@@ -87,6 +89,26 @@ test "a tab in an office's name doesn't put its move under another wave" {
   Fs.files["state/programme.json"] = programme_file.sample.replace("Treasury", `Treasury\t`)
   rows = screen_after("").lines().map(row => "{row}")
   expect rows[6].cut_text("180").0.char_count() + 3 == rows[3].cut_text("27Q3").0.char_count() + 4
+}
+
+// Generated text seldom has a control character, so `code` supplies those.
+test "whatever is in a name, each row's cells stay under their waves" (text: Text, code: u8) {
+  size = (120, 50)
+  plain = screen_after("", size).lines().map(row => "{row}")
+
+  // Each name's room ends at this column.
+  (renamed, after_name) =
+    each(("Treasury", 21), ("Documents", 43), ("CaseVault hosting", 38), ("Mail gateway", 36))
+  Fs.files["state/programme.json"] =
+    programme_file.sample.replace("\"{renamed}\"", json.encode("{Char(code)}#{text}"))
+
+  for at, row in screen_after("", size).lines() {
+    expected = plain[at]
+    if not expected.contains(renamed) or expected.ends_with(".") { continue }
+    expect tui.display_width(row) == tui.display_width(expected)
+    expect row.char_list().last_items(expected.char_count() - after_name)
+      == expected.char_list()[after_name..]
+  }
 }
 
 test "a short screen shows the selected move's contract and converter" {
