@@ -1,12 +1,11 @@
 // The board: a row for each move, and a column for each wave.
-import unicode
 import extra/term_ui as ui
 import extra/tui { Run, Style }
 import ./app { App }
 import ./board { Board }
 import ./quarter
 import ./styles
-import ./timeline { Timeline, compact }
+import ./timeline { Timeline, compact, fit }
 import ./units { MoveId, Wave }
 import ./wording
 
@@ -67,7 +66,7 @@ fn marked(board: Board, grid: Timeline, wave: Wave, text: Str, style: Style) -> 
 
 fn move_row(board: Board, grid: Timeline, move: MoveId) {
   programme = board.programme
-  office = unicode.fit(programme.office_name(move), grid.label_width / 2 - 1)
+  office = fit(programme.office_name(move), grid.label_width / 2 - 1)
   planned = board.current.plan[move]
   grid.row("{office} {programme.application_of(move).name}", Style {}, wave => {
     if wave < planned { return grid.bar("─", styles.old_software) }

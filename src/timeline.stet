@@ -1,4 +1,5 @@
 // The board's grid: a label on the left of each row, and a cell for each wave that fits.
+import printf
 import unicode
 import extra/term_ui as ui
 import extra/tui { Run, Style }
@@ -25,8 +26,14 @@ pub fn Timeline.new(columns: Int, wave_count: Size, first: Wave, focus: Wave) ->
   Timeline { label_width, cell_width, first: start, end: start + shown }
 }
 
+// Cuts or pads a name to this width. A control character is measured as nothing but drawn as
+// something, so it's replaced first.
+pub fn fit(name: Str, columns: Int) -> Text {
+  unicode.fit(printf.replace_control_chars(name), columns)
+}
+
 pub fn Timeline.row(self, label: Str, style: Style, cell: fn(Wave) -> Run) {
-  var runs: List<Run> = [Run { text: unicode.fit(label, @label_width - 1) + " ", style }]
+  var runs: List<Run> = [Run { text: fit(label, @label_width - 1) + " ", style }]
   for wave in @first..@end { runs.push(cell(wave)) }
   ui.styled_text(runs, wraps: false)
 }
@@ -34,7 +41,7 @@ pub fn Timeline.row(self, label: Str, style: Style, cell: fn(Wave) -> Run) {
 // A label with one text on its left and another on its right.
 pub fn Timeline.split_label(self, left: Str, right: Str) -> Text {
   width = max(@label_width - 2 - unicode.display_width(right), 1)
-  "{unicode.fit(left, width)} {right}"
+  "{fit(left, width)} {right}"
 }
 
 pub fn Timeline.text(self, text: Str, style: Style = Style {}) -> Run {
