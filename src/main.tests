@@ -169,6 +169,17 @@ test "a damaged draft or list of plans is left alone" with scenarios {
   })
 }
 
+test "a draft or a plan with a mistyped quarter is refused, and left alone" with scenarios {
+  plan = `{"name": "A", "offices": {"Treasury": {"Mail": "2027-Q3", "Documents": "2027Q4"}}}`
+  (name, text) = each(("draft.json", "{plan}"), ("plans.json", "\{\"plans\": [{plan}]}"))
+  with_sample(() => {
+    scenarios.write_file("state/{name}", text)
+    expect refusal("state")
+      == "waves: {name} is damaged: \"2027Q4\" isn't a quarter such as 2027-Q3\n"
+    expect scenarios.read_file("state/{name}") == text
+  })
+}
+
 // After a merge by hand, a yes to replacing one of them could otherwise overwrite the other.
 test "a list with two plans of one name is refused, and left alone" with scenarios {
   twins = `{"plans": [{"name": "A", "offices": {}}, {"name": "A", "offices": {"Mint": {}}}]}`
