@@ -53,7 +53,11 @@ pub fn finish_saves(folder: Path) {
   io.sync_parent("{folder}/plans.json") catch e { fail Problem { message: "can't sync {e}" } }
 }
 
-pub fn read_draft(folder: Path) -> StoredPlan? { read_saved<StoredPlan>(folder, "draft.json") }
+pub fn read_draft(folder: Path) -> StoredPlan? {
+  claim if succeeds and result is some(draft) { draft.has_only_quarters() }
+
+  read_saved<StoredPlan>(folder, "draft.json")
+}
 
 pub fn save_draft(folder: Path, draft: StoredPlan) {
   claim never uses files except [save]
@@ -63,6 +67,10 @@ pub fn save_draft(folder: Path, draft: StoredPlan) {
 }
 
 pub fn read_plans(folder: Path) -> List<StoredPlan> {
+  claim if succeeds {
+    every plan in result { plan.has_only_quarters() }
+  }
+
   file = read_saved<PlansFile>(folder, "plans.json") else return []
   file.plans
 }

@@ -24,6 +24,13 @@ pub spec fn entry_for(
   quarter.parse(try applications.get((try programme.applications.get(move.application)).name))
 }
 
+// Whether every entry is a quarter. Then a move that `entry_for` doesn't find is really missing.
+pub spec fn StoredPlan.has_only_quarters(self) -> Bool {
+  every _, applications in @offices {
+    every _, when in applications { quarter.parse(when) is not none }
+  }
+}
+
 pub fn StoredPlan.new(programme: Programme, named: NamedPlan) -> StoredPlan {
   proved require programme.fits(named.plan)
 
