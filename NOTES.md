@@ -44,8 +44,8 @@
 - The draft is saved within half a second of a change, and at exit. If that fails, the screen says
   so and it's tried again, and if it still fails at exit, the exit code is 1.
 - The program won't start on a folder that another board has open, or whose files are damaged. A
-  plans.json with two plans of one name counts as damaged. Nor will it start if the disk reports an
-  error as it syncs the folder.
+  quarter that can't be read counts as damage, and so do two plans of one name. Nor will it start if
+  the disk reports an error as it syncs the folder.
 - It refuses a programme with nothing to move, with waves after the year 9999, or whose total could
   overflow 64 bits.
 - Writing the timetables replaces each office's file. It removes none, so the file of an office that

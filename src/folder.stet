@@ -3,6 +3,7 @@ import io
 import json { Json }
 import ./programme { Programme }
 import ./programme_file
+import ./quarter
 import ./stored_plan { StoredPlan }
 import ./timetable { Timetable }
 
@@ -54,9 +55,11 @@ pub fn finish_saves(folder: Path) {
 }
 
 pub fn read_draft(folder: Path) -> StoredPlan? {
-  claim if succeeds and result is some(draft) { draft.has_only_quarters() }
+  claim if succeeds and result is some(found) { found.has_only_quarters() }
 
-  read_saved<StoredPlan>(folder, "draft.json")
+  draft = try read_saved<StoredPlan>(folder, "draft.json")
+  check_quarters("draft.json", draft)
+  draft
 }
 
 pub fn save_draft(folder: Path, draft: StoredPlan) {
@@ -72,6 +75,8 @@ pub fn read_plans(folder: Path) -> List<StoredPlan> {
   }
 
   file = read_saved<PlansFile>(folder, "plans.json") else return []
+  for plan in file.plans { check_quarters("plans.json", plan) }
+
   file.plans
 }
 
@@ -105,6 +110,18 @@ fn read_saved<T: Json + Owned>(folder: Path, name: Str) -> T? {
   }
 
   json.decode_saved<T>(contents) catch e { fail Problem { message: "{name} is damaged: {e}" } }
+}
+
+fn check_quarters(file_name: Str, plan: StoredPlan) {
+  claim succeeds == plan.has_only_quarters()
+
+  for _, applications in plan.offices {
+    for _, when in applications {
+      if quarter.parse(when) is none {
+        fail Problem { message: "{file_name} is damaged: {quarter.complaint(when)}" }
+      }
+    }
+  }
 }
 
 fn save(folder: Path, name: Str, text: Str) {

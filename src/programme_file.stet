@@ -92,7 +92,7 @@ pub fn read(contents: [u8]) -> Programme {
 }
 
 fn read_quarter(text: Str) -> Quarter {
-  quarter.parse(text) else fail Mistake { message: "\"{text}\" isn't a quarter such as 2027-Q3" }
+  quarter.parse(text) else fail Mistake { message: quarter.complaint(text) }
 }
 
 fn read_contract(entry: ContractEntry, first_wave: Quarter) -> Contract {

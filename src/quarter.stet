@@ -18,6 +18,9 @@ pub fn parse(text: Str) -> Quarter? {
   Quarter.of((try digits.parse_digits(10)) * 4 + number - 1)
 }
 
+// What to say of a text that `parse` can't read.
+pub fn complaint(text: Str) -> Text { "\"{text}\" isn't a quarter such as 2027-Q3" }
+
 pub fn year(quarter: Quarter) -> Text { (quarter / 4).zero_pad(4) }
 
 // The quarter without its year, such as Q3.

@@ -34,7 +34,7 @@ pub spec fn StoredPlan.has_only_quarters(self) -> Bool {
 pub fn StoredPlan.new(programme: Programme, named: NamedPlan) -> StoredPlan {
   proved require programme.fits(named.plan)
 
-  claim result.name == named.name
+  claim result.name == named.name and result.has_only_quarters()
   claim every id, move in programme.moves {
     entry_for(move, programme, result.offices) is some(when)
       and when == programme.first_wave + named.plan[id]
