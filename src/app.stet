@@ -197,6 +197,9 @@ pub fn App.ask_to_open(edit self, at: Size) {
 }
 
 fn App.open_saved(edit self, at: Size) {
+  claim @board.current
+    == NamedPlan { name: @shelf.plans[at].stored.name, plan: @shelf.plans[at].plan }
+
   saved = @shelf.plans[at]
   @board.open(NamedPlan { name: saved.stored.name, plan: saved.plan })
   (@screen, @notice) = (:board, wording.adjusted(saved.adjusted))

@@ -10,6 +10,10 @@ pub data SavedPlan { stored: StoredPlan, plan: Plan, adjusted: Size, assessment:
 
 pub fn SavedPlan.new(programme: Programme, take stored: StoredPlan) -> SavedPlan {
   claim identical(result.stored, old stored)
+
+  // What's compared is the plan that was stored.
+  spec stands_for = (old stored).restore(programme)
+  claim result.plan == stands_for.named.plan and result.adjusted == stands_for.adjusted
   claim result.assessment == assess(programme, result.plan)
 
   restored = stored.restore(programme)
