@@ -10,6 +10,18 @@
   offices one step at a time.
 - **What's in the total?** Old contracts and converters, which are the only charges that the spec
   names. New software and training aren't priced.
+- **Should an old timetable be removed?** After Treasury is renamed Finance, `w` leaves treasury.txt
+  beside finance.txt, with its old dates and no warning, so it could be sent out by mistake. The
+  program could remove such files, but can't tell them from the planner's own.
+- **Should the draft keep the moves of an office that the programme no longer has?** If an office is
+  misspelled in programme.json, the planner is told that moves were given a new wave. If they go on
+  working, that office's quarters are gone from the draft, though not from named plans.
+- **How should long names be shortened on the board?** An office has 11 columns on an 80-column
+  terminal, so "Department of Health" and "Department of Education" both show as "Department…". Only
+  the selected row is named in full. The programme could give each a short name.
+- **Will other programs write to the folder, as a sync service does?** A plan that one puts in
+  plans.json during a save is lost, and its draft.json is replaced at the next move. Keeping the
+  earlier versions of both files would lessen that.
 
 ## Rules that must always hold
 1. A contract is charged until the first permitted end date after its last user leaves. It never

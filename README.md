@@ -73,17 +73,20 @@ Proved, for every plan of a programme that has been read:
 - **Totals.** The total is one charge for each contract and each converter. The cost of a move is
   exactly what it would add to that total.
 - **The board.** Every move is always in some wave, and the charges, total and overfilled waves are
-  always those of the present plan. Undo and redo go one step, and forget no plan.
+  always those of the present plan. Undo and redo go one step, and forget no plan. Nor does
+  saving or deleting a named plan put any out of their reach.
 
 Proved of saved plans:
-- No two have the same name, and the comparison ranks all of them, cheapest first.
+- No two have the same name. The comparison prices each as it was stored, and ranks all of them,
+  cheapest first.
 - Whenever the list is written, it has every plan that was read at the start or successfully saved
-  since, as it was, unless the planner has pressed `y` to replace or delete that one. Saving under a
-  name writes the board's plan.
+  since, as it was, unless the planner has pressed `y` to replace or delete that one. What's written
+  for a save has the board's plan.
 - A plan that's stored comes back as it was, and so does the text of draft.json and plans.json,
   whatever the names in them. After an edit to the programme, each move keeps its calendar quarter,
   or goes in the nearest wave, or if it's missing in the last. Those that didn't keep it are counted.
 - Choosing a saved plan to open leaves an unsaved one on the board, and raises a question instead.
+- A draft or a plan is refused if it has a quarter that can't be read, and none is stored with one.
 
 Those proofs start once the files have been read, and stop at the numbers that are handed to the
 screens and the text that's handed to the disk. The rest is only tested:
@@ -91,10 +94,14 @@ screens and the text that's handed to the disk. The rest is only tested:
 - What the screens and the timetables show, including the dates and the `!` and `*` marks. The board,
   the lists of contracts and converters, the comparison and whole timetables are compared with a
   separate model, on generated programmes of 4 offices, 3 applications and 6 waves. The explanation
-  of a converter, scrolling and small terminals are tested only on the sample.
+  of a converter, the scrolling of lists and small terminals are tested only on the sample. Odd
+  names on the board and the scrolling of panels are tested on generated text.
 - That a question names the plan that it's about, and that it's the selected one.
-- That the draft is saved in time, that a second board is kept out, and that damaged files are
-  refused and left alone.
+- That `s` really saves, under the name that was typed, and that each text goes to the right file.
+- That the draft is saved in time, even for a first plan once it's been saved or its timetables
+  written.
+- That a second board is kept out, that other damage is refused, and that a damaged file is left
+  alone.
 - That the files survive simulated crashes, disk failures and power cuts, while a plan is added,
   replaced or deleted, or the draft is saved.
 - That a programme whose total could overflow is refused.
