@@ -1,15 +1,6 @@
 # Notes
 
 ## Open questions
-- **When in its quarter does an office move?** The spec doesn't say. Here it switches on the first
-  day of its wave, and a contract can end only on the last day of a quarter. So an office that moves
-  in Q1 has missed an end date of 31 December, and linked offices that move in Q1 and Q3 need their
-  converter in Q1 and Q2.
-- **May a wave be overfilled?** The spec says "within the capacity of the trainers", and also that
-  overfilled waves are marked. Here such a move is allowed and marked, so that a planner can swap two
-  offices one step at a time.
-- **What's in the total?** Old contracts and converters, which are the only charges that the spec
-  names. New software and training aren't priced.
 - **Should an old timetable be removed?** After Treasury is renamed Finance, `w` leaves treasury.txt
   beside finance.txt, with its old dates and no warning, so it could be sent out by mistake. The
   program could remove such files, but can't tell them from the planner's own.
@@ -19,9 +10,6 @@
 - **How should long names be shortened on the board?** An office has 11 columns on an 80-column
   terminal, so "Department of Health" and "Department of Education" both show as "Department…". Only
   the selected row is named in full. The programme could give each a short name.
-- **Will other programs write to the folder, as a sync service does?** A plan that one puts in
-  plans.json during a save is lost, and its draft.json is replaced at the next move. Keeping the
-  earlier versions of both files would lessen that.
 
 ## Rules that must always hold
 1. A contract is charged until the first permitted end date after its last user leaves. It never
@@ -35,6 +23,11 @@
 6. A saved plan is never lost or changed unless the planner agrees to it.
 
 ## Other rules
+- An office moves on the first day of its wave, and a contract can end only on the last day of a
+  quarter. So an office that moves in Q1 has missed an end date of 31 December, and linked offices
+  that move in Q1 and Q3 need their converter in Q1 and Q2.
+- A wave may be overfilled, so that a planner can swap two offices one step at a time.
+- The total has only old contracts and converters. New software and training aren't priced.
 - Every application of every office is always in some wave, so every plan has a total.
 - A new board puts each move, in the file's order, in the first wave that has room, or else the last.
   It does so afresh at each start, until the planner moves something, saves the plan or writes its

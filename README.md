@@ -30,6 +30,11 @@ case files and press Left: that overfills a wave, but ends a contract two quarte
 The plan on the board is saved in the folder's draft.json as you work. Named plans go in plans.json,
 and timetables in timetables/.
 
+**No other program may write draft.json or plans.json while a board is open,** so pause any service
+that syncs the folder. Before each write of plans.json, the board reads it again, and refuses if it
+has a plan that came from somewhere else. That check misses a change that's made between the read
+and the write. draft.json is simply replaced.
+
 ## Describing your own state
 Edit programme.json in the folder, and start the board again. The draft keeps its quarters, and
 new moves go in the last wave. To start from a fresh first plan instead, delete draft.json.
@@ -109,7 +114,3 @@ screens and the text that's handed to the disk. The rest is only tested:
 
 Indexes and sums are checked as the program runs. It isn't proved that those checks never fail, and
 the proofs are about the calls in which they don't.
-
-Before each write of plans.json, the board reads it again, and refuses if it has a plan that came
-from somewhere else. That's checked at each save, so it misses a change that another program makes
-between that read and the write. draft.json is simply replaced.
