@@ -232,3 +232,35 @@ test "the planner is told when an edited programme changes the draft" with scena
     press(start(), "", "2 moves were given a new wave")
   })
 }
+
+fn set_programme(contents: [u8]) { scenarios.write_file("state/programme.json", contents) }
+
+fn file(name: Str) -> Text {
+  scenarios.read_file("state/{name}") else panic("there's no {name}")
+}
+
+// Starts the board, types the keys, waits for the screen to show the text, and quits.
+fn visit(keys: Str, expected: Str) {
+  waves = start()
+  press(waves, keys, expected)
+  quit(waves)
+}
+
+test "a saved plan that the programme has adjusted says so, until it's saved again" with scenarios {
+  with_sample(() => {
+    visit("sAgreed\r", "Saved")
+    set_programme(programme_file.sample.replace("2027-Q3", "2028-Q3"))
+    waves = start()
+    press(waves, "", "\nAgreed (adjusted)  Total 3,055,000")
+    press(waves, "5w", "Wrote 8 timetables")
+    expect file("timetables/treasury.txt").contains("Plan: Agreed (adjusted)\n")
+    expect file("timetables/treasury.txt").contains("1 Jul 2028  Mail")
+    expect file("plans.json").words().list().join(" ").contains(`"Treasury": { "Mail": "2027-Q3"`)
+
+    press(waves, "1{right}", "\nAgreed (draft)  Total")
+    press(waves, "u", "\nAgreed (adjusted)  Total")
+    press(waves, "s\ry", "\nAgreed  Total")
+    press(waves, "5w", "Wrote 8 timetables")
+    expect file("timetables/treasury.txt").contains("Plan: Agreed\n")
+  })
+}
