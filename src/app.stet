@@ -144,6 +144,13 @@ pub fn App.is_on_shelf(self) -> Bool {
 }
 
 pub fn App.plan_title(self) -> Text {
+  // The name stands alone just if the saved plan of that name has the board's quarter for every
+  // move.
+  claim (result == @board.current.name) == any saved in @shelf.plans {
+    saved.stored.name == @board.current.name
+      and saved.stored.agrees_with(@board.programme.value, @board.current.plan)
+  }
+
   if @is_on_shelf() { @board.current.name } else { "{@board.current.name} (draft)" }
 }
 

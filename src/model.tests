@@ -128,6 +128,12 @@ pub fn World.stored_plan(self, name: Str) -> Text {
   "\{\"name\": \"{name}\", \"offices\": \{{offices}}}"
 }
 
+// The wave of `later` that's in the quarter in which this world makes that move, if it has the
+// move. It may be before the first wave or after the last.
+pub fn World.wave_in(self, later: World, office: Int, app: Int) -> Int? {
+  if @has(office, app) { @first_season + @waves[office][app] - later.first_season } else { none }
+}
+
 pub data History {
   total: Int = 0,
   contract_costs: [Int; 2] = [0, 0],

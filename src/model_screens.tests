@@ -2,7 +2,7 @@
 import system { FakeDisk }
 import ./app { App, Screen }
 import ./model { History, Pick, Waves, World, wave_count }
-import ./view { down, line, type_into }
+import ./view { down, left, line, right, type_into }
 
 // Every wave and every row fits on a terminal of this size, and a cell is this wide.
 const roomy = (120, 50)
@@ -196,5 +196,39 @@ test "the comparison ranks the plans, and marks each one's own overfilled waves"
       change = difference(cost - on_board.converter_costs[id])
       expect line(screen, "│ c{id}") == "│ c{id} runs {quarters} {cost.with_commas()} {change} │"
     }
+  }
+}
+
+test "after any edit to the programme, the title says how the board differs from its saved plan" (
+  world: World,
+  other: World,
+) {
+  set_time_limit(120s)
+  earlier = each(
+    world,
+    World { ..world, first_season: other.first_season },
+    World { ..world, staff: other.staff },
+    other,
+  )
+
+  Fs.files["state/programme.json"] = world.file().into_bytes()
+  Fs.files["state/draft.json"] = earlier.stored_plan("Agreed").into_bytes()
+  Fs.files["state/plans.json"] = "\{\"plans\": [{earlier.stored_plan("Agreed")}]}".into_bytes()
+  var app = App.open("state")
+  screen = type_into(edit app, "{each("", left, right)}5w")
+
+  on_board = app.board.current.plan.map(wave => Int(wave))
+  agreed = world.moves().map(((office, application)) => earlier.wave_in(world, office, application))
+  title = if agreed == on_board.map(wave => some(wave)) {
+    "Agreed"
+  } else if agreed.map(wave => (wave else wave_count).clamp(0, wave_count - 1)) == on_board {
+    "Agreed (adjusted)"
+  } else {
+    "Agreed (draft)"
+  }
+
+  expect screen.lines()[1].starts_with("{title}  Total")
+  for office in 0..4 {
+    expect Fs.files["state/timetables/o{office}.txt"].utf8_lossy().lines()[1] == "Plan: {title}"
   }
 }

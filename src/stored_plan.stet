@@ -60,6 +60,13 @@ pub spec fn StoredPlan.is_in_a_wave(self, move: Move, programme: Programme) -> B
     and 0 <= when - programme.first_wave < programme.places.size
 }
 
+// Whether the plan has every move in the quarter that this one gives it.
+pub spec fn StoredPlan.agrees_with(self, programme: Programme, plan: Plan) -> Bool {
+  plan.size == programme.moves.size and every id, move in programme.moves {
+    entry_for(move, programme, @offices) is some(when) and when == programme.first_wave + plan[id]
+  }
+}
+
 // A move that's outside the waves goes in the nearest one, and one that's missing in the last.
 pub fn StoredPlan.restore(self, programme: Programme) -> Restored {
   claim result.named.name == @name and programme.fits(result.named.plan)

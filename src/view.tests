@@ -5,8 +5,8 @@ import extra/tui
 import ./folder
 import ./programme_file
 
-const left = "\x1b[D"
-const right = "\x1b[C"
+pub const left = "\x1b[D"
+pub const right = "\x1b[C"
 pub const down = "\x1b[B"
 
 fn disk_with_sample() -> FakeDisk {
