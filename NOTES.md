@@ -1,6 +1,9 @@
 # Notes
 
 ## Open questions
+- **May a plan's name end in "(adjusted)" or "(draft)"?** Today it may. If one plan is saved as
+  "Agreed" and another as "Agreed (adjusted)", a timetable with the latter title could be of either.
+  The program could refuse such a name when a plan is saved.
 - **Should an old timetable be removed?** After Treasury is renamed Finance, `w` leaves treasury.txt
   beside finance.txt, with its old dates and no warning, so it could be sent out by mistake. The
   program could remove such files, but can't tell them from the planner's own.
@@ -21,6 +24,8 @@
 4. An overfilled wave is always marked: on every screen, in the comparison and in the timetables.
 5. A plan's total is its contracts and its converters, each counted once.
 6. A saved plan is never lost or changed unless the planner agrees to it.
+7. A timetable gives a saved plan's bare name only if every move has the quarter that the saved plan
+   gives it.
 
 ## Other rules
 - An office moves on the first day of its wave, and a contract can end only on the last day of a
@@ -40,6 +45,9 @@
 - Plans go by names and calendar quarters. After an edit to the programme, a move that a plan lacks
   goes in the last wave, and one that's outside the waves in the nearest. The planner is told, and a
   named plan stays as it was in its file until it's replaced.
+- The title, on the screens and in the timetables, is "Agreed (adjusted)" if the board has the saved
+  plan "Agreed" with some moves given a new wave in that way. After any other difference it's
+  "Agreed (draft)".
 - Saving under a blank name uses the plan's present name. Names are compared exactly. Saving
   isn't a step for undo, and leaves what can be undone or redone.
 - Opening a saved plan asks first if the board's plan isn't saved, and can be undone. Replacing or

@@ -90,6 +90,8 @@ Proved of saved plans:
 - A plan that's stored comes back as it was, and so does the text of draft.json and plans.json,
   whatever the names in them. After an edit to the programme, each move keeps its calendar quarter,
   or goes in the nearest wave, or if it's missing in the last. Those that didn't keep it are counted.
+- The board's title is a saved plan's bare name exactly when every move has the quarter that the
+  saved plan gives it.
 - Choosing a saved plan to open leaves an unsaved one on the board, and raises a question instead.
 - A draft or a plan is refused if it has a quarter that can't be read, and none is stored with one.
 
@@ -101,6 +103,8 @@ screens and the text that's handed to the disk. The rest is only tested:
   separate model, on generated programmes of 4 offices, 3 applications and 6 waves. The explanation
   of a converter, the scrolling of lists and small terminals are tested only on the sample. Odd
   names on the board and the scrolling of panels are tested on generated text.
+- That the title reaches the screens and the timetables, and whether it says "(adjusted)" or
+  "(draft)".
 - That a question names the plan that it's about, and that it's the selected one.
 - That `s` really saves, under the name that was typed, and that each text goes to the right file.
 - That the draft is saved in time, even for a first plan once it's been saved or its timetables

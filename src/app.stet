@@ -45,6 +45,9 @@ pub type App {
   // What came of the last key. The next one clears it.
   pub notice: Text = "",
 }
+  // The saved plans are fitted to the board's programme.
+  claim every saved in @shelf.plans { saved.is_fitted_to(@board.programme.value) }
+
   // The shelf changes only by way of `replace_shelf`.
   claim every method except [accept_name, confirm, save_as, delete, replace_shelf] {
     identical(@shelf, old @shelf)
@@ -138,11 +141,6 @@ pub fn App.redo(edit self) {
   if not @board.redo() { @notice = "There's nothing to redo." }
 }
 
-// Returns whether the shelf has the board's plan, under the board's name.
-pub fn App.is_on_shelf(self) -> Bool {
-  @shelf.find(@board.current.name) is some(at) and @shelf.plans[at].plan == @board.current.plan
-}
-
 pub fn App.plan_title(self) -> Text {
   // The name stands alone just if the saved plan of that name has the board's quarter for every
   // move.
@@ -151,7 +149,11 @@ pub fn App.plan_title(self) -> Text {
       and saved.stored.agrees_with(@board.programme.value, @board.current.plan)
   }
 
-  if @is_on_shelf() { @board.current.name } else { "{@board.current.name} (draft)" }
+  if @shelf.find(@board.current.name) is some(at) and @shelf.plans[at].plan == @board.current.plan {
+    @shelf.plans[at].title()
+  } else {
+    "{@board.current.name} (draft)"
+  }
 }
 
 pub fn App.ask_for_name(edit self) { (@question, @typed_name) = (:name_to_save, "") }
@@ -249,6 +251,8 @@ spec fn App.has_written_shelf(self) -> Bool {
 
 // Returns false, and leaves the shelf as it was, if the file can't be saved.
 fn App.replace_shelf(edit self, take next: Shelf) -> Bool {
+  proved require every saved in next.plans { saved.is_fitted_to(@board.programme.value) }
+
   claim if result {
     identical(@shelf, old next) and @has_written_shelf()
   } else {

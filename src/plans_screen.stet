@@ -46,7 +46,7 @@ fn cell(board: Board, saved: SavedPlan, column: Size) {
   overfilled = saved.assessment.overfilled.size
   cells: [Text; 5] = [
     if overfilled > 0 { "!" } else { "" },
-    if saved.adjusted > 0 { "{saved.stored.name} (adjusted)" } else { saved.stored.name },
+    saved.title(),
     saved.assessment.total.with_commas(),
     difference(saved.assessment.total, board.assessment.total),
     if overfilled > 0 { overfilled.with_noun("wave", "waves") } else { "none" },

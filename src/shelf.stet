@@ -15,10 +15,22 @@ pub fn SavedPlan.new(programme: Programme, take stored: StoredPlan) -> SavedPlan
   spec stands_for = (old stored).restore(programme)
   claim result.plan == stands_for.named.plan and result.adjusted == stands_for.adjusted
   claim result.assessment == assess(programme, result.plan)
+  claim result.is_fitted_to(programme)
 
   restored = stored.restore(programme)
   plan = restored.named.plan
   SavedPlan { stored, plan, adjusted: restored.adjusted, assessment: assess(programme, plan) }
+}
+
+// Whether `plan` is what was stored, and counts as adjusted just if it had to depart from that.
+pub spec fn SavedPlan.is_fitted_to(self, programme: Programme) -> Bool {
+  programme.fits(@plan)
+    and (every id, move in programme.moves { @plan[id] == @stored.wave_for(move, programme) })
+    and (@adjusted == 0) == @stored.agrees_with(programme, @plan)
+}
+
+pub fn SavedPlan.title(self) -> Text {
+  if @adjusted > 0 { "{@stored.name} (adjusted)" } else { @stored.name }
 }
 
 pub spec fn SavedPlan.is_in(self, plans: [StoredPlan]) -> Bool {
@@ -41,6 +53,10 @@ pub spec fn Shelf.holds(self, plans: [StoredPlan]) -> Bool {
 // Fails if two of the plans have the same name.
 pub fn Shelf.new(programme: Programme, plans: [StoredPlan]) -> Shelf {
   claim if succeeds { result.holds(plans) }
+  claim if succeeds {
+    every saved in result.plans { saved.is_fitted_to(programme) }
+  }
+
   claim fails == any later in 0..plans.size {
     any earlier in 0..later { plans[earlier].name == plans[later].name }
   }

@@ -67,19 +67,20 @@ pub spec fn StoredPlan.agrees_with(self, programme: Programme, plan: Plan) -> Bo
   }
 }
 
+// A move keeps its calendar quarter, or comes as close to it as the waves allow.
+pub spec fn StoredPlan.wave_for(self, move: Move, programme: Programme) -> Int {
+  match entry_for(move, programme, @offices) {
+    some(when) => min(max(when - programme.first_wave, 0), programme.places.size - 1)
+    none => programme.places.size - 1
+  }
+}
+
 // A move that's outside the waves goes in the nearest one, and one that's missing in the last.
 pub fn StoredPlan.restore(self, programme: Programme) -> Restored {
   claim result.named.name == @name and programme.fits(result.named.plan)
+  claim every id, move in programme.moves { result.named.plan[id] == @wave_for(move, programme) }
 
-  // A move keeps its calendar quarter, or comes as close to it as the waves allow.
-  claim every id, move in programme.moves {
-    result.named.plan[id] == match entry_for(move, programme, @offices) {
-      some(when) => min(max(when - programme.first_wave, 0), programme.places.size - 1)
-      none => programme.places.size - 1
-    }
-  }
-
-  // The planner is told of just the moves that didn't keep it.
+  // The planner is told of just the moves that didn't keep their quarters.
   claim result.adjusted == programme.moves.count(move => not @is_in_a_wave(move, programme))
 
   var plan: Plan = [], adjusted: Size = 0
