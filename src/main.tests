@@ -264,3 +264,45 @@ test "a saved plan that the programme has adjusted says so, until it's saved aga
     expect file("timetables/treasury.txt").contains("Plan: Agreed\n")
   })
 }
+
+// Leaves the Archives out of the sample's offices and links.
+fn without_archives(contents: [u8]) -> List<u8> {
+  office = `{"name": "Archives", "people": {"Mail": 40, "Documents": 40, "Case files": 30}}`
+  link = `{"offices": ["Courts", "Archives"], "applications": ["Case files"]},`
+  contents.replace(",\n    {office}", "").replace(link, "")
+}
+
+test "timetables that are left from an earlier programme are warned of, and stay" with scenarios {
+  folder = "f".repeat(100)
+  with_sample(() => {
+    var waves = start("--sample {folder}")
+    press(waves, "5w", "Wrote 8 timetables")
+    quit(waves)
+    sent = scenarios.read_file("{folder}/timetables/treasury.txt") else panic("it was written")
+    scenarios.write_file("{folder}/timetables/notes.md", "mine")
+
+    renamed = programme_file.sample.replace("Treasury", "Finance")
+    scenarios.write_file("{folder}/programme.json", renamed)
+    waves = start(folder)
+    press(waves, "5w", "Wrote 8 timetables")
+    expect screen(waves).contains("Warning: 1 other file may be out of date: treasury.txt")
+    quit(waves)
+    expect scenarios.read_file("{folder}/timetables/treasury.txt") == sent
+    expect scenarios.read_file("{folder}/timetables/notes.md") == "mine"
+
+    scenarios.write_file("{folder}/programme.json", without_archives(renamed))
+    waves = start(folder)
+    press(waves, "5w", "Wrote 7 timetables")
+    expect screen(waves).contains("Warning: 2 other files may be out of date, first archives.txt")
+
+    scenarios.main_host().edit_disk(
+      disk => for name in ["archives.txt", "treasury.txt"] {
+        expect disk.files.swap_remove("{folder}/timetables/{name}") is not none
+      }
+    )
+
+    press(waves, "1", "People booked")
+    press(waves, "5w", "Wrote 7 timetables")
+    expect not screen(waves).contains("out of date")
+  })
+}
