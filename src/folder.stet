@@ -92,6 +92,9 @@ pub fn save_plans(folder: Path, take plans: List<StoredPlan>) {
 }
 
 pub fn save_timetables(folder: Path, timetables: [Timetable]) {
+  // It removes nothing, since it can't tell an old timetable from a file of the planner's.
+  claim never uses files except [io.make_folders, io.save]
+
   {
     io.make_folders("{folder}/timetables")
     for timetable in timetables {

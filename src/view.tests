@@ -1,4 +1,5 @@
 // A Session runs the view with no terminal.
+import io
 import json
 import system { FakeDisk }
 import extra/tui
@@ -285,6 +286,65 @@ test "the timetables are shown, and w writes one for each office" {
 test "timetables that can't be written aren't said to be" {
   Fs.free_bytes = 0
   expect screen_after("5w").contains("Failed, so some timetables may be missing")
+}
+
+// These are in alphabetical order, which isn't the order of their bytes. None is a sample's office.
+const stray_stems: List<Text> = [
+  "a".repeat(250),
+  "Budget",
+  "census",
+  "éclair",
+  "eden",
+  "new\nline",
+  "Police",
+  "Zoo",
+]
+
+type Stray = absent | text_file | other_file | subfolder
+type Depth = Int where 0 <= it <= 15
+
+test "whatever is in the folder, and however long its path, w warns of just the other .txt files" (
+  strays: [Stray; 8],
+  depth: Depth,
+) {
+  set_time_limit(120s)
+  var path: Path = "state"
+  for _ in 0..depth { path = "{path}/{"f".repeat(250)}" }
+
+  io.make_folders("{path}/timetables")
+  io.save("{path}/programme.json", programme_file.sample)
+  io.save("{path}/timetables/treasury.txt", "This one is replaced.")
+  var others = List<Text>()
+  for at, stem in stray_stems {
+    match strays[at] {
+      :absent => {}
+      :text_file => io.save("{path}/timetables/{stem}.txt", "mine")
+      :other_file => io.save("{path}/timetables/{stem}.txt~", "mine")
+      :subfolder => io.make_folders("{path}/timetables/{stem}.txt")
+    }
+
+    if strays[at] is :text_file { others.push("{stem}.txt") }
+  }
+
+  var app = App.open(path)
+  screen = type_into(edit app, "{right}5w", (80, each(24, 8)))
+  expect screen.contains("Wrote 8 timetables")
+  for name in others { expect io.read_text("{path}/timetables/{name}") == "mine" }
+
+  first = others.first() else {
+    expect not screen.contains("Warning")
+    return
+  }
+
+  warning = if others.size == 1 {
+    "Warning: 1 other file may be out of date: "
+  } else {
+    "Warning: {others.size} other files may be out of date, first "
+  }
+
+  whole = warning + first.replace("\n", "?")
+  expect line(screen, "Warning") == if whole.size > 80 { "{whole[..79]}…" } else { whole }
+  expect not type_into(edit app, down).contains("Warning")
 }
 
 test "? explains the keys and the marks" { expect screen_after("?").contains("A straggler, which") }
