@@ -4,9 +4,6 @@
 - **May a plan's name end in "(adjusted)" or "(draft)"?** Today it may. If one plan is saved as
   "Agreed" and another as "Agreed (adjusted)", a timetable with the latter title could be of either.
   The program could refuse such a name when a plan is saved.
-- **Should an old timetable be removed?** After Treasury is renamed Finance, `w` leaves treasury.txt
-  beside finance.txt, with its old dates and no warning, so it could be sent out by mistake. The
-  program could remove such files, but can't tell them from the planner's own.
 - **Should the draft keep the moves of an office that the programme no longer has?** If an office is
   misspelled in programme.json, the planner is told that moves were given a new wave. If they go on
   working, that office's quarters are gone from the draft, though not from named plans.
@@ -62,5 +59,8 @@
 - It refuses a programme with nothing to move, with waves after the year 9999, or whose total could
   overflow 64 bits.
 - Writing the timetables replaces each office's file. It removes none, so the file of an office that
-  has been renamed or dropped stays.
+  has been renamed or dropped stays. After each successful write, the screen counts the other files
+  there that end in .txt, names the first, and says that they may be out of date. Capitals and
+  accents don't count in that order. At 80 columns the warning is shown however long the folder's
+  path is, and only the file's name is shortened. If the folder can't be listed, it says so instead.
 - The board shortens a number of 10,000 or more, rounding down, as in 12k. Other screens are exact.

@@ -28,7 +28,8 @@ On the board, `!` marks an overfilled wave and `*` a straggler. To try it, go do
 case files and press Left: that overfills a wave, but ends a contract two quarters sooner.
 
 The plan on the board is saved in the folder's draft.json as you work. Named plans go in plans.json,
-and timetables in timetables/.
+and timetables in timetables/. `w` removes nothing there, but warns of any other .txt files, such as
+the timetable of an office that has been renamed. Check those before you send the folder out.
 
 **No other program may write draft.json or plans.json while a board is open,** so pause any service
 that syncs the folder. Before each write of plans.json, the board reads it again, and refuses if it
@@ -105,6 +106,7 @@ screens and the text that's handed to the disk. The rest is only tested:
   names on the board and the scrolling of panels are tested on generated text.
 - That the title reaches the screens and the timetables, and whether it says "(adjusted)" or
   "(draft)".
+- That `w` warns of the other .txt files, on generated folders and paths.
 - That a question names the plan that it's about, and that it's the selected one.
 - That `s` really saves, under the name that was typed, and that each text goes to the right file.
 - That the draft is saved in time, even for a first plan once it's been saved or its timetables

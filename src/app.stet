@@ -42,8 +42,9 @@ pub type App {
   pub first_shown: Wave = 0,
   pub question: Question? = none,
   pub typed_name: Text = "",
-  // What came of the last key. The next one clears it.
+  // What came of the last key. The next one clears both.
   pub notice: Text = "",
+  pub warning: Text = "",
 }
   // The saved plans are fitted to the board's programme.
   claim every saved in @shelf.plans { saved.is_fitted_to(@board.programme.value) }
@@ -294,4 +295,10 @@ pub fn App.write_timetables(edit self) {
 
   @notice =
     "Wrote {timetables.size.with_noun("timetable", "timetables")} in {@path.display()}/timetables."
+  others = folder.files_beside(@path, timetables) catch problem {
+    @warning = "Warning: couldn't look for old timetables: {problem.message}"
+    return
+  }
+
+  @warning = wording.out_of_date(others)
 }

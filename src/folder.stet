@@ -1,6 +1,7 @@
 // The folder that holds a programme, and everything that's saved about it.
 import io
 import json { Json }
+import unicode
 import ./programme { Programme }
 import ./programme_file
 import ./quarter
@@ -103,6 +104,29 @@ pub fn save_timetables(folder: Path, timetables: [Timetable]) {
   } catch e {
     fail Problem { message: "can't save {e}" }
   }
+}
+
+// Names the .txt files that are beside these timetables, in alphabetical order.
+pub fn files_beside(folder: Path, timetables: [Timetable]) -> List<Text> {
+  entries = io.list("{folder}/timetables") catch e { fail Problem { message: "{e}" } }
+  var others = Set.of(entries.filter(entry => entry.stat.kind != :folder).map(entry => entry.name))
+  for timetable in timetables {
+    if others.swap_remove(timetable.file_name) { continue }
+
+    // A disk that ignores case lists it as the file that it replaced was spelled.
+    others.retain(name => unicode.name_key(name) != unicode.name_key(timetable.file_name))
+  }
+
+  others.keys()
+    .filter(name => name.ends_with(".txt"))
+    .sorted_by(name => (alphabetical_key(name), name))
+}
+
+// The name without its capitals and accents, which would put Zoo and éclair after finance.
+fn alphabetical_key(name: Str) -> List<Char> {
+  unicode.nfd(unicode.lower(name))
+    .char_list()
+    .filter(char => unicode.category(char) != :nonspacing_mark)
 }
 
 // A file that's damaged is a failure and not an empty one, or the next save would erase it.

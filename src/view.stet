@@ -19,6 +19,7 @@ const max_title_width = 32
 pub fn show(edit app: App) {
   ui.intercept_keys(_ => {
     app.notice.clear()
+    app.warning.clear()
     false
   })
 
@@ -41,6 +42,9 @@ pub fn show(edit app: App) {
   if app.has_draft_to_save() and ui.every("autosave", autosave_interval) { app.save_draft() }
 
   if app.save_problem is some(problem) { ui.label("Not saved: {problem}", style: styles.bad) }
+
+  // The warning goes above the notice, whose path can be long enough to fill the screen.
+  if not app.warning.is_empty() { ui.label(app.warning, style: styles.bad) }
   if app.notice.is_empty() { ui.key_help() } else { ui.text(app.notice, style: styles.notice) }
   dialogs.show(edit app)
 }

@@ -347,6 +347,20 @@ test "whatever is in the folder, and however long its path, w warns of just the 
   expect not type_into(edit app, down).contains("Warning")
 }
 
+test "a timetable that has just been written isn't warned of on a disk that ignores case" {
+  Fs.ignores_case = true
+  Fs.files["state/timetables/Treasury.txt"] = copy "old".bytes
+  screen = screen_after("5w")
+  expect screen.contains("Wrote 8 timetables") and not screen.contains("Warning")
+}
+
+test "a folder that can't be listed isn't taken to have no old timetables" {
+  Fs.list_with_stat.answer_next(:failed(:denied))
+  screen = screen_after("5w")
+  expect screen.contains("Wrote 8 timetables")
+  expect screen.contains("Warning: couldn't look for old timetables")
+}
+
 test "? explains the keys and the marks" { expect screen_after("?").contains("A straggler, which") }
 
 const all_keys = [

@@ -32,3 +32,14 @@ pub fn adjusted(count: Size) -> Text {
   if count == 0 { return "" }
   "The programme has changed, so {count.with_noun("move was", "moves were")} given a new wave."
 }
+
+// Warns of the files that are beside the timetables. The name comes last, so that it's the only
+// part that a line can be too short for.
+pub fn out_of_date(file_names: [Text]) -> Text {
+  match file_names {
+    [] => ""
+    [only] => "Warning: 1 other file may be out of date: {only}"
+    [first, ..] =>
+      "Warning: {file_names.size.with_commas()} other files may be out of date, first {first}"
+  }
+}
