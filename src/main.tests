@@ -3,8 +3,7 @@ import tasks
 import extra/tui
 import server/scenarios { HostProcess, becomes_true, run_command, start_command }
 import ./programme_file
-
-const right = "\x1b[C"
+import ./view { down, line, right }
 
 // Runs a test on a machine that has the sample in the folder "state".
 fn with_sample(scene: fn()) {
@@ -304,5 +303,48 @@ test "timetables that are left from an earlier programme are warned of, and stay
     press(waves, "1", "People booked")
     press(waves, "5w", "Wrote 7 timetables")
     expect not screen(waves).contains("out of date")
+  })
+}
+
+test "an office that was misspelled for a while comes back where it was left" with scenarios {
+  with_sample(() => {
+    visit(right + right, "overfilled: 2028-Q1")
+    set_programme(programme_file.sample.replace("Treasury", "Tresury"))
+    visit(down + down + right, "Revenue / Mail: 340 people, on the new software from 1 Jan 2028.")
+
+    set_programme(programme_file.sample)
+    waves = start()
+    press(waves, "", "Treasury / Mail: 180 people, on the new software from 1 Jan 2028.")
+    expect screen(waves).contains("Total 5,091,000")
+    expect screen(waves).contains("overfilled: 2028-Q1")
+    expect line(screen(waves), "People").starts_with("People booked 220 150 !1120")
+    expect not screen(waves).contains("new wave")
+    press(waves, down, "Treasury / Documents: 180 people, on the new software from 1 Jul 2027.")
+    press(waves, down, "Revenue / Mail: 340 people, on the new software from 1 Jan 2028.")
+  })
+}
+
+test "an office that's left out is in no named plan, but stays in the draft" with scenarios {
+  with_sample(() => {
+    visit("sAgreed\r", "Saved")
+    set_programme(without_archives(programme_file.sample))
+    var waves = start()
+    expect line(screen(waves), "People").starts_with("People booked 360 ")
+    press(waves, "sWithout\r", "Saved")
+    quit(waves)
+    (agreed, some(without)) = file("plans.json").cut_text("Without") else panic("it was saved")
+    expect agreed.contains("Archives") and not without.contains("Archives")
+
+    set_programme(programme_file.sample)
+    waves = start()
+    press(waves, "", "\nWithout (draft)  Total")
+    expect line(screen(waves), "People").starts_with("People booked 400 ")
+    press(
+      waves,
+      down.repeat(18),
+      "Archives / Mail: 40 people, on the new software from 1 Jul 2027.",
+    )
+    press(waves, down, "Archives / Documents: 40 people, on the new software from 1 Jan 2028.")
+    press(waves, down, "Archives / Case files: 30 people, on the new software from 1 Oct 2028.")
   })
 }
