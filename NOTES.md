@@ -4,9 +4,9 @@
 - **May a plan's name end in "(adjusted)" or "(draft)"?** Today it may. If one plan is saved as
   "Agreed" and another as "Agreed (adjusted)", a timetable with the latter title could be of either.
   The program could refuse such a name when a plan is saved.
-- **Should the draft keep the moves of an office that the programme no longer has?** If an office is
-  misspelled in programme.json, the planner is told that moves were given a new wave. If they go on
-  working, that office's quarters are gone from the draft, though not from named plans.
+- **Should a first plan be kept as soon as it's shown?** Today there's no draft until the planner
+  moves something, saves or writes the timetables. An office that's taken out before then has no
+  quarters to keep, and if there's a draft when it returns, it goes in the last wave like a new one.
 - **How should long names be shortened on the board?** An office has 11 columns on an 80-column
   terminal, so "Department of Health" and "Department of Education" both show as "Department…". Only
   the selected row is named in full. The programme could give each a short name.
@@ -23,6 +23,8 @@
 6. A saved plan is never lost or changed unless the planner agrees to it.
 7. A timetable gives a saved plan's bare name only if every move has the quarter that the saved plan
    gives it.
+8. Taking a move out of the programme and putting it back never loses its quarter in the draft.
+9. A folder that an earlier version opened still opens, with the same totals.
 
 ## Other rules
 - An office moves on the first day of its wave, and a contract can end only on the last day of a
@@ -42,6 +44,10 @@
 - Plans go by names and calendar quarters. After an edit to the programme, a move that a plan lacks
   goes in the last wave, and one that's outside the waves in the nearest. The planner is told, and a
   named plan stays as it was in its file until it's replaced.
+- The draft keeps the quarter of a move that the programme no longer has, through moves, undo,
+  saving, opening a saved plan and restarts, with no time limit. While the move is missing, it takes
+  no places, costs nothing, is on no screen and in no timetable, and isn't put in a plan that's saved
+  under a name. It returns to the draft's quarter, even if a plan that was opened since has another.
 - The title, on the screens and in the timetables, is "Agreed (adjusted)" if the board has the saved
   plan "Agreed" with some moves given a new wave in that way. After any other difference it's
   "Agreed (draft)".

@@ -38,7 +38,8 @@ and the write. draft.json is simply replaced.
 
 ## Describing your own state
 Edit programme.json in the folder, and start the board again. The draft keeps its quarters, and
-new moves go in the last wave. To start from a fresh first plan instead, delete draft.json.
+new moves go in the last wave. If you take out an office or an application, the draft remembers its
+quarters until you put it back. To start from a fresh first plan instead, delete draft.json.
 
 ```json
 {
@@ -91,6 +92,8 @@ Proved of saved plans:
 - A plan that's stored comes back as it was, and so does the text of draft.json and plans.json,
   whatever the names in them. After an edit to the programme, each move keeps its calendar quarter,
   or goes in the nearest wave, or if it's missing in the last. Those that didn't keep it are counted.
+- Whenever the draft is written, it has the board's plan, and each move that the programme lacks has
+  the quarter that was read at the start. A plan that's saved under a name has no such move.
 - The board's title is a saved plan's bare name exactly when every move has the quarter that the
   saved plan gives it.
 - Choosing a saved plan to open leaves an unsaved one on the board, and raises a question instead.
@@ -107,6 +110,7 @@ screens and the text that's handed to the disk. The rest is only tested:
 - That the title reaches the screens and the timetables, and whether it says "(adjusted)" or
   "(draft)".
 - That `w` warns of the other .txt files, on generated folders and paths.
+- That a missing move comes back where it was left, over several starts with generated edits.
 - That a question names the plan that it's about, and that it's the selected one.
 - That `s` really saves, under the name that was typed, and that each text goes to the right file.
 - That the draft is saved in time, even for a first plan once it's been saved or its timetables

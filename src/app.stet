@@ -23,6 +23,9 @@ pub type Question = name_to_save | replace(Text) | delete(Size) | leave_draft_fo
 pub type App {
   path: Path,
   pub readonly board: Board,
+  // What draft.json had at the start. It may have moves that the programme no longer has, so each
+  // save starts from this.
+  draft_at_start: Frozen<StoredPlan>,
   // What the board would show if the program were started again now, or none after `pin_draft`.
   saved_draft: NamedPlan?,
   // Why the draft couldn't be saved, for as long as it can't.
@@ -46,6 +49,10 @@ pub type App {
   pub notice: Text = "",
   pub warning: Text = "",
 }
+  // Nothing that the planner does can lose the quarter of a move that's missing.
+  claim @draft_at_start.has_only_quarters()
+  claim every method { identical(@draft_at_start, old @draft_at_start) }
+
   // The saved plans are fitted to the board's programme.
   claim every saved in @shelf.plans { saved.is_fitted_to(@board.programme.value) }
 
@@ -74,9 +81,17 @@ pub fn App.open(path: Path) -> App {
     any folder.read_plans(_) returned plans { result.shelf.holds(plans) }
   }
 
+  // The same goes for the draft.
+  claim if succeeds {
+    any folder.read_draft(_) returned found {
+      if found is some(stored) { identical(result.draft_at_start.value, stored) }
+    }
+  }
+
   programme = folder.read_programme(path)
   folder.finish_saves(path)
-  draft = if folder.read_draft(path) is some(stored) {
+  found = folder.read_draft(path)
+  draft = if found is some(stored) {
     stored.restore(programme)
   } else {
     Restored { named: NamedPlan { name: "First plan", plan: programme.first_plan() }, adjusted: 0 }
@@ -91,6 +106,7 @@ pub fn App.open(path: Path) -> App {
     path,
     shelf,
     board: Board(programme, draft.named),
+    draft_at_start: Frozen.of(found else StoredPlan.empty()),
     saved_draft: draft.named,
     notice: wording.adjusted(draft.adjusted),
   }
@@ -106,8 +122,16 @@ pub fn App.has_draft_to_save(self) -> Bool {
 fn App.pin_draft(edit self) { @saved_draft = none }
 
 pub fn App.save_draft(edit self) {
+  // What's written has the board's plan, and every other move as it was at the start.
+  claim before folder.save_draft(_, written) {
+    programme = (old @board).programme.value
+    written.agrees_with(programme, (old @board).current.plan)
+      and written.matches_outside(programme, (old @draft_at_start).value)
+  }
+
   if not @has_draft_to_save() { return }
-  folder.save_draft(@path, StoredPlan(@board.programme.value, @board.current)) catch problem {
+  draft = @draft_at_start.updated(@board.programme.value, @board.current)
+  folder.save_draft(@path, draft) catch problem {
     @save_problem = problem.message
     return
   }

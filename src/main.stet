@@ -17,6 +17,9 @@ import ./view
 claim never uses folder.save_plans except [App.accept_name, App.confirm]
 claim never uses App.confirm except [dialogs.confirm]
 
+// Only one method writes the draft, and it keeps the moves that the programme no longer has.
+claim never uses folder.save_draft except [App.save_draft]
+
 // Nothing else touches a file.
 claim never uses files except [
   files.read,

@@ -82,6 +82,15 @@ pub spec fn Programme.uses_converter(self, move: Int, id: Int) -> Bool {
     and own == id
 }
 
+pub spec fn Programme.has_move(self, office: Str, application: Str) -> Bool {
+  any move in @moves {
+    @offices.get(move.office) is some(name)
+      and @applications.get(move.application) is some(used)
+      and name == office
+      and used.name == application
+  }
+}
+
 // Whether the plan puts each move in one of the waves.
 pub spec fn Programme.fits(self, plan: Plan) -> Bool {
   plan.size == @moves.size and every wave in plan { wave < @places.size }

@@ -14,14 +14,19 @@ pub StoredPlan is Json { is_saved = true }
 // `adjusted` is the number of moves that the stored plan had in none of the programme's waves.
 pub data Restored { named: NamedPlan, adjusted: Size }
 
+// The quarter that's written under these names.
+pub spec fn entry(offices: Map<Text, Map<Text, Text>>, office: Str, application: Str) -> Quarter? {
+  quarter.parse(try (try offices.get(office)).get(application))
+}
+
 // The quarter that's written under the names of this move's office and application.
 pub spec fn entry_for(
   move: Move,
   programme: Programme,
   offices: Map<Text, Map<Text, Text>>,
 ) -> Quarter? {
-  applications = try offices.get(try programme.offices.get(move.office))
-  quarter.parse(try applications.get((try programme.applications.get(move.application)).name))
+  application = try programme.applications.get(move.application)
+  entry(offices, try programme.offices.get(move.office), application.name)
 }
 
 // Whether every entry is a quarter. Then a move that `entry_for` doesn't find is really missing.
@@ -31,16 +36,38 @@ pub spec fn StoredPlan.has_only_quarters(self) -> Bool {
   }
 }
 
+// Whether the two say the same of every move that the programme doesn't have.
+pub spec fn StoredPlan.matches_outside(self, programme: Programme, other: StoredPlan) -> Bool {
+  every office: Text, application: Text {
+    programme.has_move(office, application)
+      or entry(@offices, office, application) == entry(other.offices, office, application)
+  }
+}
+
+pub fn StoredPlan.empty() -> StoredPlan { StoredPlan { name: "", offices: Map() } }
+
 pub fn StoredPlan.new(programme: Programme, named: NamedPlan) -> StoredPlan {
   proved require programme.fits(named.plan)
 
   claim result.name == named.name and result.has_only_quarters()
-  claim every id, move in programme.moves {
-    entry_for(move, programme, result.offices) is some(when)
-      and when == programme.first_wave + named.plan[id]
+  claim result.agrees_with(programme, named.plan)
+
+  // It has no move but the programme's.
+  claim every office: Text, application: Text {
+    programme.has_move(office, application) or entry(result.offices, office, application) is none
   }
 
-  var offices = Map<Text, Map<Text, Text>>()
+  StoredPlan.empty().updated(programme, named)
+}
+
+// Writes a plan over this one. The moves that the programme doesn't have keep their quarters.
+pub fn StoredPlan.updated(self, programme: Programme, named: NamedPlan) -> StoredPlan {
+  proved require programme.fits(named.plan) and @has_only_quarters()
+
+  claim result.name == named.name and result.has_only_quarters()
+  claim result.agrees_with(programme, named.plan) and result.matches_outside(programme, self)
+
+  var offices = copy @offices
   for move, wave in named.plan {
     invariant every id in 0..move {
       entry_for(programme.moves[id], programme, offices) is some(when)
