@@ -2,7 +2,7 @@
 import tasks
 import extra/tui
 import server/scenarios { HostProcess, becomes_true, run_command, start_command }
-import ./programme_file
+import ./programme_file { with_short_name }
 import ./view { down, line, right }
 
 // Runs a test on a machine that has the sample in the folder "state".
@@ -346,5 +346,52 @@ test "an office that's left out is in no named plan, but stays in the draft" wit
     )
     press(waves, down, "Archives / Documents: 40 people, on the new software from 1 Jan 2028.")
     press(waves, down, "Archives / Case files: 30 people, on the new software from 1 Oct 2028.")
+  })
+}
+
+test "the board's rows have the short names, and all else the full ones" with scenarios {
+  with_sample(() => {
+    var programme = copy programme_file.sample
+    for name in ["Health", "Education"] {
+      programme = programme.replace(name, "Department of {name}")
+    }
+
+    set_programme(programme)
+    visit("sAgreed\r", "Saved")
+    for name in ["Health", "Education"] {
+      programme = with_short_name(programme, "Department of {name}", name)
+    }
+
+    set_programme(programme)
+    waves = start()
+    press(waves, "", "\nAgreed  Total 5,109,000")
+    press(waves, down.repeat(14), "\nDepartment of Education / Mail: 240 people")
+    expect screen(waves).contains("\nHealth      Mail")
+      and screen(waves).contains("\nEducation   Mail")
+    press(waves, "2", "Department of Education / Mail, 240 people")
+    press(waves, "5w", "Wrote 8 timetables")
+    expect file("timetables/department-of-health.txt")
+      .starts_with("Timetable for Department of Health\n")
+  })
+}
+
+test "a short name that's blank or taken is refused, and no file is changed" with scenarios {
+  (short_name, is_shared, complaint) = each(
+    (" ", false, `the short name of "Treasury" can't be blank`),
+    ("Courts", false, `the short name of "Treasury" is "Courts", which another office has`),
+    ("Tax", true, `the short name of "Revenue" is "Tax", which another office has`),
+  )
+
+  with_sample(() => {
+    visit("sAgreed\r5w", "Wrote 8 timetables")
+    programme = with_short_name(programme_file.sample, "Treasury", short_name)
+    set_programme(
+      if is_shared { with_short_name(programme, "Revenue", short_name) } else { programme }
+    )
+
+    names = ["programme.json", "draft.json", "plans.json", "timetables/treasury.txt"]
+    before = names.map(name => file(name))
+    expect refusal("state") == "waves: programme.json: {complaint}\n"
+    expect names.map(name => file(name)) == before
   })
 }

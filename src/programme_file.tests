@@ -1,4 +1,12 @@
+import json
 import ./assessment
+
+// Gives one of the programme's offices a short name.
+pub fn with_short_name(contents: [u8], office: Str, short_name: Str) -> List<u8> {
+  name = "\"name\": \"{office}\""
+  expect contents.contains(name)
+  contents.replace(name, "{name}, \"short_name\": {json.encode("{short_name}")}")
+}
 
 // Returns what's said about the sample once this text in it is replaced.
 fn mistake_after(text: Str, replacement: Str) -> Text {
