@@ -4,7 +4,7 @@ import json
 import system { FakeDisk }
 import extra/tui
 import ./folder
-import ./programme_file
+import ./programme_file { with_short_name }
 
 pub const left = "\x1b[D"
 pub const right = "\x1b[C"
@@ -110,6 +110,69 @@ test "whatever is in a name, each row's cells stay under their waves" (text: Tex
     expect row.char_list().last_items(expected.char_count() - after_name)
       == expected.char_list()[after_name..]
   }
+}
+
+// Each short name that's tried, and how the board shows it at 80 columns.
+const short_names: List<(Text, Text)> = [
+  ("", ""),
+  (" \u{a0}\t", ""),
+  ("Treasury", "Treasury"),
+  ("Revenue", "Revenue"),
+  ("Archives", "Archives"),
+  ("Tax", "Tax"),
+  ("tax", "tax"),
+  ("Eleven wide", "Eleven wide"),
+  ("Twelve chars", "Twelve cha…"),
+  ("A\tB", "A\u{fffd}B"),
+]
+
+type ShortName = Int where 0 <= it < short_names.size
+
+// Everything but the board's rows that the planner or an office gets to see.
+fn all_but_rows() -> (List<Text>, Map<Text, List<u8>>) {
+  for name in ["draft.json", "plans.json"] { Fs.files.swap_remove("state/{name}") }
+
+  var app = App.open("state")
+  summary = line(type_into(edit app, "{right}sA\r"), "Treasury /")
+  screens = ["2", "3", "4", "5w"].map(keys => type_into(edit app, keys))
+  app.save_draft()
+  (screens + [summary], Fs.files.filter((name, _) => name != "state/programme.json"))
+}
+
+test "a short name stands for one office, on the board's rows and nowhere else" (
+  picks: [ShortName?; 3],
+) {
+  set_time_limit(120s)
+  plain = all_but_rows()
+  offices: List<Text> = ["Treasury", "Revenue", "Courts"]
+
+  // Every name that an office goes by, with that office.
+  var programme = copy programme_file.sample, claimed = List<(Text, Text)>()
+  for office in offices + ["Archives"] { claimed.push((office, office)) }
+  for at, office in offices {
+    short_name = short_names[picks[at] else continue].0
+    programme = with_short_name(programme, office, short_name)
+    claimed.push((short_name, office))
+  }
+
+  at_fault = claimed[4..].filter(((name, office)) => {
+    name.is_blank() or claimed.any(other => other.0 == name and other.1 != office)
+  })
+
+  Fs.files["state/programme.json"] = programme
+  var app = App.open("state") catch problem {
+    expect at_fault.any(((_, office)) => problem.message.contains("of \"{office}\""))
+    return
+  }
+
+  expect at_fault.is_empty()
+  rows = type_into(edit app, "").lines().map(row => "{row}")
+  for at, row in [6, 8, 11] {
+    shown = if picks[at] is some(pick) { short_names[pick].1 } else { offices[at] }
+    expect rows[row].starts_with("{unicode.pad_end(shown, 11)} Mail")
+  }
+
+  expect all_but_rows() == plain
 }
 
 test "a short screen shows the selected move's contract and converter" {
