@@ -7,9 +7,6 @@
 - **Should a first plan be kept as soon as it's shown?** Today there's no draft until the planner
   moves something, saves or writes the timetables. An office that's taken out before then has no
   quarters to keep, and if there's a draft when it returns, it goes in the last wave like a new one.
-- **How should long names be shortened on the board?** An office has 11 columns on an 80-column
-  terminal, so "Department of Health" and "Department of Education" both show as "Department…". Only
-  the selected row is named in full. The programme could give each a short name.
 
 ## Rules that must always hold
 1. A contract is charged until the first permitted end date after its last user leaves. It never
@@ -69,4 +66,5 @@
   there that end in .txt, names the first, and says that they may be out of date. Capitals and
   accents don't count in that order. At 80 columns the warning is shown however long the folder's
   path is, and only the file's name is shortened. If the folder can't be listed, it says so instead.
+- A short name is compared exactly, as other names are, and may be the office's own name.
 - The board shortens a number of 10,000 or more, rounding down, as in 12k. Other screens are exact.

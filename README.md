@@ -52,9 +52,9 @@ quarters until you put it back. To start from a fresh first plan instead, delete
   "applications": [{"name": "Mail", "contract": "Old mail", "converter": "Mail gateway"}],
   "offices": [
     {"name": "Treasury", "people": {"Mail": 180}},
-    {"name": "Courts", "people": {"Mail": 290}}
+    {"name": "Courts and Tribunals", "short_name": "Courts", "people": {"Mail": 290}}
   ],
-  "links": [{"offices": ["Treasury", "Courts"], "applications": ["Mail"]}]
+  "links": [{"offices": ["Treasury", "Courts and Tribunals"], "applications": ["Mail"]}]
 }
 ```
 
@@ -63,6 +63,10 @@ quarters until you put it back. To start from a fresh first plan instead, delete
   are in whole units of your currency.
 - Several applications may share a contract or a converter. One that's in no link needs no converter.
 - `people` lists the applications that an office has to move, and how many to train for each.
+- On a terminal of 80 columns, the board gives an office's name 11 columns if there are 9 waves or
+  more, and up to 21 if there are fewer. If names look alike when they're cut to that, give the
+  offices a `short_name`. Only the board's rows show it, and adding or changing one changes no plan.
+  It can't be blank, or the same as another office's name or short name.
 - A link says that two offices exchange work in those applications.
 
 ## What's proved, and what's tested
@@ -111,6 +115,7 @@ screens and the text that's handed to the disk. The rest is only tested:
   "(draft)".
 - That `w` warns of the other .txt files, on generated folders and paths.
 - That a missing move comes back where it was left, over several starts with generated edits.
+- That short names are shown only on the board's rows, and that a blank or taken one is refused.
 - That a question names the plan that it's about, and that it's the selected one.
 - That `s` really saves, under the name that was typed, and that each text goes to the right file.
 - That the draft is saved in time, even for a first plan once it's been saved or its timetables

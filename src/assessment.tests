@@ -1,13 +1,13 @@
 import ./contracts { Contract }
 import ./converters { Converter, Link }
-import ./programme { Application, Places }
+import ./programme { Application, Office, Places }
 
 // Three offices move their mail in three waves. The first two exchange it.
 fn three_offices(take places: Places = [50, 50, 0]) -> Programme {
   var programme = Programme(
     2027 * 4,
     places,
-    ["Courts", "Parks", "Roads"],
+    ["Courts", "Parks", "Roads"].map(name => Office { name, short_name: none }),
     [Application { name: "Mail", contract: 0, converter: 0 }],
     [Contract { name: "Old mail", cost_per_quarter: 100, earliest_end: 0, term: 4, users: [] }],
     [Converter { name: "Gateway", cost_per_quarter: 7, links: [] }],

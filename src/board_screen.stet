@@ -66,9 +66,10 @@ fn marked(board: Board, grid: Timeline, wave: Wave, text: Str, style: Style) -> 
 
 fn move_row(board: Board, grid: Timeline, move: MoveId) {
   programme = board.programme
-  office = fit(programme.office_name(move), grid.label_width / 2 - 1)
+  office = programme.office_of(move)
+  name = fit(office.short_name else office.name, grid.label_width / 2 - 1)
   planned = board.current.plan[move]
-  grid.row("{office} {programme.application_of(move).name}", Style {}, wave => {
+  grid.row("{name} {programme.application_of(move).name}", Style {}, wave => {
     if wave < planned { return grid.bar("─", styles.old_software) }
     if wave > planned { return grid.bar("·", styles.new_software) }
 

@@ -7,6 +7,9 @@ import ./units { MoveId, People, Plan, Wave }
 // `contract` and `converter` are positions in the programme's lists.
 pub data Application { name: Text, contract: Size, converter: Size? }
 
+// Only the board's rows show `short_name`. Plans and files go by `name`.
+pub data Office { name: Text, short_name: Text? }
+
 // One office changing one application. `people` is how many have to be trained for that.
 pub data Move { office: Size, application: Size, people: People }
 
@@ -16,7 +19,7 @@ pub type Places = List<People> where it.size >= 1, "must have at least one wave"
 pub type Programme {
   pub readonly first_wave: Quarter,
   pub readonly places: Places,
-  pub readonly offices: List<Text>,
+  pub readonly offices: List<Office>,
   pub readonly applications: List<Application>,
   // An office's moves are next to each other.
   pub readonly moves: List<Move> = [],
@@ -25,7 +28,7 @@ pub type Programme {
 }
   // A saved plan can name every wave, and can tell any two moves apart by their names.
   claim @first_wave + @places.size - 1 <= quarter.latest
-  claim are_distinct(@offices)
+  claim are_distinct(@offices.map(office => office.name))
   claim are_distinct(@applications.map(application => application.name))
   claim every later in 0..@moves.size {
     every earlier in 0..later { not @moves[earlier].is_same_as(@moves[later]) }
@@ -84,9 +87,9 @@ pub spec fn Programme.uses_converter(self, move: Int, id: Int) -> Bool {
 
 pub spec fn Programme.has_move(self, office: Str, application: Str) -> Bool {
   any move in @moves {
-    @offices.get(move.office) is some(name)
+    @offices.get(move.office) is some(mover)
       and @applications.get(move.application) is some(used)
-      and name == office
+      and mover.name == office
       and used.name == application
   }
 }
@@ -100,13 +103,13 @@ pub spec fn Programme.fits(self, plan: Plan) -> Bool {
 pub fn Programme.new(
   first_wave: Quarter,
   take places: Places,
-  take offices: List<Text>,
+  take offices: List<Office>,
   take applications: List<Application>,
   take contracts: List<Contract>,
   take converters: List<Converter>,
 ) -> Programme {
   proved require first_wave + places.size - 1 <= quarter.latest
-  proved require are_distinct(offices)
+  proved require are_distinct(offices.map(office => office.name))
   proved require are_distinct(applications.map(application => application.name))
   proved require every application in applications { application.is_within(contracts, converters) }
   proved require every contract in contracts { contract.users.is_empty() }
@@ -142,7 +145,9 @@ pub fn Programme.wave_name(self, wave: Wave) -> Text { quarter.name(@quarter_of(
 
 pub fn Programme.end_date(self, wave: Wave) -> Text { quarter.last_day(@quarter_of(wave)) }
 
-pub fn Programme.office_name(self, move: MoveId) -> Str { @offices[@moves[move].office] }
+pub fn Programme.office_of(self, move: MoveId) -> read Office { @offices[@moves[move].office] }
+
+pub fn Programme.office_name(self, move: MoveId) -> Str { @office_of(move).name }
 
 pub fn Programme.application_of(self, move: MoveId) -> read Application {
   @applications[@moves[move].application]

@@ -2,7 +2,7 @@
 import json { Json }
 import ./contracts { Contract, Term }
 import ./converters { Converter, Link }
-import ./programme { Application, Move, Places, Programme, are_distinct }
+import ./programme { Application, Move, Office, Places, Programme, are_distinct }
 import ./quarter { Quarter }
 import ./units { Money, MoveId, People }
 
@@ -15,7 +15,7 @@ type Name = Text where not it.is_blank(), "can't be blank"
 data ContractEntry { name: Name, cost_per_quarter: Money, earliest_end: Text, term_quarters: Term }
 data ConverterEntry { name: Name, cost_per_quarter: Money }
 data ApplicationEntry { name: Name, contract: Text, converter: Text? }
-data OfficeEntry { name: Name, people: Map<Text, People> }
+data OfficeEntry { name: Name, short_name: Text?, people: Map<Text, People> }
 data LinkEntry { offices: (Text, Text), applications: List<Text> }
 
 data File is Json {
@@ -63,14 +63,16 @@ pub fn read(contents: [u8]) -> Programme {
     fail Mistake { message: "the waves go past the year 9999, so a plan couldn't be saved" }
   }
 
-  office_names: List<Text> = file.offices.map(entry => entry.name)
+  listed_offices =
+    file.offices.map(entry => Office { name: entry.name, short_name: entry.short_name })
   listed = read_applications(file)
   applications = Names("application", listed.map(application => application.name))
-  offices = Names("office", office_names)
+  offices = Names("office", listed_offices.map(office => office.name))
+  check_short_names(listed_offices, offices)
   var programme = Programme(
     first_wave,
     file.trainer_places,
-    office_names,
+    listed_offices,
     listed,
     file.contracts.map(entry => read_contract(entry, first_wave)),
     file.converters.map(entry => {
@@ -93,6 +95,18 @@ pub fn read(contents: [u8]) -> Programme {
 
 fn read_quarter(text: Str) -> Quarter {
   quarter.parse(text) else fail Mistake { message: quarter.complaint(text) }
+}
+
+fn check_short_names(offices: [Office], names: Names) {
+  var owners = copy names.positions
+  for position, office in offices {
+    short_name = office.short_name else continue
+    intro = "the short name of \"{office.name}\""
+    if short_name.is_blank() { fail Mistake { message: "{intro} can't be blank" } }
+    if owners.get_or_insert(short_name, position) != position {
+      fail Mistake { message: "{intro} is \"{short_name}\", which another office has" }
+    }
+  }
 }
 
 fn read_contract(entry: ContractEntry, first_wave: Quarter) -> Contract {

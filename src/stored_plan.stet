@@ -25,8 +25,9 @@ pub spec fn entry_for(
   programme: Programme,
   offices: Map<Text, Map<Text, Text>>,
 ) -> Quarter? {
+  office = try programme.offices.get(move.office)
   application = try programme.applications.get(move.application)
-  entry(offices, try programme.offices.get(move.office), application.name)
+  entry(offices, office.name, application.name)
 }
 
 // Whether every entry is a quarter. Then a move that `entry_for` doesn't find is really missing.

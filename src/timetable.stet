@@ -13,7 +13,7 @@ pub data Timetable { file_name: Text, text: Text }
 
 pub fn for_every_office(board: Board, plan_title: Str) -> List<Timetable> {
   var timetables = List<Timetable>()
-  for office, file_name in file_names(board.programme.offices) {
+  for office, file_name in file_names(board.programme.offices.map(entry => entry.name)) {
     timetables.push(Timetable {
       file_name,
       text: lines(board, plan_title, office).join("\n") + "\n",
@@ -60,7 +60,10 @@ fn file_stem(office: Str) -> Text {
 
 pub fn lines(board: Board, plan_title: Str, office: Size) -> List<Text> {
   moves = board.programme.moves_of(office).sorted_by(move => board.current.plan[move])
-  heading: List<Text> = ["Timetable for {board.programme.offices[office]}", "Plan: {plan_title}"]
+  heading: List<Text> = [
+    "Timetable for {board.programme.offices[office].name}",
+    "Plan: {plan_title}",
+  ]
   all = heading
     + section("Moves to the new software", move_lines(board, moves))
     + section("Temporary converters", converter_lines(board, office))

@@ -11,7 +11,7 @@ pub fn show(edit app: App) {
     offices.size,
     app.selected_office,
     height: :percent(20),
-    office => { ui.label(offices[office]) },
+    office => { ui.label(offices[office].name) },
   )
 
   lines = timetable.lines(app.board, app.plan_title(), app.selected_office)

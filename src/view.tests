@@ -175,6 +175,17 @@ test "a short name stands for one office, on the board's rows and nowhere else" 
   expect all_but_rows() == plain
 }
 
+test "at 80 columns, an office has as many as README.md says" {
+  (wave_count, columns) = each((1, 21), (5, 21), (9, 11), (40, 11))
+  places = List.filled(wave_count, "600").join(", ")
+  Fs.files["state/programme.json"] = with_short_name(
+    programme_file.sample,
+    "Treasury",
+    "x".repeat(30),
+  ).replace("400, 500, 600, 600, 450, 600, 600, 600, 450, 600, 600, 600", places)
+  expect screen_after("").contains("\n{"x".repeat(columns - 1)}… Mail")
+}
+
 test "a short screen shows the selected move's contract and converter" {
   screen = screen_after(down, (80, 16))
   expect screen.contains("DeskWriter suite") and screen.contains("Format converter")
