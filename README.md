@@ -98,8 +98,8 @@ Proved of saved plans:
   or goes in the nearest wave, or if it's missing in the last. Those that didn't keep it are counted.
 - Whenever the draft is written, it has the board's plan, and each move that the programme lacks has
   the quarter that was read at the start. A plan that's saved under a name has no such move.
-- The board's title is a saved plan's bare name exactly when every move has the quarter that the
-  saved plan gives it.
+- The board's title is its plan's bare name exactly when a plan is saved under that name, and gives
+  every move the quarter that it has on the board.
 - Choosing a saved plan to open leaves an unsaved one on the board, and raises a question instead.
 - A draft or a plan is refused if it has a quarter that can't be read, and none is stored with one.
 

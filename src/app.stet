@@ -49,8 +49,9 @@ pub type App {
   pub notice: Text = "",
   pub warning: Text = "",
 }
-  // Nothing that the planner does can lose the quarter of a move that's missing.
   claim @draft_at_start.has_only_quarters()
+
+  // Nothing that the planner does can lose the quarter of a move that's missing.
   claim every method { identical(@draft_at_start, old @draft_at_start) }
 
   // The saved plans are fitted to the board's programme.
