@@ -1,12 +1,9 @@
 # Notes
 
 ## Open questions
-- **May a plan's name end in "(adjusted)" or "(draft)"?** Today it may. If one plan is saved as
-  "Agreed" and another as "Agreed (adjusted)", a timetable with the latter title could be of either.
-  The program could refuse such a name when a plan is saved.
-- **Should a first plan be kept as soon as it's shown?** Today there's no draft until the planner
-  moves something, saves or writes the timetables. An office that's taken out before then has no
-  quarters to keep, and if there's a draft when it returns, it goes in the last wave like a new one.
+- **Should a slip in the programme cost a pin for good?** Today it does. If `first_wave` is mistyped
+  and then mended, an untouched draft gets its quarters back, but the pins that the screen said were
+  lost stay lost. They could come back with the quarters instead.
 
 ## Rules that must always hold
 1. A contract is charged until the first permitted end date after its last user leaves. It never
@@ -22,6 +19,10 @@
    gives it.
 8. Taking a move out of the programme and putting it back never loses its quarter in the draft.
 9. A folder that an earlier version opened still opens, with the same totals.
+10. While a move is pinned, its quarter never changes.
+11. The search never leaves a worse plan than it was given, and never changes a wave that's over.
+12. A clash is always marked, like an overfilled wave: on its row, at the top of every screen, in the
+    comparison and in its office's timetable.
 
 ## Other rules
 - An office moves on the first day of its wave, and a contract can end only on the last day of a
@@ -31,8 +32,8 @@
 - The total has only old contracts and converters. New software and training aren't priced.
 - Every application of every office is always in some wave, so every plan has a total.
 - A new board puts each move, in the file's order, in the first wave that has room, or else the last.
-  It does so afresh at each start, until the planner moves something, saves the plan or writes its
-  timetables.
+  It does so afresh at each start, until the planner moves or pins something, saves the plan or
+  writes its timetables. Until then there's no draft. It takes no notice of blackouts or past waves.
 - A contract is charged from the first wave, and after the last one if it ends later. One that
   nobody uses ends on its first permitted date from the first wave on.
 - An application has one old contract and one converter for all offices. Linked offices differ when
@@ -45,11 +46,17 @@
   saving, opening a saved plan and restarts, with no time limit. While the move is missing, it takes
   no places, costs nothing, is on no screen and in no timetable, and isn't put in a plan that's saved
   under a name. It returns to the draft's quarter, even if a plan that was opened since has another.
+- A missing move keeps its pin in the same way, and isn't counted among those that lose one.
+- A pin that's lost to an edit of the programme is taken out of draft.json as the board appears. That
+  changes no quarter in the file.
+- Pinning a move doesn't make a plan unsaved, and neither does undoing or redoing that.
 - The title, on the screens and in the timetables, is "Agreed (adjusted)" if the board has the saved
   plan "Agreed" with some moves given a new wave in that way. After any other difference it's
   "Agreed (draft)".
 - Saving under a blank name uses the plan's present name. Names are compared exactly. Saving
   isn't a step for undo, and leaves what can be undone or redone.
+- A new name can't end in "(adjusted)" or "(draft)", spelled just so. A saved plan that has such a
+  name can be opened, replaced and deleted. Once it's deleted, the name is a new one.
 - Opening a saved plan asks first if the board's plan isn't saved, and can be undone. Replacing or
   deleting a saved plan can't be.
 - If another program adds or changes a plan in plans.json while the board is open, saving or deleting
@@ -68,3 +75,5 @@
   path is, and only the file's name is shortened. If the folder can't be listed, it says so instead.
 - A short name is compared exactly, as other names are, and may be the office's own name.
 - The board shortens a number of 10,000 or more, rounding down, as in 12k. Other screens are exact.
+- Each move in a blackout is one clash, even if it's pinned, has no people or is in a wave that's over.
+- A key that's pressed during the search takes effect after it. The draft is saved before it starts.
