@@ -17,6 +17,9 @@ pub table Screen | key: Char | title: Str {
   help           | '?'       | "Help"
 }
 
+// What a title adds to a plan's name. A name that ended so could pass for another plan's title.
+const title_endings: List<Text> = ["(adjusted)", "(draft)"]
+
 // A Size here is a position on the shelf.
 pub type Question = name_to_save | replace(Text) | delete(Size) | leave_draft_for(Size)
 
@@ -196,7 +199,13 @@ pub fn App.accept_name(edit self) {
   typed = unicode.trim(@typed_name)
   name: Text = if typed.is_empty() { @board.current.name } else { typed }
   @question = none
-  if @shelf.find(name) is none { @save_as(name) } else { @question = :replace(name) }
+  if @shelf.find(name) is not none {
+    @question = :replace(name)
+  } else if title_endings.first_where(ending => name.ends_with(ending)) is some(ending) {
+    @notice = "Not saved: a name can't end in \"{ending}\", which marks a changed plan."
+  } else {
+    @save_as(name)
+  }
 }
 
 pub fn App.confirm(edit self) {

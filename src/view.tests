@@ -265,6 +265,29 @@ test "a saved plan is replaced only after a yes" {
   expect saved_plans() == [("A", "2027-Q3"), ("B", "2027-Q4")]
 }
 
+test "a new name can't end as a changed plan's title does" {
+  (ending, padding) = (each("(draft)", "(adjusted)"), each("", " "))
+  var app = App.open("state")
+  screen = type_into(edit app, "sAgreed {ending}{padding}\r")
+  expect line(screen, "Not saved")
+    == "Not saved: a name can't end in \"{ending}\", which marks a changed plan."
+  expect screen.contains("\nFirst plan (draft)  Total") and not Fs.files.has("state/plans.json")
+
+  _ = type_into(edit app, "sAgreed (final)\rs{ending} 2\r")
+  expect saved_plans().map(((name, _)) => name) == ["Agreed (final)", "{ending} 2"]
+}
+
+test "a plan that already has such a name can be opened, replaced and deleted" {
+  _ = screen_after("{right}sOld\r")
+  Fs.files["state/plans.json"] = Fs.files["state/plans.json"].replace("Old", "Old (adjusted)")
+  var app = App.open("state")
+  expect type_into(edit app, "4\ry").contains("\nOld (adjusted)  Total 5,091,000")
+  _ = type_into(edit app, "{right}s{each("", "Old (adjusted)")}\ry")
+  expect saved_plans() == [("Old (adjusted)", "2028-Q1")]
+  expect type_into(edit app, "4dys\r").contains("a name can't end in")
+  expect saved_plans().is_empty()
+}
+
 test "an earlier plan can be saved under a new name, and the later one redone" {
   var app = App.open("state")
   _ = type_into(edit app, "{right.repeat(3)}uusEarly\rrrsLate\r")
