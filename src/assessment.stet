@@ -1,4 +1,5 @@
-// Everything that follows from a plan: its charges, its total and its overfilled waves.
+// Everything that follows from a plan: its charges, its total, its overfilled waves and its
+// clashes.
 import ./contracts
 import ./converters
 import ./programme { Move, Programme }
@@ -9,6 +10,8 @@ pub data Assessment {
   // How many people are to be trained in each wave.
   booked: List<Int>,
   overfilled: List<Wave>,
+  // The moves that are in one of their offices' blackouts.
+  clashes: List<MoveId>,
   contracts: List<contracts.Charge>,
   converters: List<converters.Charge>,
   contract_cost: Money,
@@ -56,6 +59,25 @@ fn bookings(moves: [Move], plan: Plan, wave_count: Size) -> List<Int> {
   booked
 }
 
+spec fn is_in_blackout(programme: Programme, move: Int, wave: Int) -> Bool {
+  programme.moves.get(move) is some(found)
+    and programme.offices.get(found.office) is some(office)
+    and any blackout in office.blackouts { blackout == programme.first_wave + wave }
+}
+
+fn clashes_in(programme: Programme, plan: Plan) -> List<MoveId> {
+  claim every move, wave in plan { result.has(move) == is_in_blackout(programme, move, wave) }
+  claim every move in result { move < plan.size }
+  claim every at in 1..result.size { result[at - 1] < result[at] }
+
+  var clashes = List<MoveId>()
+  for move, wave in plan {
+    if programme.is_clash(move, wave) { clashes.push(move) }
+  }
+
+  clashes
+}
+
 pub fn assess(programme: Programme, plan: Plan) -> Assessment {
   require plan.size == programme.moves.size
 
@@ -76,6 +98,14 @@ pub fn assess(programme: Programme, plan: Plan) -> Assessment {
   // The screens count that list and join its neighbors, so it has each wave once, in order.
   claim every wave in result.overfilled { wave < programme.places.size }
   claim every at in 1..result.overfilled.size { result.overfilled[at - 1] < result.overfilled[at] }
+
+  // A move is listed as a clash exactly when its office can't move in that quarter, and only once.
+  claim every move, wave in plan {
+    result.clashes.has(move) == is_in_blackout(programme, move, wave)
+  }
+
+  claim every move in result.clashes { move < plan.size }
+  claim every at in 1..result.clashes.size { result.clashes[at - 1] < result.clashes[at] }
 
   claim result.has_charges_of(programme, plan)
   claim result.adds_up()
@@ -114,6 +144,7 @@ pub fn assess(programme: Programme, plan: Plan) -> Assessment {
   Assessment {
     booked,
     overfilled,
+    clashes: clashes_in(programme, plan),
     contracts: contract_charges,
     converters: converter_charges,
     contract_cost,

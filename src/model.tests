@@ -23,7 +23,7 @@ pub type Waves = [[Slot; 3]; 4]
 
 pub data Lease { cost: u8, earliest_end: Offset, term: Length }
 pub data Software { contract: Pick, converter: Pick? }
-pub data Staff { people: [Head; 3], lacks: List<App>, order: Order }
+pub data Staff { people: [Head; 3], lacks: List<App>, order: Order, blackouts: List<Offset> }
 pub data Exchange { first: Office, second: Office, apps: List<App> }
 
 pub data World {
@@ -103,7 +103,8 @@ pub fn World.file(self) -> Text {
 
   offices = items(4, id => {
     people = @apps_of(id).map(app => "\"a{app}\": {@staff[id].people[app]}").join(",")
-    "\{\"name\": \"o{id}\", \"people\": \{{people}}}"
+    blackouts = @staff[id].blackouts.map(offset => "\"{@quarter_text(offset)}\"").join(",")
+    "\{\"name\": \"o{id}\", \"people\": \{{people}}, \"blackouts\": [{blackouts}]}"
   })
 
   links = @links().map(link => {
@@ -145,6 +146,8 @@ pub data History {
   runs: [List<Bool>; 2] = [[], []],
   booked: List<Int> = [],
   overfilled: List<Int> = [],
+  // The moves that were made in a blackout, as (office, application).
+  clashes: List<(Int, Int)> = [],
 }
 
 pub fn World.live_through(self) -> History {
@@ -157,6 +160,9 @@ pub fn World.live_through(self) -> History {
       if @waves[office][app] != now { continue }
       has_moved[office][app] = true
       trained += @staff[office].people[app]
+      if @staff[office].blackouts.any(offset => offset == now) {
+        history.clashes.push((office, app))
+      }
     }
 
     if now < wave_count { history.booked.push(trained) }
@@ -219,6 +225,7 @@ test "the charges and the marks match a model" (world: World) {
   expect assessed.total == history.total
   expect assessed.booked == history.booked
   expect assessed.overfilled.map(wave => Int(wave)) == history.overfilled
+  expect assessed.clashes.map(id => world.moves()[id]).sorted() == history.clashes.sorted()
   for id in 0..2 {
     expect history.ends[id] == Int(assessed.contracts[id].end)
     expect history.renewals[id] == assessed.contracts[id].missed_end.map(wave => Int(wave))

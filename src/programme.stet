@@ -8,7 +8,8 @@ import ./units { MoveId, People, Plan, Wave }
 pub data Application { name: Text, contract: Size, converter: Size? }
 
 // Only the board's rows show `short_name`. Plans and files go by `name`.
-pub data Office { name: Text, short_name: Text? }
+// `blackouts` are the quarters in which it can't move, and may be outside the waves.
+pub data Office { name: Text, short_name: Text?, blackouts: Set<Quarter> = Set() }
 
 // One office changing one application. `people` is how many have to be trained for that.
 pub data Move { office: Size, application: Size, people: People }
@@ -151,6 +152,11 @@ pub fn Programme.office_name(self, move: MoveId) -> Str { @office_of(move).name 
 
 pub fn Programme.application_of(self, move: MoveId) -> read Application {
   @applications[@moves[move].application]
+}
+
+// Whether this move would fall in one of its office's blackouts, if it were in this wave.
+pub fn Programme.is_clash(self, move: MoveId, wave: Wave) -> Bool {
+  @office_of(move).blackouts.has(@quarter_of(wave))
 }
 
 pub fn Programme.moves_of(self, office: Size) -> List<MoveId> {

@@ -15,8 +15,14 @@ type Name = Text where not it.is_blank(), "can't be blank"
 data ContractEntry { name: Name, cost_per_quarter: Money, earliest_end: Text, term_quarters: Term }
 data ConverterEntry { name: Name, cost_per_quarter: Money }
 data ApplicationEntry { name: Name, contract: Text, converter: Text? }
-data OfficeEntry { name: Name, short_name: Text?, people: Map<Text, People> }
 data LinkEntry { offices: (Text, Text), applications: List<Text> }
+
+data OfficeEntry {
+  name: Name,
+  short_name: Text?,
+  people: Map<Text, People>,
+  blackouts: List<Text> = [],
+}
 
 data File is Json {
   first_wave: Text,
@@ -63,8 +69,7 @@ pub fn read(contents: [u8]) -> Programme {
     fail Mistake { message: "the waves go past the year 9999, so a plan couldn't be saved" }
   }
 
-  listed_offices =
-    file.offices.map(entry => Office { name: entry.name, short_name: entry.short_name })
+  listed_offices = file.offices.map(entry => read_office(entry))
   listed = read_applications(file)
   applications = Names("application", listed.map(application => application.name))
   offices = Names("office", listed_offices.map(office => office.name))
@@ -93,8 +98,15 @@ pub fn read(contents: [u8]) -> Programme {
   programme
 }
 
-fn read_quarter(text: Str) -> Quarter {
-  quarter.parse(text) else fail Mistake { message: quarter.complaint(text) }
+// `intro` says where the text is.
+fn read_quarter(text: Str, intro: Str = "") -> Quarter {
+  quarter.parse(text) else fail Mistake { message: intro + quarter.complaint(text) }
+}
+
+fn read_office(entry: OfficeEntry) -> Office {
+  intro = "the blackouts of \"{entry.name}\": "
+  blackouts = Set.of(entry.blackouts.map(text => read_quarter(text, intro)))
+  Office { name: entry.name, short_name: entry.short_name, blackouts }
 }
 
 fn check_short_names(offices: [Office], names: Names) {

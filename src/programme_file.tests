@@ -8,6 +8,13 @@ pub fn with_short_name(contents: [u8], office: Str, short_name: Str) -> List<u8>
   contents.replace(name, "{name}, \"short_name\": {json.encode("{short_name}")}")
 }
 
+// Gives one of the programme's offices these blackouts.
+pub fn with_blackouts(contents: [u8], office: Str, quarters: List<Text>) -> List<u8> {
+  name = "\"name\": \"{office}\""
+  expect contents.contains(name)
+  contents.replace(name, "{name}, \"blackouts\": {json.encode(quarters)}")
+}
+
 // Returns what's said about the sample once this text in it is replaced.
 fn mistake_after(text: Str, replacement: Str) -> Text {
   original = sample.utf8_lossy()
@@ -56,6 +63,15 @@ test "a bad value or a misspelled field is refused" {
   expect mistake_after(`"links"`, `"lnks"`).contains("lnks")
   expect mistake_after("400, 500, 600, 600, 450, 600, 600, 600, 450, 600, 600, 600", "")
     .contains("at least one wave")
+}
+
+test "a blackout may be any quarter, but nothing else" {
+  programme = read(with_blackouts(sample, "Revenue", ["0000-Q1", "2027-Q4", "2027-Q4", "9999-Q4"]))
+  expect programme.first_plan() == read(sample).first_plan()
+  expect assessment.assess(programme, programme.first_plan()).clashes == [2]
+  expect read(with_blackouts(sample, "Revenue", ["2027-Q4", "spring"])) fails Mistake {
+    message: `the blackouts of "Revenue": "spring" isn't a quarter such as 2027-Q3`,
+  }
 }
 
 test "costs that could overflow a total are refused" {
