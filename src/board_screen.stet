@@ -69,7 +69,12 @@ fn move_row(board: Board, grid: Timeline, move: MoveId) {
   office = programme.office_of(move)
   name = fit(office.short_name else office.name, grid.label_width / 2 - 1)
   planned = board.current.plan[move]
-  grid.row("{name} {programme.application_of(move).name}", Style {}, wave => {
+
+  // The mark is in the label, since the move's cell may be scrolled out of sight.
+  is_clash = board.assessment.clashes.has(move)
+  marks = if is_clash { "#" } else { "" }
+  label = grid.marked_label("{name} {programme.application_of(move).name}", marks)
+  grid.row(label, if is_clash { styles.clash } else { Style {} }, wave => {
     if wave < planned { return grid.bar("─", styles.old_software) }
     if wave > planned { return grid.bar("·", styles.new_software) }
 

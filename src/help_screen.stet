@@ -14,6 +14,7 @@ const help = """
   340  It moves on the first day of this wave, with 340 people to train.
   ···  It's on the new software.
   !    The wave is overfilled: it has more people than trainers' places.
+  #    A clash: the move is in a blackout, when its office can't move.
   *    A straggler, which keeps its old contract alive past a renewal.
   ━━━  A contract is paid for, until the end of the quarter by its name.
   ═══  A converter runs, because two linked offices differ.

@@ -50,7 +50,22 @@ fn spans(world: World, waves: [Int]) -> Text {
   text
 }
 
-test "every screen has the model's total and overfilled waves" (world: World) {
+// Names each clash, in the order of the board's rows.
+fn clash_names(world: World, history: History) -> List<Text> {
+  world.moves().filter(move => history.clashes.has(move)).map(((office, application)) => {
+    "o{office} / a{application} in {world.quarter_text(world.waves[office][application])}"
+  })
+}
+
+fn clash_summary(names: [Text]) -> Text? {
+  match names {
+    [] => none
+    [only] => "# 1 clash with a blackout: {only}"
+    [first, ..] => "# {names.size} clashes with blackouts, first {first}"
+  }
+}
+
+test "every screen has the model's total, clashes and overfilled waves" (world: World) {
   history = world.live_through()
   (contracts, converters) = (history.contract_costs.sum(), history.converter_costs.sum())
   parts = "contracts {contracts.with_commas()} + converters {converters.with_commas()}"
@@ -65,7 +80,11 @@ test "every screen has the model's total and overfilled waves" (world: World) {
   for screen in Screen.all {
     lines = type_into(edit app, "{screen.key}").lines().map(each_line => "{each_line.trim()}")
     expect lines[1] == "Draft (draft)  Total {history.total.with_commas()} = {parts}"
-    expect lines[2] == banner
+    if clash_summary(clash_names(world, history)) is some(summary) {
+      expect lines[2] == summary and lines[3] == banner
+    } else {
+      expect lines[2] == banner
+    }
   }
 }
 
@@ -88,7 +107,8 @@ test "the board has the model's bookings, marks and costs of moving" (world: Wor
     (before, after) =
       ("─".repeat(cell_width * wave), "·".repeat(cell_width * (wave_count - 1 - wave)))
     label = "o{office} a{application}"
-    expect line(screen, label) == "{label} {before} {cell}{after}".replace("  ", " ")
+    clash = if history.clashes.has((office, application)) { " #" } else { "" }
+    expect line(screen, label) == "{label}{clash} {before} {cell}{after}".replace("  ", " ")
   }
 
   (office, application) = world.moves()[selected]
@@ -143,7 +163,9 @@ test "a contract's screen names the model's stragglers, and what they cost" (
   history = world.live_through()
   var app = open(world)
   screen = type_into(edit app, "2{down.repeat(id)}", roomy)
-  expect screen.count(" / ") == history.stragglers[id].size
+
+  // The top of the screen names the first clash too.
+  expect screen.count(" / ") == history.stragglers[id].size + min(history.clashes.size, 1)
   (some(end), some(renewal)) = (history.ends[id], history.renewals[id]) else {
     expect screen.contains("nobody is holding it up")
     return
@@ -158,7 +180,7 @@ test "a contract's screen names the model's stragglers, and what they cost" (
   }
 }
 
-test "the comparison ranks the plans, and marks each one's own overfilled waves" (
+test "the comparison ranks the plans, and marks each one's own overfilled waves and clashes" (
   world: World,
   rivals: Rivals,
 ) {
@@ -166,21 +188,37 @@ test "the comparison ranks the plans, and marks each one's own overfilled waves"
   histories = rivals.map(waves => World { ..world, waves }.live_through())
   ranked = List.filled_by(rivals.size, at => at).sorted_by(at => (histories[at].total, at))
 
+  first_row = if on_board.clashes.is_empty() { 4 } else { 5 }
   var app = open(world, rivals)
   for rank, at in ranked {
     history = histories[at]
     count = history.overfilled.size
-    label: Text = if count > 0 { "! p{at}" } else { "p{at}" }
+    clashes = clash_names(World { ..world, waves: rivals[at] }, history)
+    marks = "!".repeat(min(count, 1)) + "#".repeat(min(clashes.size, 1))
     totals = "{history.total.with_commas()} {difference(history.total - on_board.total)}"
     waves: Text = if count > 0 { count.with_noun("wave", "waves") } else { "none" }
+    clash_count: Text = if clashes.size > 0 {
+      "{clashes.size}"
+    } else if histories.any(other => other.clashes.size > 0) {
+      "none"
+    } else {
+      ""
+    }
 
     screen = type_into(edit app, if rank == 0 { "4" } else { down }, roomy)
-    expect screen.lines()[4 + rank].words().list().join(" ") == "{label} {totals} {waves}"
+    expect screen.lines()[first_row + rank].words().list().join(" ")
+      == "{marks} p{at} {totals} {waves} {clash_count}".trim()
     expect screen.contains("╭ p{at} ")
     if count > 0 {
       expect line(screen, "│ !") == "│ ! Overfilled: {spans(world, history.overfilled)} │"
     } else {
       expect not screen.contains("! Overfilled")
+    }
+
+    expect screen.count("│ #") == clashes.size
+    if clash_summary(clashes) is some(summary) {
+      expect line(screen, "│ #") == "│ {summary} │"
+      for name in clashes[1..] { expect screen.contains("│ # Also {name} ") }
     }
 
     for id in 0..2 {

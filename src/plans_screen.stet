@@ -10,13 +10,15 @@ import ./styles
 import ./units { Money }
 import ./wording
 
-// The mark comes first, so that a narrow terminal can't cut it off.
+// The marks come first, so that a narrow terminal can't cut them off. The last column is only shown
+// if some plan has a clash.
 const columns = [
-  ui.TableColumn { title: "", width: :fixed(1) },
+  ui.TableColumn { title: "", width: :fixed(2) },
   ui.TableColumn { title: "Plan, cheapest first" },
   ui.TableColumn { title: "Total", width: :fit, align: :right },
   ui.TableColumn { title: "Against board", width: :fit, align: :right },
   ui.TableColumn { title: "Overfilled", width: :fit, align: :right },
+  ui.TableColumn { title: "Clashes", width: :fit, align: :right },
 ]
 
 pub fn show(edit app: App) {
@@ -26,9 +28,10 @@ pub fn show(edit app: App) {
   }
 
   order = app.shelf.cheapest_first()
+  has_clashes = app.shelf.plans.any(saved => not saved.assessment.clashes.is_empty())
   app.selected_plan = ui.table_list(
     "plans",
-    columns,
+    columns[..columns.size - Int(not has_clashes)],
     order.size,
     app.selected_plan,
     height: :percent(30),
@@ -43,15 +46,16 @@ pub fn show(edit app: App) {
 }
 
 fn cell(board: Board, saved: SavedPlan, column: Size) {
-  overfilled = saved.assessment.overfilled.size
-  cells: [Text; 5] = [
-    if overfilled > 0 { "!" } else { "" },
+  (overfilled, clashes) = (saved.assessment.overfilled.size, saved.assessment.clashes.size)
+  cells: [Text; 6] = [
+    "{if overfilled > 0 { "!" } else { "" }}{if clashes > 0 { "#" } else { "" }}",
     saved.title(),
     saved.assessment.total.with_commas(),
     difference(saved.assessment.total, board.assessment.total),
     if overfilled > 0 { overfilled.with_noun("wave", "waves") } else { "none" },
+    if clashes > 0 { clashes.with_commas() } else { "none" },
   ]
-  style = if overfilled > 0 { styles.bad } else { Style {} }
+  style = if overfilled > 0 or clashes > 0 { styles.bad } else { Style {} }
   ui.label(cells[column], style: style, align: columns[column].align)
 }
 
@@ -67,6 +71,8 @@ fn comparison(board: Board, saved: SavedPlan) -> List<Text> {
     lines.push("! Overfilled: {wording.waves(programme, saved.assessment.overfilled)}")
   }
 
+  clashes = saved.assessment.clashes
+  if not clashes.is_empty() { lines.push(wording.clashes(programme, saved.plan, clashes)) }
   if saved.adjusted > 0 { lines.push(wording.adjusted(saved.adjusted)) }
 
   var rows: List<List<Text>> = [["", "", "Cost", "Against board"]]
@@ -90,6 +96,11 @@ fn comparison(board: Board, saved: SavedPlan) -> List<Text> {
 
   for line in unicode.format_table(rows, [:left, :left, :right, :right]).lines() {
     lines.push(line)
+  }
+
+  // The rest of the clashes come last, as there may be thousands.
+  for move in clashes.last_items(max(clashes.size - 1, 0)) {
+    lines.push("# Also {wording.clash(programme, saved.plan, move)}")
   }
 
   lines

@@ -7,6 +7,7 @@ pub const muted = Style { dim: true }
 pub const good = Style { color: :green }
 pub const bad = Style { color: :red }
 pub const overfilled = Style { color: :white, background: :red, bold: true }
+pub const clash = Style { color: :white, background: :magenta, bold: true }
 pub const notice = Style { color: :cyan, bold: true }
 pub const old_software = Style { color: :yellow }
 pub const new_software = Style { color: :green, dim: true }

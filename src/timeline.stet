@@ -44,6 +44,11 @@ pub fn Timeline.split_label(self, left: Str, right: Str) -> Text {
   "{fit(left, width)} {right}"
 }
 
+// A label that ends in these marks, which take the place of its end if it's long.
+pub fn Timeline.marked_label(self, label: Str, marks: Str) -> Text {
+  fit(label, @label_width - 1 - marks.size) + marks
+}
+
 pub fn Timeline.text(self, text: Str, style: Style = Style {}) -> Run {
   Run { text: unicode.pad_start(text, @cell_width), style }
 }

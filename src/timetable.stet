@@ -88,6 +88,10 @@ fn move_lines(board: Board, moves: [MoveId]) -> List<Text> {
       load = "{board.assessment.booked[wave]} booked, room for {programme.places[wave]}"
       found.push("  ! {programme.wave_name(wave)} is overfilled: {load}")
     }
+
+    if board.assessment.clashes.has(move) {
+      found.push("  # This is a clash: {programme.wave_name(wave)} is a blackout for this office")
+    }
   }
 
   found

@@ -67,6 +67,10 @@ fn expected_moves(world: World, history: History, office: Int) -> List<Text> {
         load = "{history.booked[now]} booked, room for {world.places[now]}"
         found.push("  ! {world.quarter_text(now)} is overfilled: {load}")
       }
+
+      if history.clashes.has((office, app)) {
+        found.push("  # This is a clash: {world.quarter_text(now)} is a blackout for this office")
+      }
     }
   }
 

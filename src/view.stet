@@ -25,6 +25,7 @@ pub fn show(edit app: App) {
 
   tabs(edit app.screen)
   totals(app.board, app.plan_title())
+  clashes(app.board)
   overfilled_waves(app.board)
   match app.screen {
     :board => board_screen.show(edit app)
@@ -74,6 +75,13 @@ fn totals(board: Board, title: Str) {
     ],
     wraps: false,
   )
+}
+
+// This is one row, above the overfilled waves, which may take several.
+fn clashes(board: Board) {
+  moves = board.assessment.clashes
+  if moves.is_empty() { return }
+  ui.label(wording.clashes(board.programme.value, board.current.plan, moves), style: styles.clash)
 }
 
 // The count comes first, so that it's seen however narrow the terminal is.

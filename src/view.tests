@@ -4,7 +4,7 @@ import json
 import system { FakeDisk }
 import extra/tui
 import ./folder
-import ./programme_file { with_short_name }
+import ./programme_file { with_blackouts, with_short_name }
 
 pub const left = "\x1b[D"
 pub const right = "\x1b[C"
@@ -208,6 +208,34 @@ test "Tab goes round the screens" {
 test "every screen names the overfilled waves" {
   screen = screen_after("{right}{each(Screen.all).key}", each((80, 24), (40, 8)))
   expect screen.contains("! 1 wave overfilled: 2027-Q4")
+}
+
+fn black_out_revenue() {
+  Fs.files["state/programme.json"] =
+    with_blackouts(programme_file.sample, "Revenue", ["2027-Q3", "2027-Q4"])
+}
+
+test "every screen counts the clashes as well as the overfilled waves, however small it is" {
+  black_out_revenue()
+  screen = screen_after("{right}{each(Screen.all).key}", each((80, 24), (40, 8), (20, 5)))
+  expect screen.contains("\n# 1 clash") and screen.contains("\n! 1 wave")
+}
+
+test "a clash is marked on its row, even when its wave is scrolled out of sight" {
+  black_out_revenue()
+  screen = screen_after(each("", right.repeat(11)))
+  expect line(screen, "#") == "# 1 clash with a blackout: Revenue / Mail in 2027-Q4"
+  expect line(screen, "Revenue Mail").starts_with("Revenue Mail # ")
+  expect screen.count("#") == 2
+}
+
+test "the comparison marks a plan that has a clash on a terminal of any width" {
+  black_out_revenue()
+  var app = App.open("state")
+  _ = type_into(edit app, "{right}sA\r{left}")
+  for columns in 10..100 {
+    expect type_into(edit app, "4", (columns, 24)).contains("\n!#")
+  }
 }
 
 test "the contracts screen names the stragglers, the latest first" {

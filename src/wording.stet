@@ -1,6 +1,6 @@
 // Phrases that several screens share.
 import ./programme { Programme }
-import ./units { MoveId, People, Wave }
+import ./units { MoveId, People, Plan, Wave }
 
 // Names waves that are in order, and joins neighbors, as in "2027-Q3 to 2028-Q1, 2028-Q4".
 pub fn waves(programme: Programme, listed: [Wave]) -> Text {
@@ -23,6 +23,19 @@ pub fn span(programme: Programme, first: Wave, last: Wave) -> Text {
 
 pub fn move(programme: Programme, id: MoveId) -> Text {
   "{programme.office_name(id)} / {programme.application_of(id).name}"
+}
+
+// Counts a plan's clashes, and names the first.
+pub fn clashes(programme: Programme, plan: Plan, listed: [MoveId]) -> Text {
+  require not listed.is_empty()
+
+  first = clash(programme, plan, listed[0])
+  if listed.size == 1 { return "# 1 clash with a blackout: {first}" }
+  "# {listed.size.with_commas()} clashes with blackouts, first {first}"
+}
+
+pub fn clash(programme: Programme, plan: Plan, id: MoveId) -> Text {
+  "{move(programme, id)} in {programme.wave_name(plan[id])}"
 }
 
 pub fn people(count: People) -> Text { Int(count).with_noun("person", "people") }
