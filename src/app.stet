@@ -29,7 +29,7 @@ pub type App {
   // What draft.json had at the start. It may have moves that the programme no longer has, so each
   // save starts from this.
   draft_at_start: Frozen<StoredPlan>,
-  // What the board would show if the program were started again now, or none after `pin_draft`.
+  // What the board would show if the program were started again now, or none after `keep_draft`.
   saved_draft: NamedPlan?,
   // Why the draft couldn't be saved, for as long as it can't.
   pub readonly save_problem: Text? = none,
@@ -65,10 +65,16 @@ pub type App {
     identical(@shelf, old @shelf)
   }
 
-  // Only moving something or opening a plan can put a plan out of reach of undo and redo.
-  claim every method except [shift_selected, gather_office, ask_to_open, open_saved, confirm] {
-    @board.reaches_same_plans(old @board)
-  }
+  // Only moving or pinning something, or opening a plan, can put a plan out of reach of undo and
+  // redo.
+  claim every method except [
+    shift_selected,
+    gather_office,
+    toggle_pin,
+    ask_to_open,
+    open_saved,
+    confirm,
+  ] { @board.reaches_same_plans(old @board) }
 
 // Whether a yes to this question gives up the saved plan that's at this position.
 spec fn is_given_up(question: Question?, at: Int, saved: SavedPlan) -> Bool {
@@ -123,7 +129,7 @@ pub fn App.has_draft_to_save(self) -> Bool {
 
 // Has the draft saved even if nothing was moved. Until then, the waves that the program chose at
 // the start are chosen afresh at the next one, and an edit to the programme can change them.
-fn App.pin_draft(edit self) { @saved_draft = none }
+fn App.keep_draft(edit self) { @saved_draft = none }
 
 pub fn App.save_draft(edit self) {
   // What's written has the board's plan, and every other move as it was at the start.
@@ -147,7 +153,9 @@ pub fn App.selected_wave(self) -> Wave { @board.current.plan[@selected] }
 
 pub fn App.shift_selected(edit self, quarters: Int) {
   wave = @selected_wave() + quarters
-  if wave < 0 {
+  if @board.is_pinned(@selected) {
+    @notice = "This move is pinned, so it stays where it is. Press p to unpin it."
+  } else if wave < 0 {
     @notice = "There's no earlier wave."
   } else if wave > @board.programme.last_wave() {
     @notice = "There's no later wave."
@@ -156,11 +164,17 @@ pub fn App.shift_selected(edit self, quarters: Int) {
   }
 }
 
-// Puts all of the selected office's applications in the selected one's wave.
+// Puts all of the selected office's applications in the selected one's wave, unless they're pinned.
 pub fn App.gather_office(edit self) {
   moves = @board.programme.moves_of(@board.programme.moves[@selected].office)
   @board.move_to(moves, @selected_wave())
+  left = moves.count(move => @board.current.plan[move] != @selected_wave())
+  if left > 0 {
+    @notice = "{left.with_noun("pinned move was", "pinned moves were")} left behind."
+  }
 }
+
+pub fn App.toggle_pin(edit self) { @board.toggle_pin(@selected) }
 
 pub fn App.undo(edit self) {
   if not @board.undo() { @notice = "There's nothing to undo." }
@@ -241,12 +255,14 @@ pub fn App.ask_to_open(edit self, at: Size) {
 }
 
 fn App.open_saved(edit self, at: Size) {
-  claim @board.current
-    == NamedPlan { name: @shelf.plans[at].stored.name, plan: @shelf.plans[at].plan }
+  claim @board.current.name == @shelf.plans[at].stored.name
+  claim @board.current.plan == @shelf.plans[at].plan
 
   saved = @shelf.plans[at]
-  @board.open(NamedPlan { name: saved.stored.name, plan: saved.plan })
+  pin_count = @board.current.pins.size
+  @board.open(saved.stored.name, saved.plan)
   (@screen, @notice) = (:board, wording.adjusted(saved.adjusted))
+  @warning = wording.lost_pins(pin_count - @board.current.pins.size)
 }
 
 fn App.delete(edit self, at: Size) {
@@ -271,7 +287,7 @@ fn App.save_as(edit self, name: Str) {
   next.put(SavedPlan(programme.value, StoredPlan(programme.value, named)))
   if not @replace_shelf(next) { return }
   @board.rename(name)
-  @pin_draft()
+  @keep_draft()
   @notice = "Saved \"{name}\"."
 }
 
@@ -320,7 +336,7 @@ fn App.replace_shelf(edit self, take next: Shelf) -> Bool {
 }
 
 pub fn App.write_timetables(edit self) {
-  @pin_draft()
+  @keep_draft()
   timetables = timetable.for_every_office(@board, @plan_title())
   folder.save_timetables(@path, timetables) catch problem {
     @notice = "Failed, so some timetables may be missing or out of date: {problem.message}"

@@ -7,7 +7,15 @@ import ./converters { Converter }
 import ./programme { Programme }
 import ./units { MoveId, Plan, Wave }
 
-pub data NamedPlan { name: Text, plan: Plan }
+// `pins` are the moves that have to stay where they are. A plan that's saved by name has none.
+pub data NamedPlan { name: Text, plan: Plan, pins: Set<MoveId> = Set() }
+
+// Whether each move that's pinned in both plans is in the same wave in both.
+pub spec fn NamedPlan.agrees_on_pins(self, other: NamedPlan) -> Bool {
+  every move in @pins {
+    if other.pins.has(move) { @plan.get(move) == other.plan.get(move) }
+  }
+}
 
 // The screen copies its state at every key, so what's large or grows is frozen.
 pub type Board {
@@ -22,9 +30,19 @@ pub type Board {
   claim every earlier in @past { @programme.fits(earlier.plan) }
   claim every later in @undone { @programme.fits(later.plan) }
 
+  // While a move is pinned, its quarter never changes, whatever is done, undone or redone.
+  claim every method { @current.agrees_on_pins(old @current) }
+  claim leads_to(@past, @current) and leads_to(@undone, @current)
+
   // The costs and the marks are never left over from an earlier plan.
   claim @assessment == assess(@programme.value, @current.plan)
   claim @assessment.has_charges_of(@programme.value, @current.plan) and @assessment.adds_up()
+
+// Whether no step along these plans, and from the last of them to `end`, shifts a pinned move.
+spec fn leads_to(steps: [Frozen<NamedPlan>], end: NamedPlan) -> Bool {
+  (every at in 1..steps.size { steps[at - 1].agrees_on_pins(steps[at].value) })
+    and if steps.last() is some(latest) { latest.agrees_on_pins(end) }
+}
 
 pub fn Board.new(take programme: Programme, take current: NamedPlan) -> Board {
   assessment = assess(programme, current.plan)
@@ -48,7 +66,9 @@ fn Board.show(edit self, take next: NamedPlan) {
 }
 
 // Replaces the plan, in a way that can be undone.
-pub fn Board.open(edit self, take next: NamedPlan) {
+fn Board.step_to(edit self, take next: NamedPlan) {
+  proved require next.agrees_on_pins(@current)
+
   claim @current == old next
   claim if old next == old @current {
     identical(self, old self)
@@ -62,26 +82,68 @@ pub fn Board.open(edit self, take next: NamedPlan) {
   @show(next)
 }
 
+// Puts another plan on the board, as one step. A move that this shifts loses its pin.
+pub fn Board.open(edit self, name: Str, plan: Plan) {
+  claim @current.name == name and @current.plan == plan
+  claim every move: MoveId {
+    @current.pins.has(move)
+      == ((old @current.pins).has(move) and plan.get(move) == (old @current.plan).get(move))
+  }
+
+  pins = @current.pins.filter(move => plan[move] == @current.plan[move])
+  @step_to(NamedPlan { name, plan, pins })
+}
+
 // A new name isn't a step, so whatever could be undone or redone still can.
 pub fn Board.rename(edit self, name: Str) {
-  claim @current == NamedPlan { name, plan: old @current.plan }
+  claim @current == NamedPlan { ..old @current, name }
   claim @reaches_same_plans(old self)
 
+  rename_twins(edit @past, @current, name)
+  rename_twins(edit @undone, @current, name)
   @current.name = name
+}
+
+// Renames the last steps, as far as they differ from `current` only by their pins. Otherwise
+// undoing a pin would bring back the old name.
+fn rename_twins(edit steps: List<Frozen<NamedPlan>>, current: NamedPlan, name: Str) {
+  claim steps.size == (old steps).size
+  claim every at, step in steps {
+    step.plan == (old steps)[at].plan and identical(step.pins, (old steps)[at].pins)
+  }
+
+  for at in reverse 0..steps.size {
+    if steps[at].name != current.name or steps[at].plan != current.plan { return }
+    steps[at].edit_value(step => step.name = name)
+  }
+}
+
+pub fn Board.is_pinned(self, move: MoveId) -> Bool { @current.pins.has(move) }
+
+pub fn Board.toggle_pin(edit self, move: MoveId) {
+  claim @current.name == old @current.name and @current.plan == old @current.plan
+  claim every id: MoveId { @is_pinned(id) == ((old self).is_pinned(id) != (id == move)) }
+
+  var next = copy @current
+  if not next.pins.swap_remove(move) { next.pins.add(move) }
+  @step_to(next)
 }
 
 pub fn Board.move_to(edit self, moves: [MoveId], wave: Wave) {
   require wave < @programme.places.size
 
-  // Those moves are in that wave, and no other has changed.
-  claim @current.plan.size == (old @current.plan).size
+  // Those moves are in that wave unless they're pinned, and no other has changed.
+  claim @current.plan.size == (old @current.plan).size and @current.pins == old @current.pins
   claim every id, before in old @current.plan {
-    @current.plan[id] == if moves.has(id) { wave } else { before }
+    @current.plan[id] == if moves.has(id) and not @current.pins.has(id) { wave } else { before }
   }
 
   var next = copy @current
-  for move in moves { next.plan[move] = wave }
-  @open(next)
+  for move in moves {
+    if not @is_pinned(move) { next.plan[move] = wave }
+  }
+
+  @step_to(next)
 }
 
 // How much the total would rise if one move were in another wave. Only its own contract and

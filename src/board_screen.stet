@@ -31,6 +31,7 @@ pub fn show(edit app: App) {
   if ui.is_pressed(:left, help: "earlier") { app.shift_selected(-1) }
   if ui.is_pressed(:right, help: "later") { app.shift_selected(1) }
   if ui.is_pressed(:char('o'), help: "whole office") { app.gather_office() }
+  if ui.is_pressed(:char('p'), help: "pin") { app.toggle_pin() }
 }
 
 fn wave_headings(board: Board, grid: Timeline) {
@@ -70,9 +71,9 @@ fn move_row(board: Board, grid: Timeline, move: MoveId) {
   name = fit(office.short_name else office.name, grid.label_width / 2 - 1)
   planned = board.current.plan[move]
 
-  // The mark is in the label, since the move's cell may be scrolled out of sight.
+  // The marks are in the label, since the move's cell may be scrolled out of sight.
   is_clash = board.assessment.clashes.has(move)
-  marks = if is_clash { "#" } else { "" }
+  marks = "{if is_clash { "#" } else { "" }}{if board.is_pinned(move) { "@" } else { "" }}"
   label = grid.marked_label("{name} {programme.application_of(move).name}", marks)
   grid.row(label, if is_clash { styles.clash } else { Style {} }, wave => {
     if wave < planned { return grid.bar("─", styles.old_software) }

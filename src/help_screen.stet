@@ -5,6 +5,7 @@ const help = """
   Up, Down     Choose a row. Page Up, Page Down, Home and End go further.
   Left, Right  Move the chosen application to an earlier or a later wave.
   o            Bring the office's other applications to that wave too.
+  p            Pin the chosen move where it is, or unpin it.
   u, r         Undo and redo.
   s            Save the plan under a name, to compare it with others.
   1 to 5, Tab  Change the screen.
@@ -15,6 +16,7 @@ const help = """
   ···  It's on the new software.
   !    The wave is overfilled: it has more people than trainers' places.
   #    A clash: the move is in a blackout, when its office can't move.
+  @    The move is pinned, so it stays in its quarter.
   *    A straggler, which keeps its old contract alive past a renewal.
   ━━━  A contract is paid for, until the end of the quarter by its name.
   ═══  A converter runs, because two linked offices differ.

@@ -8,6 +8,7 @@ import ./programme_file { with_blackouts, with_short_name }
 
 pub const left = "\x1b[D"
 pub const right = "\x1b[C"
+pub const up = "\x1b[A"
 pub const down = "\x1b[B"
 
 fn disk_with_sample() -> FakeDisk {
@@ -394,6 +395,49 @@ test "d deletes the selected plan, but only after a yes" {
   expect type_into(edit app, "dy").contains("No plan has been saved")
 }
 
+test "a pinned move is marked, and Left, Right and o leave it" {
+  var app = App.open("state")
+  screen = type_into(edit app, "sAgreed\r{down.repeat(10)}p")
+  expect screen.contains("\nAgreed  Total") and screen.count("@") == 1
+  expect line(screen, "Police Case files").starts_with("Police Case files @ ")
+  expect line(type_into(edit app, each(left, right)), "This move")
+    == "This move is pinned, so it stays where it is. Press p to unpin it."
+  expect app.board.current.plan == app.board.programme.first_plan()
+
+  expect type_into(edit app, "{up}{up}o").contains("1 pinned move was left behind.")
+  expect app.board.current.plan[8..=10].map(wave => app.board.programme.wave_name(wave))
+    == ["2028-Q4", "2028-Q4", "2029-Q2"]
+  expect not type_into(edit app, "{down}{down}p{left}").contains("@") and app.selected_wave() == 6
+}
+
+test "a row has room for all of its marks at 80 columns" {
+  Fs.files["state/programme.json"] =
+    with_blackouts(programme_file.sample, "Police", ["2029-Q1"]).replace("380", "3800")
+  screen = screen_after("{down.repeat(10)}{left.repeat(5)}p")
+  expect line(screen, "Police Case").starts_with("Police Case files#@ ─")
+  expect line(screen, "Police Case").contains("!3800")
+}
+
+test "opening a plan unpins just the moves that it shifts, and u puts their pins back" {
+  var app = App.open("state")
+  screen = type_into(edit app, "sAgreed\r{right}p{down}p4\ry")
+  expect screen.contains("\nAgreed  Total") and screen.contains("\n1 move lost its pin")
+  expect app.board.current.plan[0] == 0 and app.board.current.pins == Set.of([1])
+  _ = type_into(edit app, "u")
+  expect app.board.current.plan[0] == 1 and app.board.current.pins == Set.of([0, 1])
+  _ = type_into(edit app, "u")
+  expect app.board.current.plan[0] == 1 and app.board.current.pins == Set.of([0])
+}
+
+test "undoing or redoing a pin changes no title, even across a save" {
+  var app = App.open("state")
+  _ = type_into(edit app, "{right}p{down}p{down}pusAgreed\r")
+  for key in ["r", "u", "u", "u"] { expect type_into(edit app, key).contains("\nAgreed  Total") }
+
+  expect app.board.current.pins.is_empty()
+  expect type_into(edit app, "u").contains("\nFirst plan (draft)  Total")
+}
+
 test "the comparison says when a plan no longer fits the programme" {
   _ = app_with_two_plans()
   Fs.files["state/programme.json"] = programme_file.sample.replace("Treasury", "Finance")
@@ -492,7 +536,7 @@ const all_keys = [
   left,
   right,
   down,
-  "\x1b[A",
+  up,
   "\x1b[F",
   "\x1b",
   "\r",
@@ -501,6 +545,7 @@ const all_keys = [
   "5",
   " ",
   "o",
+  "p",
   "u",
   "r",
   "s",
@@ -518,15 +563,18 @@ fn overfilled_count(app: App) -> Size {
   room.count(free => free < 0)
 }
 
-test "whatever is typed, overfilled waves are marked and saved plans go only at a yes" (
+test "whatever is typed, overfilled waves are marked, pins hold, and saved plans go only at a yes" (
   picks: List<u8>,
 ) {
   set_time_limit(120s)
   var app = App.open("state")
   for pick in picks {
     key = all_keys[pick % all_keys.size]
-    before = saved_plans()
+    (before, board) = (saved_plans(), app.board.current)
     screen = type_into(edit app, key)
+    for move in board.pins.intersection(app.board.current.pins) {
+      expect app.board.current.plan[move] == board.plan[move]
+    }
 
     count = overfilled_count(app)
     expect screen.contains(if count == 0 { "Every wave is within" } else { "\n! {count} wave" })

@@ -46,6 +46,14 @@ pub fn adjusted(count: Size) -> Text {
   "The programme has changed, so {count.with_noun("move was", "moves were")} given a new wave."
 }
 
+pub fn lost_pins(count: Size) -> Text {
+  match count {
+    0 => ""
+    1 => "1 move lost its pin, because its quarter changed."
+    else => "{count.with_commas()} moves lost their pins, because their quarters changed."
+  }
+}
+
 // Warns of the files that are beside the timetables. The name comes last, so that it's the only
 // part that a line can be too short for.
 pub fn out_of_date(file_names: [Text]) -> Text {
