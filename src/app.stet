@@ -29,6 +29,8 @@ pub type App {
   // What draft.json had at the start. It may have moves that the programme no longer has, so each
   // save starts from this.
   draft_at_start: Frozen<StoredPlan>,
+  // The moves that it had pinned in quarters that they couldn't keep.
+  unpinned_at_start: List<MoveId>,
   // What the board would show if the program were started again now, or none after `keep_draft`.
   saved_draft: NamedPlan?,
   // Why the draft couldn't be saved, for as long as it can't.
@@ -117,8 +119,10 @@ pub fn App.open(path: Path) -> App {
     shelf,
     board: Board(programme, draft.named),
     draft_at_start: Frozen.of(found else StoredPlan.empty()),
+    unpinned_at_start: draft.unpinned,
     saved_draft: draft.named,
     notice: wording.adjusted(draft.adjusted),
+    warning: wording.lost_pins(draft.unpinned.size),
   }
 }
 
@@ -132,10 +136,11 @@ pub fn App.has_draft_to_save(self) -> Bool {
 fn App.keep_draft(edit self) { @saved_draft = none }
 
 pub fn App.save_draft(edit self) {
-  // What's written has the board's plan, and every other move as it was at the start.
+  // What's written has the board's plan and pins, and every other move as it was at the start.
   claim before folder.save_draft(_, written) {
     programme = (old @board).programme.value
     written.agrees_with(programme, (old @board).current.plan)
+      and written.has_pins(programme, (old @board).current.pins)
       and written.matches_outside(programme, (old @draft_at_start).value)
   }
 
@@ -147,6 +152,20 @@ pub fn App.save_draft(edit self) {
   }
 
   (@saved_draft, @save_problem) = (@board.current, none)
+}
+
+// For before the first key. It leaves the draft's quarters alone, so that those still come back if
+// the edit that cost the pins was a slip.
+pub fn App.save_lost_pins(edit self) {
+  claim before folder.save_draft(_, written) {
+    identical(written.offices, (old @draft_at_start).offices)
+      and written.matches_outside((old @board).programme.value, (old @draft_at_start).value)
+  }
+
+  if @unpinned_at_start.is_empty() { return }
+  var draft = copy @draft_at_start.value
+  draft.unpin(@board.programme.value, @unpinned_at_start)
+  folder.save_draft(@path, draft) catch problem { @save_problem = problem.message }
 }
 
 pub fn App.selected_wave(self) -> Wave { @board.current.plan[@selected] }

@@ -17,8 +17,8 @@ import ./view
 claim never uses folder.save_plans except [App.accept_name, App.confirm]
 claim never uses App.confirm except [dialogs.confirm]
 
-// Only one method writes the draft, and it keeps the moves that the programme no longer has.
-claim never uses folder.save_draft except [App.save_draft]
+// Only two methods write the draft, and they keep the moves that the programme no longer has.
+claim never uses folder.save_draft except [App.save_draft, App.save_lost_pins]
 
 // Nothing else touches a file.
 claim never uses files except [
@@ -47,6 +47,8 @@ fn run_on_screen(edit app: App) -> ui.Ending {
   // Esc and a quick second key are two keys here, since nothing uses Alt.
   options = ui.Options { uses_alt: false }
   (ending, received) = terminal.full_screen(time_to_stop, screen => with ScreenIo = screen.io() {
+    // This waits for the terminal, so that no pin goes without the planner being told.
+    app.save_lost_pins()
     ui.run(edit app, options, (edit draft, edit provider) => with ui.View = edit provider {
       view.show(edit draft)
     })

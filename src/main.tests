@@ -349,6 +349,36 @@ test "an office that's left out is in no named plan, but stays in the draft" wit
   })
 }
 
+test "a pin outlasts its office's absence, but not a change of quarter" with scenarios {
+  with_sample(() => {
+    visit("p{down.repeat(20)}p", "Archives    Case files @")
+    set_programme(without_archives(programme_file.sample))
+    visit(down + down + right, "Revenue / Mail: 340 people, on the new software from 1 Jan 2028.")
+
+    set_programme(programme_file.sample.replace("2027-Q3", "2027-Q4"))
+    waves = start()
+    press(waves, "", "\n1 move lost its pin, because its quarter changed.")
+    press(waves, "", "Treasury / Mail: 180 people, on the new software from 1 Oct 2027.")
+    expect not screen(waves).contains("@")
+    press(waves, down.repeat(20), "Case files: 30 people, on the new software from 1 Oct 2028.")
+    expect screen(waves).contains("Archives    Case files @")
+  })
+}
+
+test "a pin that the screen said was lost stays lost, but a slip costs no quarter" with scenarios {
+  with_sample(() => {
+    visit("p", "@")
+    set_programme(programme_file.sample.replace("2027-Q3", "2037-Q3"))
+    expect refusal("state").contains("can't use the terminal")
+    visit("", "1 move lost its pin")
+
+    set_programme(programme_file.sample)
+    waves = start()
+    press(waves, "", "Total 5,109,000")
+    expect not screen(waves).contains("@") and not screen(waves).contains("lost")
+  })
+}
+
 test "the board's rows have the short names, and all else the full ones" with scenarios {
   with_sample(() => {
     var programme = copy programme_file.sample

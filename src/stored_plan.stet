@@ -4,15 +4,28 @@ import json { Json }
 import ./board { NamedPlan }
 import ./programme { Move, Programme }
 import ./quarter { Quarter }
-import ./units { Plan }
+import ./units { MoveId, Plan }
 
-// `offices` has the quarter of each application of each office.
-pub data StoredPlan { name: Text, offices: Map<Text, Map<Text, Text>> }
+pub data StoredPlan {
+  name: Text,
+  // The quarter of each application of each office.
+  offices: Map<Text, Map<Text, Text>>,
+  // The office and the application of each pinned move. Only the draft has any.
+  pins: Set<(Text, Text)> = Set(),
+}
 
-pub StoredPlan is Json { is_saved = true }
+pub StoredPlan is Json {
+  is_saved = true
+  omits_defaults = true
+}
 
 // `adjusted` is the number of moves that the stored plan had in none of the programme's waves.
-pub data Restored { named: NamedPlan, adjusted: Size }
+// `unpinned` are those of them that were pinned.
+pub data Restored { named: NamedPlan, adjusted: Size, unpinned: List<MoveId> = [] }
+
+fn pin_for(programme: Programme, move: MoveId) -> (Text, Text) {
+  (programme.office_name(move), programme.application_of(move).name)
+}
 
 // The quarter that's written under these names.
 pub spec fn entry(offices: Map<Text, Map<Text, Text>>, office: Str, application: Str) -> Quarter? {
@@ -41,8 +54,21 @@ pub spec fn StoredPlan.has_only_quarters(self) -> Bool {
 pub spec fn StoredPlan.matches_outside(self, programme: Programme, other: StoredPlan) -> Bool {
   every office: Text, application: Text {
     programme.has_move(office, application)
-      or entry(@offices, office, application) == entry(other.offices, office, application)
+      or (entry(@offices, office, application) == entry(other.offices, office, application)
+        and @pins.has((office, application)) == other.pins.has((office, application)))
   }
+}
+
+// Whether there's a pin under the names of this move's office and application.
+pub spec fn is_pinned(move: Move, programme: Programme, pins: Set<(Text, Text)>) -> Bool {
+  programme.offices.get(move.office) is some(office)
+    and programme.applications.get(move.application) is some(application)
+    and pins.has((office.name, application.name))
+}
+
+// Whether just these of the programme's moves are pinned.
+pub spec fn StoredPlan.has_pins(self, programme: Programme, pins: Set<MoveId>) -> Bool {
+  every id, move in programme.moves { is_pinned(move, programme, @pins) == pins.has(id) }
 }
 
 pub fn StoredPlan.empty() -> StoredPlan { StoredPlan { name: "", offices: Map() } }
@@ -51,7 +77,7 @@ pub fn StoredPlan.new(programme: Programme, named: NamedPlan) -> StoredPlan {
   proved require programme.fits(named.plan)
 
   claim result.name == named.name and result.has_only_quarters()
-  claim result.agrees_with(programme, named.plan)
+  claim result.agrees_with(programme, named.plan) and result.has_pins(programme, named.pins)
 
   // It has no move but the programme's.
   claim every office: Text, application: Text {
@@ -61,14 +87,16 @@ pub fn StoredPlan.new(programme: Programme, named: NamedPlan) -> StoredPlan {
   StoredPlan.empty().updated(programme, named)
 }
 
-// Writes a plan over this one. The moves that the programme doesn't have keep their quarters.
+// Writes a plan over this one. The moves that the programme doesn't have keep their quarters and
+// their pins.
 pub fn StoredPlan.updated(self, programme: Programme, named: NamedPlan) -> StoredPlan {
   proved require programme.fits(named.plan) and @has_only_quarters()
 
   claim result.name == named.name and result.has_only_quarters()
   claim result.agrees_with(programme, named.plan) and result.matches_outside(programme, self)
+  claim result.has_pins(programme, named.pins)
 
-  var offices = copy @offices
+  var offices = copy @offices, pins = copy @pins
   for move, wave in named.plan {
     invariant every id in 0..move {
       entry_for(programme.moves[id], programme, offices) is some(when)
@@ -78,9 +106,18 @@ pub fn StoredPlan.updated(self, programme: Programme, named: NamedPlan) -> Store
     proof quarter.reads_back(programme.first_wave + wave)
     edit applications = offices.get_or_insert(programme.office_name(move), Map())
     applications[programme.application_of(move).name] = programme.wave_name(wave)
+    pin = pin_for(programme, move)
+    if named.pins.has(move) { pins.put(pin) } else { pins.swap_remove(pin) }
   }
 
-  StoredPlan { name: named.name, offices }
+  StoredPlan { name: named.name, offices, pins }
+}
+
+pub fn StoredPlan.unpin(edit self, programme: Programme, moves: [MoveId]) {
+  claim @name == old @name and identical(@offices, old @offices)
+  claim @matches_outside(programme, old self)
+
+  for move in moves { @pins.swap_remove(pin_for(programme, move)) }
 }
 
 pub spec fn StoredPlan.is_in_a_wave(self, move: Move, programme: Programme) -> Bool {
@@ -111,7 +148,14 @@ pub fn StoredPlan.restore(self, programme: Programme) -> Restored {
   // The planner is told of just the moves that didn't keep their quarters.
   claim result.adjusted == programme.moves.count(move => not @is_in_a_wave(move, programme))
 
-  var plan: Plan = [], adjusted: Size = 0
+  // A move keeps its pin just if it keeps its quarter, and the planner is told of the others.
+  claim every id, move in programme.moves {
+    (was_pinned, is_kept) = (is_pinned(move, programme, @pins), @is_in_a_wave(move, programme))
+    result.named.pins.has(id) == (was_pinned and is_kept)
+      and result.unpinned.has(id) == (was_pinned and not is_kept)
+  }
+
+  var plan: Plan = [], adjusted: Size = 0, pins = Set<MoveId>(), unpinned = List<MoveId>()
   for move in 0..programme.moves.size {
     stored = @quarter_of(programme.office_name(move), programme.application_of(move).name)
     wave = if stored is some(when) {
@@ -120,11 +164,16 @@ pub fn StoredPlan.restore(self, programme: Programme) -> Restored {
       programme.last_wave()
     }
 
-    if stored != programme.quarter_of(wave) { adjusted += 1 }
+    is_kept = stored == programme.quarter_of(wave)
+    if not is_kept { adjusted += 1 }
+    if @pins.has(pin_for(programme, move)) {
+      if is_kept { pins.add(move) } else { unpinned.push(move) }
+    }
+
     plan.push(wave)
   }
 
-  Restored { named: NamedPlan { name: @name, plan }, adjusted }
+  Restored { named: NamedPlan { name: @name, plan, pins }, adjusted, unpinned }
 }
 
 fn StoredPlan.quarter_of(self, office: Str, application: Str) -> Quarter? {
@@ -133,7 +182,7 @@ fn StoredPlan.quarter_of(self, office: Str, application: Str) -> Quarter? {
 
 // If the programme hasn't been edited, a plan comes back just as it was.
 pub proof fn comes_back(programme: Programme, named: NamedPlan) {
-  require programme.fits(named.plan)
+  require programme.fits(named.plan), every move in named.pins { move < named.plan.size }
 
   claim StoredPlan(programme, named).restore(programme) == Restored { named, adjusted: 0 }
 }

@@ -9,9 +9,10 @@ fn stored_first_plan() -> StoredPlan {
   StoredPlan(programme, NamedPlan { name: "First", plan: programme.first_plan() })
 }
 
-test "a plan comes back from its file as it was" (name: Text, picks: [u8; 21]) {
+test "a plan comes back from its file as it was" (name: Text, picks: [u8; 21], pinned: List<u8>) {
   programme = programme_file.read(programme_file.sample)
-  named = NamedPlan { name, plan: picks.map(pick => Size(pick % 12)) }
+  pins = Set.of(pinned.map(pick => Size(pick % 21)))
+  named = NamedPlan { name, plan: picks.map(pick => Size(pick % 12)), pins }
   file = json.encode(StoredPlan(programme, named))
   expect json.decode_saved<StoredPlan>(file).restore(programme) == Restored { named, adjusted: 0 }
 }
