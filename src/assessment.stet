@@ -153,6 +153,21 @@ pub fn assess(programme: Programme, plan: Plan) -> Assessment {
   }
 }
 
+// How good a plan is. The lower one is the better, by the first field in which two differ.
+pub data Score {
+  clashes: Int,
+  // The people beyond the trainers' places, summed over the overfilled waves.
+  excess: Int,
+  total: Int,
+}
+
+pub Score is Ordered
+
+pub fn Assessment.score(self, programme: Programme) -> Score {
+  excess = @overfilled.sum(wave => @booked[wave] - programme.places[wave])
+  Score { clashes: @clashes.size, excess, total: @total }
+}
+
 pub fn Assessment.is_straggler(self, programme: Programme, move: MoveId) -> Bool {
   @contracts[programme.application_of(move).contract].stragglers.has(move)
 }

@@ -54,7 +54,7 @@ pub spec fn Contract.names_stragglers(self, plan: Plan, charge: Charge) -> Bool 
     and charge.stragglers == @users.filter(user => user < plan.size and plan[user] > missed)
 }
 
-fn Contract.first_end_from(self, wave: Wave) -> Wave {
+pub fn Contract.first_end_from(self, wave: Wave) -> Wave {
   claim result >= wave and @may_end(result)
   claim every earlier in wave..result { not @may_end(earlier) }
 

@@ -5,7 +5,7 @@ import ./programme_file
 
 pub const wave_count = 6
 
-type Slot = Int where 0 <= it < wave_count
+pub type Slot = Int where 0 <= it < wave_count
 type Office = Int where 0 <= it < 4
 type App = Int where 0 <= it < 3
 pub type Pick = Int where 0 <= it < 2
@@ -201,6 +201,15 @@ pub fn World.live_through(self) -> History {
 
 pub fn History.is_straggler(self, office: Int, app: Int) -> Bool {
   @stragglers.any(left => left.has((office, app)))
+}
+
+// The clashes, the people who have no place, and the total. Lower is better, in that order.
+pub fn World.score(self) -> (Int, Int, Int) {
+  history = @live_through()
+  var unplaced = 0
+  for now, booked in history.booked { unplaced += max(booked - @places[now], 0) }
+
+  (history.clashes.size, unplaced, history.total)
 }
 
 // How much the total would rise if the office moved this application in another wave.
