@@ -10,7 +10,7 @@ type Office = Int where 0 <= it < 4
 type App = Int where 0 <= it < 3
 pub type Pick = Int where 0 <= it < 2
 type Head = Int where 0 <= it <= 5
-type Offset = Int where -8 <= it <= 9
+pub type Offset = Int where -8 <= it <= 9
 type Length = Int where 1 <= it <= 5
 type Season = Int where 0 <= it < 4
 type Order = Int where 0 <= it < orders.size

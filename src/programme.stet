@@ -19,6 +19,8 @@ pub type Places = List<People> where it.size >= 1, "must have at least one wave"
 
 pub type Programme {
   pub readonly first_wave: Quarter,
+  // The waves before this quarter are over. It may be outside the waves.
+  pub readonly next_wave: Quarter?,
   pub readonly places: Places,
   pub readonly offices: List<Office>,
   pub readonly applications: List<Application>,
@@ -108,6 +110,7 @@ pub fn Programme.new(
   take applications: List<Application>,
   take contracts: List<Contract>,
   take converters: List<Converter>,
+  next_wave: Quarter? = none,
 ) -> Programme {
   proved require first_wave + places.size - 1 <= quarter.latest
   proved require are_distinct(offices.map(office => office.name))
@@ -116,7 +119,7 @@ pub fn Programme.new(
   proved require every contract in contracts { contract.users.is_empty() }
   proved require every converter in converters { converter.links.is_empty() }
 
-  Programme { first_wave, places, offices, applications, contracts, converters }
+  Programme { first_wave, next_wave, places, offices, applications, contracts, converters }
 }
 
 pub fn Programme.add_move(edit self, move: Move) {
@@ -139,6 +142,17 @@ pub fn Programme.add_link(edit self, link: Link) -> Bool {
 pub fn Programme.wave_count(self) -> Size { @places.size }
 
 pub fn Programme.last_wave(self) -> Wave { @places.size - 1 }
+
+pub spec fn Programme.is_over(self, wave: Int) -> Bool {
+  @next_wave is some(next) and @first_wave + wave < next
+}
+
+// The first wave that isn't over. It's after the last one if they all are.
+pub fn Programme.first_open_wave(self) -> Wave {
+  claim every wave: Wave { @is_over(wave) == (wave < result) }
+
+  if @next_wave is some(next) { max(next - @first_wave, 0) } else { 0 }
+}
 
 pub fn Programme.quarter_of(self, wave: Wave) -> Quarter { @first_wave + wave }
 

@@ -26,6 +26,7 @@ data OfficeEntry {
 
 data File is Json {
   first_wave: Text,
+  next_wave: Text?,
   trainer_places: Places,
   contracts: List<ContractEntry>,
   converters: List<ConverterEntry> = [],
@@ -83,6 +84,7 @@ pub fn read(contents: [u8]) -> Programme {
     file.converters.map(entry => {
       Converter { name: entry.name, cost_per_quarter: entry.cost_per_quarter, links: [] }
     }),
+    file.next_wave.map(text => read_quarter(text, "next_wave: ")),
   )
 
   add_moves(edit programme, file.offices, applications)

@@ -15,6 +15,10 @@ pub fn with_blackouts(contents: [u8], office: Str, quarters: List<Text>) -> List
   contents.replace(name, "{name}, \"blackouts\": {json.encode(quarters)}")
 }
 
+pub fn with_next_wave(contents: [u8], when: Str) -> List<u8> {
+  contents.replace(`"first_wave"`, "\"next_wave\": \"{when}\", \"first_wave\"")
+}
+
 // Returns what's said about the sample once this text in it is replaced.
 fn mistake_after(text: Str, replacement: Str) -> Text {
   original = sample.utf8_lossy()
@@ -71,6 +75,14 @@ test "a blackout may be any quarter, but nothing else" {
   expect assessment.assess(programme, programme.first_plan()).clashes == [2]
   expect read(with_blackouts(sample, "Revenue", ["2027-Q4", "spring"])) fails Mistake {
     message: `the blackouts of "Revenue": "spring" isn't a quarter such as 2027-Q3`,
+  }
+}
+
+test "the next wave may be any quarter, but nothing else" {
+  (when, first_open) = each(("0000-Q1", 0), ("2027-Q3", 0), ("2028-Q3", 4), ("2031-Q1", 14))
+  expect read(with_next_wave(sample, when)).first_open_wave() == first_open
+  expect read(with_next_wave(sample, "2028-Q5")) fails Mistake {
+    message: `next_wave: "2028-Q5" isn't a quarter such as 2027-Q3`,
   }
 }
 

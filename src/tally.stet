@@ -60,6 +60,11 @@ pub fn Tally.new(programme: Frozen<Programme>, take plan: Plan) -> Tally {
   }
 }
 
+// Roughly how long `shift` takes for this move, where looking at one wave takes 1.
+pub fn Tally.work_to_shift(self, move: MoveId) -> Int {
+  50 + 8 * @partners.value[move].size + @programme.wave_count()
+}
+
 pub fn Tally.shift(edit self, move: MoveId, to: Wave) {
   from = @plan[move]
   @plan[move] = to

@@ -1,0 +1,98 @@
+// Looks for a better plan around what can't move. It goes by a fixed amount of work and never by
+// the clock, so the same question always gets the same answer.
+import ./assessment { assess }
+import ./board { NamedPlan }
+import ./programme { Programme }
+import ./tally { Tally }
+import ./units { MoveId, Plan, Wave }
+
+// The most work that a stage of the search may do, in the units of `Tally.work_to_shift`.
+const full_effort = 1_000_000_000
+
+// The search may put the `movable` moves in `first_wave` or any later one. A stage of it may try
+// about as many as `shifts`.
+pub data Scope { given: Plan, movable: List<MoveId>, first_wave: Wave, shifts: Int }
+
+// Returns none if it finds nothing better.
+pub fn find_better(
+  programme: Frozen<Programme>,
+  given: NamedPlan,
+  effort: Int = full_effort,
+) -> Plan? {
+  claim if result is some(found) { programme.fits(found) }
+
+  // It never leaves a worse plan than it was given.
+  claim if result is some(found) {
+    assess(programme.value, found).score(programme.value)
+      < assess(programme.value, given.plan).score(programme.value)
+  }
+
+  // It shifts no pinned move, and nothing into or out of a wave that's over.
+  claim if result is some(found) {
+    every move, wave in given.plan {
+      found[move] == wave
+        or not (given.pins.has(move) or programme.is_over(wave) or programme.is_over(found[move]))
+    }
+  }
+
+  first_wave = programme.first_open_wave()
+  var movable = List<MoveId>()
+  for move, wave in given.plan {
+    if wave >= first_wave and not given.pins.has(move) { movable.push(move) }
+  }
+
+  if movable.is_empty() { return none }
+  start = Tally(programme, given.plan)
+  shifts = effort / (movable.sum(move => start.work_to_shift(move)) / movable.size)
+  found = propose(start, Scope { given: given.plan, movable, first_wave, shifts })
+
+  // The claims rest on these checks, so that the search itself needs no proof.
+  for move, wave in given.plan {
+    is_free = not given.pins.has(move) and min(wave, found[move]) >= first_wave
+    if found[move] != wave and not is_free { panic("the search shifted a move that's fixed") }
+  }
+
+  (before, after) = (assess(programme.value, given.plan), assess(programme.value, found))
+  if after.score(programme.value) < before.score(programme.value) { found } else { none }
+}
+
+fn propose(take start: Tally, scope: Scope) -> Plan {
+  var best = start
+  descend(edit best, scope)
+  put_back_needless_changes(edit best, scope)
+  best.plan
+}
+
+// Puts each move in turn in its best wave, until no single move makes the plan better.
+fn descend(edit tally: Tally, scope: Scope) {
+  wave_count = tally.programme.wave_count()
+  var settled = 0
+  for turn in 0..scope.shifts / wave_count {
+    move = scope.movable[turn % scope.movable.size]
+    from = tally.plan[move]
+    var best_wave = from, best_score = tally.score
+    for wave in scope.first_wave..wave_count {
+      tally.shift(move, wave)
+      if tally.score < best_score { (best_wave, best_score) = (wave, tally.score) }
+    }
+
+    tally.shift(move, best_wave)
+    settled = if best_wave == from { settled + 1 } else { 1 }
+    if settled == scope.movable.size { return }
+  }
+}
+
+// Goes on until putting any one move back would make the plan worse.
+fn put_back_needless_changes(edit tally: Tally, scope: Scope) {
+  loop {
+    var is_settled = true
+    for move in scope.movable {
+      (wave, score) = (tally.plan[move], tally.score)
+      if wave == scope.given[move] { continue }
+      tally.shift(move, scope.given[move])
+      if tally.score > score { tally.shift(move, wave) } else { is_settled = false }
+    }
+
+    if is_settled { return }
+  }
+}
