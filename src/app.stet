@@ -2,6 +2,7 @@
 import unicode
 import ./board { Board, NamedPlan }
 import ./folder { Problem }
+import ./search
 import ./shelf { SavedPlan, Shelf }
 import ./stored_plan { Restored, StoredPlan }
 import ./timetable
@@ -50,6 +51,8 @@ pub type App {
   pub first_shown: Wave = 0,
   pub question: Question? = none,
   pub typed_name: Text = "",
+  // Whether the planner has asked for a search that hasn't been run yet.
+  pub readonly is_searching: Bool = false,
   // What came of the last key. The next one clears both.
   pub notice: Text = "",
   pub warning: Text = "",
@@ -67,12 +70,13 @@ pub type App {
     identical(@shelf, old @shelf)
   }
 
-  // Only moving or pinning something, or opening a plan, can put a plan out of reach of undo and
-  // redo.
+  // Only moving or pinning something, or finding or opening a plan, can put a plan out of reach of
+  // undo and redo.
   claim every method except [
     shift_selected,
     gather_office,
     toggle_pin,
+    run_search,
     ask_to_open,
     open_saved,
     confirm,
@@ -194,6 +198,43 @@ pub fn App.gather_office(edit self) {
 }
 
 pub fn App.toggle_pin(edit self) { @board.toggle_pin(@selected) }
+
+pub fn App.ask_for_search(edit self) {
+  (@is_searching, @notice) = (true, "Searching for a better plan…")
+}
+
+// Does nothing unless a search has been asked for.
+pub fn App.run_search(edit self) {
+  // It changes nothing, or else leaves a better plan with the same name and pins.
+  spec programme = (old @board).programme.value
+  claim identical(@board, old @board)
+    or @board.assessment.score(programme) < (old @board).assessment.score(programme)
+  claim @board.current.name == (old @board).current.name
+  claim every move: MoveId { @board.is_pinned(move) == (old @board).is_pinned(move) }
+
+  // A wave that's over has just the moves that it had.
+  claim every move, wave in (old @board).current.plan {
+    now = @board.current.plan[move]
+    if programme.is_over(wave) or programme.is_over(now) { now == wave }
+  }
+
+  if not @is_searching { return }
+  @is_searching = false
+
+  // The autosave can't run during the search.
+  @save_draft()
+  found = search.find_better(@board.programme, @board.current) else {
+    @notice = "The search found nothing better, so the plan is unchanged."
+    return
+  }
+
+  var changed: Size = 0
+  for move, wave in found { changed += Int(wave != @board.current.plan[move]) }
+
+  before = @board.assessment.total
+  @board.open(@board.current.name, found)
+  @notice = wording.found(changed, before, @board.assessment.total)
+}
 
 pub fn App.undo(edit self) {
   if not @board.undo() { @notice = "There's nothing to undo." }

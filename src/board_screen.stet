@@ -32,6 +32,7 @@ pub fn show(edit app: App) {
   if ui.is_pressed(:right, help: "later") { app.shift_selected(1) }
   if ui.is_pressed(:char('o'), help: "whole office") { app.gather_office() }
   if ui.is_pressed(:char('p'), help: "pin") { app.toggle_pin() }
+  if ui.is_pressed(:char('f'), help: "find") { app.ask_for_search() }
 }
 
 fn wave_headings(board: Board, grid: Timeline) {

@@ -6,6 +6,7 @@ const help = """
   Left, Right  Move the chosen application to an earlier or a later wave.
   o            Bring the office's other applications to that wave too.
   p            Pin the chosen move where it is, or unpin it.
+  f            Find a better plan, leaving pinned moves and past waves.
   u, r         Undo and redo.
   s            Save the plan under a name, to compare it with others.
   1 to 5, Tab  Change the screen.

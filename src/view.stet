@@ -14,10 +14,17 @@ import ./timetable_screen
 import ./wording
 
 const autosave_interval = 500ms
+
+// The search holds up the screen, so it waits for a frame that says what's going on.
+const search_delay = 1ms
+
 const max_title_width = 32
 
 pub fn show(edit app: App) {
+  if app.is_searching and ui.after("search", search_delay) { app.run_search() }
   ui.intercept_keys(_ => {
+    // A key that's typed ahead is meant for the plan that the search leaves.
+    app.run_search()
     app.notice.clear()
     app.warning.clear()
     false

@@ -23,6 +23,14 @@ with Fs, Disk, FileInfo, FileControl = disk_with_sample()
 pub fn type_into(edit app: App, keys: Str, size: (Int, Int) = (80, 24)) -> Text {
   var session = ui.Session.new(size)
   session.send_keys(keys, uses_alt: false)
+  screen = draw(edit session, edit app)
+  if not app.is_searching { return screen }
+  expect screen.contains("Searching")
+  session.advance(search_delay)
+  draw(edit session, edit app)
+}
+
+fn draw(edit session: ui.Session, edit app: App) -> Text {
   session.render((edit provider) => with ui.View = edit provider { show(edit app) }).text()
 }
 
@@ -438,6 +446,55 @@ test "undoing or redoing a pin changes no title, even across a save" {
   expect type_into(edit app, "u").contains("\nFirst plan (draft)  Total")
 }
 
+const two_offices = """
+  \{"first_wave": "2027-Q3", "trainer_places": [100, 100, 100],
+  "contracts": [
+    \{"name": "Old", "cost_per_quarter": 1000, "earliest_end": "2027-Q3", "term_quarters": 1}],
+  "converters": [\{"name": "Gate", "cost_per_quarter": 10}],
+  "applications": [\{"name": "Mail", "contract": "Old", "converter": "Gate"}],
+  "offices": [
+    \{"name": "North", "people": \{"Mail": 80}}, \{"name": "South", "people": \{"Mail": 80}}],
+  "links": [\{"offices": ["North", "South"], "applications": ["Mail"]}]}
+  """
+
+test "f pays more to overfill less, and changes nothing if it finds nothing better" {
+  Fs.files["state/programme.json"] = copy two_offices.bytes
+  var app = App.open("state")
+  expect type_into(edit app, "").contains("Total 2,010")
+  expect type_into(edit app, down + left).contains("Total 1,000")
+  expect type_into(edit app, "uf").contains("found nothing better")
+  expect type_into(edit app, "r").contains("Total 1,000")
+  expect line(type_into(edit app, "f"), "Better")
+    == "Better plan: 1 move changed, and the total went from 1,000 to 2,010."
+
+  screen = type_into(edit app, "up{up}pf")
+  expect screen.contains("found nothing better") and screen.contains("! 1 wave overfilled: 2027-Q3")
+}
+
+test "f overfills a wave to end a clash" {
+  var contents = copy two_offices.bytes
+  for office in ["North", "South"] {
+    contents = with_blackouts(contents, office, ["2027-Q4", "2028-Q1"])
+  }
+
+  Fs.files["state/programme.json"] = contents
+  screen = screen_after("f")
+  expect screen.contains("Total 1,000") and screen.contains("! 1 wave overfilled: 2027-Q3")
+  expect not screen.contains("#")
+}
+
+test "a key that's typed ahead acts on the plan that f has found" {
+  Fs.files["state/programme.json"] = copy two_offices.bytes
+  var app = App.open("state")
+  _ = type_into(edit app, "{down}{left}fsFound\r")
+  expect app.shelf.plans[0].assessment.total == 2010
+}
+
+test "the draft is saved before a search" {
+  _ = screen_after("{right}f")
+  expect App.open("state").board.assessment.total == 5_091_000
+}
+
 test "the comparison says when a plan no longer fits the programme" {
   _ = app_with_two_plans()
   Fs.files["state/programme.json"] = programme_file.sample.replace("Treasury", "Finance")
@@ -530,7 +587,14 @@ test "a folder that can't be listed isn't taken to have no old timetables" {
   expect screen.contains("Warning: couldn't look for old timetables")
 }
 
-test "? explains the keys and the marks" { expect screen_after("?").contains("A straggler, which") }
+test "? explains the keys and the marks" {
+  screen = screen_after("?")
+  for start in ["p Pin", "f Find", "# A clash", "@ The move is pinned", "* A straggler, which"] {
+    expect not line(screen, "│ {start}").contains("…")
+  }
+
+  expect screen_after("").contains("p pin  f find")
+}
 
 const all_keys = [
   left,

@@ -1,6 +1,6 @@
 // Phrases that several screens share.
 import ./programme { Programme }
-import ./units { MoveId, People, Plan, Wave }
+import ./units { Money, MoveId, People, Plan, Wave }
 
 // Names waves that are in order, and joins neighbors, as in "2027-Q3 to 2028-Q1, 2028-Q4".
 pub fn waves(programme: Programme, listed: [Wave]) -> Text {
@@ -44,6 +44,12 @@ pub fn people(count: People) -> Text { Int(count).with_noun("person", "people") 
 pub fn adjusted(count: Size) -> Text {
   if count == 0 { return "" }
   "The programme has changed, so {count.with_noun("move was", "moves were")} given a new wave."
+}
+
+pub fn found(changed: Size, before: Money, after: Money) -> Text {
+  moves: Text = if changed == 1 { "1 move" } else { "{changed.with_commas()} moves" }
+  totals = "from {before.with_commas()} to {after.with_commas()}"
+  "Better plan: {moves} changed, and the total went {totals}."
 }
 
 pub fn lost_pins(count: Size) -> Text {
