@@ -2,8 +2,8 @@
 import tasks
 import extra/tui
 import server/scenarios { HostProcess, becomes_true, run_command, start_command }
-import ./programme_file { with_short_name }
-import ./view { down, line, right }
+import ./programme_file { with_blackouts, with_next_wave, with_short_name }
+import ./view { down, left, line, right, up }
 
 // Runs a test on a machine that has the sample in the folder "state".
 fn with_sample(scene: fn()) {
@@ -422,6 +422,124 @@ test "a short name that's blank or taken is refused, and no file is changed" wit
     names = ["programme.json", "draft.json", "plans.json", "timetables/treasury.txt"]
     before = names.map(name => file(name))
     expect refusal("state") == "waves: programme.json: {complaint}\n"
+    expect names.map(name => file(name)) == before
+  })
+}
+
+// Presses f on the board, and returns the total of the plan that it finds, which overfills no wave.
+fn search(waves: HostProcess) -> Int {
+  press(waves, "1f", "Better plan")
+  expect screen(waves).contains("Every wave is within")
+  total = screen(waves).cut_text("Total ").1?.cut(' ').0 else panic("it has a total")
+  expect screen(waves).contains("to {total}.")
+  total.replace(",", "").to_int() else panic("it's a number")
+}
+
+// The quarter of each move in the draft, in the order of the board's rows.
+fn draft_quarters(folder: Str = "state") -> List<Text> {
+  text = scenarios.read_file("{folder}/draft.json") else panic("there's no draft")
+  text.split('"').filter(part => part.contains("-Q")).map(part => "{part}")
+}
+
+test "f comes close to the sample's cheapest plan, as one step, and always alike" with scenarios {
+  set_time_limit(120s)
+  with_sample(() => {
+    visit("sFirst\r", "Saved")
+    first = draft_quarters()
+    waves = start()
+    total = search(waves)
+    expect total <= 3_531_150
+    told = line(screen(waves), "Better")
+    press(waves, "u", "Total 5,109,000")
+    press(waves, "r", "Total {total.with_commas()}")
+    quit(waves)
+
+    found = draft_quarters()
+    changed = List.filled_by(21, at => Int(found[at] != first[at])).sum()
+    expect told.starts_with(
+      "Better plan: {changed} moves changed, and the total went from 5,109,000 "
+    )
+
+    again = start("--sample second")
+    _ = search(again)
+    quit(again)
+    expect draft_quarters("second") == found
+  })
+}
+
+test "f works around a pin, which outlasts a restart and is in no saved plan" with scenarios {
+  set_time_limit(120s)
+  with_sample(() => {
+    waves = start()
+    press(waves, "sAgreed\r{down.repeat(10)}p{left}", "This move is pinned")
+    plans = file("plans.json")
+    press(waves, "{up}{up}ou", "\nAgreed  Total")
+    expect search(waves) <= 3_972_150
+    expect screen(waves).contains("\nAgreed (draft)  Total")
+    quit(waves)
+    expect draft_quarters()[10] == "2029-Q2"
+    expect file("plans.json") == plans and not plans.contains("pins")
+    visit(down.repeat(10), "Police      Case files @")
+  })
+}
+
+test "f ends a clash, and the plan that was saved with it stays marked" with scenarios {
+  set_time_limit(120s)
+  with_sample(() => {
+    set_programme(with_blackouts(programme_file.sample, "Revenue", ["2027-Q3", "2027-Q4"]))
+    waves = start()
+    press(waves, "sBefore\r5w", "Wrote 8 timetables")
+    expect file("timetables/revenue.txt")
+      .contains("Mail, 340 people to train\n    # This is a clash")
+    expect not file("timetables/treasury.txt").contains("#")
+    press(waves, "4", "Clashes")
+    expect line(screen(waves), "# Before") == "# Before 5,109,000 same none 1"
+
+    expect search(waves) <= 3_550_050
+    expect not screen(waves).contains("#")
+    press(waves, "4", "Clashes")
+    expect line(screen(waves), "# Before").ends_with(" none 1")
+  })
+}
+
+test "f leaves the waves that are over, but the planner may change them" with scenarios {
+  set_time_limit(120s)
+  with_sample(() => {
+    set_programme(with_next_wave(programme_file.sample, "2031-Q1"))
+    visit("sFirst\rf", "found nothing better")
+    first = draft_quarters()
+
+    set_programme(with_next_wave(programme_file.sample, "2028-Q3"))
+    waves = start()
+    expect search(waves) <= 4_352_250
+    expect line(screen(waves), "People").starts_with("People booked 400 490 600 580 ")
+    quit(waves)
+    expect first.count(when => when < "2028-Q3") == 10
+    for at, when in draft_quarters() {
+      expect when == first[at] or min(when, first[at]) >= "2028-Q3"
+    }
+
+    visit(right, "Treasury / Mail: 180 people, on the new software from 1 Oct 2027.")
+  })
+}
+
+test "a next wave or a blackout that isn't a quarter is refused, and no file is changed"
+    with scenarios {
+  (programme, complaint) = each(
+    (with_next_wave(programme_file.sample, "2028-Q5"), `next_wave: "2028-Q5"`),
+    (
+      with_blackouts(programme_file.sample, "Revenue", ["spring"]),
+      `the blackouts of "Revenue": "spring"`,
+    ),
+  )
+
+  with_sample(() => {
+    visit("psAgreed\r", "Saved")
+    set_programme(programme)
+    names = ["programme.json", "draft.json", "plans.json"]
+    before = names.map(name => file(name))
+    expect refusal("state")
+      == "waves: programme.json: {complaint} isn't a quarter such as 2027-Q3\n"
     expect names.map(name => file(name)) == before
   })
 }

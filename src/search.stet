@@ -1,6 +1,8 @@
 // Looks for a better plan around what can't move. It goes by a fixed amount of work and never by
 // the clock, so the same question always gets the same answer.
-import ./assessment { assess }
+import random
+import ./annealing { anneal, gentle, heats }
+import ./assessment { Score, assess }
 import ./board { NamedPlan }
 import ./programme { Programme }
 import ./tally { Tally }
@@ -9,9 +11,24 @@ import ./units { MoveId, Plan, Wave }
 // The most work that a stage of the search may do, in the units of `Tally.work_to_shift`.
 const full_effort = 1_000_000_000
 
+// A small programme needs less than that. A round of annealing takes this many steps for each wave
+// that each move could be in, and more rounds than these seldom find anything.
+const steps_per_choice = 200
+const max_rounds = 48
+
 // The search may put the `movable` moves in `first_wave` or any later one. A stage of it may try
 // about as many as `shifts`.
 pub data Scope { given: Plan, movable: List<MoveId>, first_wave: Wave, shifts: Int }
+
+// The lower is to be preferred. Of two plans that are equally good, that has fewer new dates.
+pub fn Scope.rank(self, tally: Tally) -> (Score, Int) {
+  (tally.score, @movable.count(move => tally.plan[move] != @given[move]))
+}
+
+// By how much this shift raises the number of moves that have a new date.
+pub fn Scope.changes_added(self, move: MoveId, from: Wave, to: Wave) -> Int {
+  Int(to != @given[move]) - Int(from != @given[move])
+}
 
 // Returns none if it finds nothing better.
 pub fn find_better(
@@ -57,10 +74,31 @@ pub fn find_better(
 }
 
 fn propose(take start: Tally, scope: Scope) -> Plan {
-  var best = start
+  // A step of annealing takes about three shifts.
+  choices = scope.movable.size * (start.programme.wave_count() - scope.first_wave)
+  steps = min(choices * steps_per_choice, scope.shifts / 3)
+  rounds = min(scope.shifts / 3 / max(steps, 1), max_rounds)
+
+  var best = start, rng = random.new(0)
+  descend(edit best, scope)
+  anneal(edit best, scope, steps, gentle, edit rng)
+  for round in 0..rounds {
+    // A round tends to end near where it began, so most begin afresh.
+    var tried = copy best
+    if round % 3 != 0 { scatter(edit tried, scope, edit rng) }
+    anneal(edit tried, scope, steps, heats[round % heats.size], edit rng)
+    if scope.rank(tried) < scope.rank(best) { best = tried }
+  }
+
   descend(edit best, scope)
   put_back_needless_changes(edit best, scope)
   best.plan
+}
+
+fn scatter(edit tally: Tally, scope: Scope, edit rng: random.Rng) {
+  for move in scope.movable {
+    tally.shift(move, rng.between(scope.first_wave, tally.programme.last_wave()))
+  }
 }
 
 // Puts each move in turn in its best wave, until no single move makes the plan better.
