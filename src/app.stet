@@ -199,9 +199,7 @@ pub fn App.gather_office(edit self) {
 
 pub fn App.toggle_pin(edit self) { @board.toggle_pin(@selected) }
 
-pub fn App.ask_for_search(edit self) {
-  (@is_searching, @notice) = (true, "Searching for a better plan…")
-}
+pub fn App.ask_for_search(edit self) { (@is_searching, @notice) = (true, wording.searching) }
 
 // Does nothing unless a search has been asked for.
 pub fn App.run_search(edit self) {

@@ -11,6 +11,7 @@ import ./app { App }
 import ./dialogs
 import ./folder { Problem }
 import ./view
+import ./wording
 
 // A saved plan is never lost or changed unless the planner agrees to it. Only two methods write the
 // plans, and their own claims say what each keeps. The one that can give a plan up needs a yes.
@@ -42,6 +43,19 @@ Options is cli.Cli { folder as "FOLDER" }
 // How long the program has to finish after a signal such as SIGTERM.
 const time_to_stop = 5s
 
+// No frame is drawn between keys that arrive together. So if a key comes right behind `f`, and
+// starts the search at once, this writes the notice on the last row itself.
+fn announce_search(app: App) {
+  ui.intercept_keys(_ => {
+    if app.is_searching {
+      ScreenIo.write("\x1b[{ScreenIo.size().1};1H\x1b[0m\x1b[2K{wording.searching}")
+      ui.repaint()
+    }
+
+    false
+  })
+}
+
 // Takes over the terminal, runs the view until it ends, and then puts the terminal back.
 fn run_on_screen(edit app: App) -> ui.Ending {
   // Esc and a quick second key are two keys here, since nothing uses Alt.
@@ -50,6 +64,7 @@ fn run_on_screen(edit app: App) -> ui.Ending {
     // This waits for the terminal, so that no pin goes without the planner being told.
     app.save_lost_pins()
     ui.run(edit app, options, (edit draft, edit provider) => with ui.View = edit provider {
+      announce_search(draft)
       view.show(edit draft)
     })
   }) catch e {

@@ -543,3 +543,14 @@ test "a next wave or a blackout that isn't a quarter is refused, and no file is 
     expect names.map(name => file(name)) == before
   })
 }
+
+test "the screen says that it's searching, even if another key is right behind f" with scenarios {
+  set_time_limit(120s)
+  next = each("", down)
+  with_sample(() => {
+    waves = start()
+    press(waves, "f{next}", "Better plan")
+    expect waves.terminal_output().contains("Searching for a better plan…")
+    expect not screen(waves).contains("Searching")
+  })
+}

@@ -4,6 +4,7 @@ import random
 import ./annealing { anneal, gentle, heats }
 import ./assessment { Score, assess }
 import ./board { NamedPlan }
+import ./packing { pack }
 import ./programme { Programme }
 import ./tally { Tally }
 import ./units { MoveId, Plan, Wave }
@@ -79,9 +80,15 @@ fn propose(take start: Tally, scope: Scope) -> Plan {
   steps = min(choices * steps_per_choice, scope.shifts / 3)
   rounds = min(scope.shifts / 3 / max(steps, 1), max_rounds)
 
-  var best = start, rng = random.new(0)
-  descend(edit best, scope)
-  anneal(edit best, scope, steps, gentle, edit rng)
+  // Packing a plan takes no longer than shifting each of its moves.
+  attempts = min(scope.shifts / start.plan.size, 4 * start.programme.applications.size.pow(2))
+
+  var rng = random.new(0)
+  var packed = Tally(start.programme, pack(start, scope, attempts, edit rng)), best = start
+  mend(edit packed, scope, steps, edit rng)
+  mend(edit best, scope, steps, edit rng)
+  if scope.rank(packed) < scope.rank(best) { best = packed }
+
   for round in 0..rounds {
     // A round tends to end near where it began, so most begin afresh.
     var tried = copy best
@@ -93,6 +100,11 @@ fn propose(take start: Tally, scope: Scope) -> Plan {
   descend(edit best, scope)
   put_back_needless_changes(edit best, scope)
   best.plan
+}
+
+fn mend(edit tally: Tally, scope: Scope, steps: Int, edit rng: random.Rng) {
+  anneal(edit tally, scope, steps, gentle, edit rng)
+  descend(edit tally, scope)
 }
 
 fn scatter(edit tally: Tally, scope: Scope, edit rng: random.Rng) {

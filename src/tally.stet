@@ -16,7 +16,7 @@ pub type Tally {
   pub readonly plan: Plan,
   pub readonly score: Score,
   // The moves that each move is linked to.
-  partners: Frozen<List<List<MoveId>>>,
+  pub readonly partners: Frozen<List<List<MoveId>>>,
   booked: List<Int>,
   leavers: List<Leavers>,
   gaps: List<Gaps>,

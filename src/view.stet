@@ -23,10 +23,11 @@ const max_title_width = 32
 pub fn show(edit app: App) {
   if app.is_searching and ui.after("search", search_delay) { app.run_search() }
   ui.intercept_keys(_ => {
-    // A key that's typed ahead is meant for the plan that the search leaves.
-    app.run_search()
     app.notice.clear()
     app.warning.clear()
+
+    // A key that's typed ahead is meant for the plan that the search leaves.
+    app.run_search()
     false
   })
 

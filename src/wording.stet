@@ -46,6 +46,8 @@ pub fn adjusted(count: Size) -> Text {
   "The programme has changed, so {count.with_noun("move was", "moves were")} given a new wave."
 }
 
+pub const searching = "Searching for a better plan…"
+
 pub fn found(changed: Size, before: Money, after: Money) -> Text {
   moves: Text = if changed == 1 { "1 move" } else { "{changed.with_commas()} moves" }
   totals = "from {before.with_commas()} to {after.with_commas()}"

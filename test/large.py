@@ -1,5 +1,5 @@
 #!/usr/bin/env python3
-"""Drives the built program on a large state, and works out the saved plan's total for itself."""
+"""Drives the built program on a large state, and judges the saved and found plans for itself."""
 import fcntl
 import json
 import os
@@ -11,7 +11,7 @@ import subprocess
 import termios
 import time
 
-OFFICES, APPLICATIONS, WAVES, LINKS = 1000, 20, 40, 5000
+OFFICES, APPLICATIONS, WAVES, LINKS, PLACES = 1000, 20, 40, 5000, 60_000
 CONTRACT_COST, CONVERTER_COST, EARLIEST_END, TERM = 90_001, 9_007, 3, 12
 
 random.seed(1)
@@ -21,7 +21,7 @@ links = [random.sample(offices, 2) for _ in range(LINKS)]
 quarters = [f"{2027 + wave // 4}-Q{wave % 4 + 1}" for wave in range(WAVES)]
 programme = {
     "first_wave": quarters[0],
-    "trainer_places": [60_000] * WAVES,
+    "trainer_places": [PLACES] * WAVES,
     "contracts": [
         {
             "name": name,
@@ -39,6 +39,8 @@ programme = {
     ],
     "links": [{"offices": pair, "applications": applications} for pair in links],
 }
+for office in programme["offices"][1::3]:
+    office["blackouts"] = random.sample(quarters, 4)
 os.mkdir("state")
 with open("state/programme.json", "w") as file:
     json.dump(programme, file)
@@ -51,6 +53,10 @@ program = subprocess.Popen([os.environ["PROGRAM"], "state"], stdin=side, stdout=
 def press(keys, expected):
     """Types the keys and then Ctrl-L, which redraws everything, and waits for the text."""
     os.write(terminal, keys.encode() + b"\x0c")
+    wait_for(expected)
+
+
+def wait_for(expected):
     output, deadline = b"", time.monotonic() + 50
     while expected.encode() not in output:
         assert time.monotonic() < deadline, f"it didn't show {expected}: {output[-2000:]}"
@@ -85,11 +91,29 @@ try:
     press("5w?", "Keys and marks")
     assert len(os.listdir("state/timetables")) == OFFICES
 
+    # Office 0's first move is pinned in the last wave, which isn't where the search would put it.
+    press("1p", "@")
+    started = time.monotonic()
+    press("f", "Searching for a better plan")
+    wait_for("Better plan")
+    assert time.monotonic() - started < 20
+
     os.write(terminal, b"q")
     deadline = time.monotonic() + 50
     while program.poll() is None and time.monotonic() < deadline:
         if select.select([terminal], [], [], 0.1)[0]:
             os.read(terminal, 1 << 16)
     assert program.poll() == 0
+
+    with open("state/draft.json") as file:
+        found = json.load(file)["offices"]
+    assert found["Office 0"]["App 0"] == quarters[-1]
+    assert total_of(found) < 0.7 * total_of(plan)
+    booked = dict.fromkeys(quarters, 0)
+    for office in programme["offices"]:
+        for name, quarter in found[office["name"]].items():
+            assert quarter not in office.get("blackouts", [])
+            booked[quarter] += office["people"][name]
+    assert max(booked.values()) <= PLACES
 finally:
     program.kill()
