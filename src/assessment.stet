@@ -168,6 +168,18 @@ pub fn Assessment.score(self, programme: Programme) -> Score {
   Score { clashes: @clashes.size, excess, total: @total }
 }
 
+// Better means fewer clashes, then fewer people beyond the places, and then a lower total.
+pub proof fn better_means(one: Score, other: Score) {
+  claim (one < other)
+    == if one.clashes != other.clashes {
+      one.clashes < other.clashes
+    } else if one.excess != other.excess {
+      one.excess < other.excess
+    } else {
+      one.total < other.total
+    }
+}
+
 pub fn Assessment.is_straggler(self, programme: Programme, move: MoveId) -> Bool {
   @contracts[programme.application_of(move).contract].stragglers.has(move)
 }

@@ -60,11 +60,6 @@ pub spec fn Board.reaches_same_plans(self, other: Board) -> Bool {
     and every at, named in @history() { named.plan == other.history()[at].plan }
 }
 
-fn Board.show(edit self, take next: NamedPlan) {
-  @assessment = assess(@programme.value, next.plan)
-  @current = next
-}
-
 // Replaces the plan, in a way that can be undone.
 fn Board.step_to(edit self, take next: NamedPlan) {
   proved require next.agrees_on_pins(@current)
@@ -79,18 +74,29 @@ fn Board.step_to(edit self, take next: NamedPlan) {
   if next == @current { return }
   @past.push(Frozen.of(@current))
   @undone.clear()
-  @show(next)
+  @current = next
+  @assessment = assess(@programme.value, @current.plan)
 }
 
 // Puts another plan on the board, as one step. A move that this shifts loses its pin.
 pub fn Board.open(edit self, name: Str, plan: Plan) {
+  require plan.size == @current.plan.size
+
   claim @current.name == name and @current.plan == plan
   claim every move: MoveId {
     @current.pins.has(move)
       == ((old @current.pins).has(move) and plan.get(move) == (old @current.plan).get(move))
   }
 
-  pins = @current.pins.filter(move => plan[move] == @current.plan[move])
+  var pins = copy @current.pins
+  for move, wave in plan {
+    invariant every id: MoveId {
+      pins.has(id) == (@current.pins.has(id) and (id >= move or plan[id] == @current.plan[id]))
+    }
+
+    if wave != @current.plan[move] { pins.swap_remove(move) }
+  }
+
   @step_to(NamedPlan { name, plan, pins })
 }
 
@@ -176,7 +182,8 @@ pub fn Board.undo(edit self) -> Bool {
 
   earlier = @past.pop() else return false
   @undone.push(Frozen.of(@current))
-  @show(earlier.into_owned())
+  @current = earlier.into_owned()
+  @assessment = assess(@programme.value, @current.plan)
   true
 }
 
@@ -187,6 +194,7 @@ pub fn Board.redo(edit self) -> Bool {
 
   later = @undone.pop() else return false
   @past.push(Frozen.of(@current))
-  @show(later.into_owned())
+  @current = later.into_owned()
+  @assessment = assess(@programme.value, @current.plan)
   true
 }

@@ -65,6 +65,7 @@ pub fn find_better(
   found = propose(start, Scope { given: given.plan, movable, first_wave, shifts })
 
   // The claims rest on these checks, so that the search itself needs no proof.
+  if found.any(wave => wave > programme.last_wave()) { panic("the search went past the last wave") }
   for move, wave in given.plan {
     is_free = not given.pins.has(move) and min(wave, found[move]) >= first_wave
     if found[move] != wave and not is_free { panic("the search shifted a move that's fixed") }

@@ -79,9 +79,11 @@ pub fn StoredPlan.new(programme: Programme, named: NamedPlan) -> StoredPlan {
   claim result.name == named.name and result.has_only_quarters()
   claim result.agrees_with(programme, named.plan) and result.has_pins(programme, named.pins)
 
-  // It has no move but the programme's.
+  // It has no move and no pin but the programme's.
   claim every office: Text, application: Text {
-    programme.has_move(office, application) or entry(result.offices, office, application) is none
+    programme.has_move(office, application)
+      or (entry(result.offices, office, application) is none
+        and not result.pins.has((office, application)))
   }
 
   StoredPlan.empty().updated(programme, named)
@@ -155,6 +157,9 @@ pub fn StoredPlan.restore(self, programme: Programme) -> Restored {
       and result.unpinned.has(id) == (was_pinned and not is_kept)
   }
 
+  claim every id in result.named.pins { id < programme.moves.size }
+  claim every id in result.unpinned { id < programme.moves.size }
+
   var plan: Plan = [], adjusted: Size = 0, pins = Set<MoveId>(), unpinned = List<MoveId>()
   for move in 0..programme.moves.size {
     stored = @quarter_of(programme.office_name(move), programme.application_of(move).name)
@@ -185,4 +190,12 @@ pub proof fn comes_back(programme: Programme, named: NamedPlan) {
   require programme.fits(named.plan), every move in named.pins { move < named.plan.size }
 
   claim StoredPlan(programme, named).restore(programme) == Restored { named, adjusted: 0 }
+
+  back = StoredPlan(programme, named).restore(programme)
+  prove back.named.plan == named.plan and back.adjusted == 0
+  prove every id in 0..programme.moves.size { not back.unpinned.has(id) }
+  prove if back.unpinned.size > 0 { back.unpinned.has(back.unpinned[0]) }
+  prove back.unpinned.is_empty()
+  prove every id: MoveId { back.named.pins.has(id) == named.pins.has(id) }
+  prove back.named.pins == named.pins
 }
