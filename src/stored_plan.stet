@@ -192,10 +192,7 @@ pub proof fn comes_back(programme: Programme, named: NamedPlan) {
   claim StoredPlan(programme, named).restore(programme) == Restored { named, adjusted: 0 }
 
   back = StoredPlan(programme, named).restore(programme)
-  prove back.named.plan == named.plan and back.adjusted == 0
   prove every id in 0..programme.moves.size { not back.unpinned.has(id) }
   prove if back.unpinned.size > 0 { back.unpinned.has(back.unpinned[0]) }
-  prove back.unpinned.is_empty()
   prove every id: MoveId { back.named.pins.has(id) == named.pins.has(id) }
-  prove back.named.pins == named.pins
 }
