@@ -1,5 +1,7 @@
 import json
 import ./assessment
+import ./board { NamedPlan }
+import ./search
 
 // Gives one of the programme's offices a short name.
 pub fn with_short_name(contents: [u8], office: Str, short_name: Str) -> List<u8> {
@@ -107,7 +109,7 @@ fn priced(cost: Int, wave_count: Size, earliest_end: Quarter, term: Term) -> Pro
   read(contents) catch _ { none }
 }
 
-test "the dearest plan of the dearest programme that's accepted can be added up" {
+test "the dearest plan of the dearest programme that's accepted can be added up, and so can a search's" {
   wave_count = each(1, 2, 40)
   earliest_end = each(0, 2030 * 4, 2030 * 4 + 38, quarter.latest)
   term = Term(each(1, 7, 65_535))
@@ -126,6 +128,10 @@ test "the dearest plan of the dearest programme that's accepted can be added up"
   assessed = assessment.assess(programme, [0, wave_count - 1])
   expect accepted > 1_000_000_000_000
   expect assessed.total == accepted * (assessed.contracts[0].end + wave_count)
+
+  crowded = NamedPlan { name: "Crowded", plan: [wave_count - 1, wave_count - 1] }
+  found = search.find_better(Frozen.of(programme), crowded, 1_000_000)
+  expect (found is not none) == (wave_count > 1)
 }
 
 test "there has to be something to plan" {

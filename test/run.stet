@@ -36,6 +36,11 @@ fn main() {
   wait_for(terminal, edit screen, "Every wave is within")
   terminal.add("\x1b[C".bytes)
   wait_for(terminal, edit screen, "1 wave overfilled")
+
+  started = Clock.monotonic()
+  terminal.add("f".bytes)
+  wait_for(terminal, edit screen, "Better plan")
+  if Clock.monotonic() - started > 2s { panic("the search took over two seconds") }
   terminal.add("q".bytes)
 
   // Read to the end, since it can't end while the terminal's buffer is full.
