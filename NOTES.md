@@ -21,8 +21,8 @@
 9. A folder that an earlier version opened still opens, with the same totals.
 10. While a move is pinned, its quarter never changes.
 11. The search never leaves a worse plan than it was given, and never changes a wave that's over.
-12. A clash is always marked, like an overfilled wave: on its row, at the top of every screen, in the
-    comparison and in its office's timetable.
+12. A clash is always marked, like an overfilled wave: on its row, at the top of every screen, in
+    the comparison and in its office's timetable.
 
 ## Other rules
 - An office moves on the first day of its wave, and a contract can end only on the last day of a
@@ -47,8 +47,8 @@
   no places, costs nothing, is on no screen and in no timetable, and isn't put in a plan that's saved
   under a name. It returns to the draft's quarter, even if a plan that was opened since has another.
 - A missing move keeps its pin in the same way, and isn't counted among those that lose one.
-- A pin that's lost to an edit of the programme is taken out of draft.json as the board appears. That
-  changes no quarter in the file.
+- A pin that's lost to an edit of the programme is taken out of draft.json as the board appears.
+  That changes no quarter in the file.
 - Pinning a move doesn't make a plan unsaved, and neither does undoing or redoing that.
 - The title, on the screens and in the timetables, is "Agreed (adjusted)" if the board has the saved
   plan "Agreed" with some moves given a new wave in that way. After any other difference it's
@@ -75,5 +75,9 @@
   path is, and only the file's name is shortened. If the folder can't be listed, it says so instead.
 - A short name is compared exactly, as other names are, and may be the office's own name.
 - The board shortens a number of 10,000 or more, rounding down, as in 12k. Other screens are exact.
-- Each move in a blackout is one clash, even if it's pinned, has no people or is in a wave that's over.
-- A key that's pressed during the search takes effect after it. The draft is saved before it starts.
+- Each move in a blackout is one clash, even if it's pinned, has no people or is in a wave that's
+  over.
+- `o` says how many pinned moves it left behind. The comparison has a column of clashes only if some
+  saved plan has one.
+- A key that's pressed during the search takes effect after it, even `q` or Ctrl-C. The draft is
+  saved before it starts, since a signal such as SIGTERM waits only five seconds for it.

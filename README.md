@@ -3,7 +3,8 @@
 A full-screen board for planning how a state's offices move to new software, a quarter at a time.
 As you move an office's applications among the waves, it shows which waves overfill the trainers,
 how long each temporary converter has to run, when each old contract can end, and which stragglers
-keep one alive past a renewal. It compares saved plans, and writes a timetable for each office.
+keep one alive past a renewal. It searches for a better plan, compares saved plans, and writes a
+timetable for each office.
 
 ## Running it
 
@@ -16,6 +17,8 @@ keep one alive past a renewal. It compares saved plans, and writes a timetable f
 | Up, Down | Choose a row |
 | Left, Right | Move the chosen application to an earlier or a later wave |
 | `o` | Bring the office's other applications to that wave too |
+| `p` | Pin the chosen move in its quarter, or unpin it |
+| `f` | Find a better plan |
 | `u`, `r` | Undo, redo |
 | `s` | Save the plan under a name |
 | `1` to `5`, Tab | Show the board, the contracts, the converters, the saved plans or the timetables |
@@ -27,6 +30,14 @@ keep one alive past a renewal. It compares saved plans, and writes a timetable f
 On the board, `!` marks an overfilled wave and `*` a straggler. To try it, go down to the Police's
 case files and press Left: that overfills a wave, but ends a contract two quarters sooner.
 
+`#` marks a *clash*, which is a move in one of its office's blackouts. Like overfilling, it's
+allowed and costs nothing. It's also marked at the top of every screen, in the comparison and in
+that office's timetable.
+
+`@` marks a pinned move, which Left, Right, `o` and `f` leave where it is. Pins belong to the draft,
+and saved plans have none. If opening a saved plan or editing the programme gives a pinned move
+another quarter, it loses its pin, and the screen says how many did.
+
 The plan on the board is saved in the folder's draft.json as you work. Named plans go in plans.json,
 and timetables in timetables/. `w` removes nothing there, but warns of any other .txt files, such as
 the timetable of an office that has been renamed. Check those before you send the folder out.
@@ -36,14 +47,26 @@ that syncs the folder. Before each write of plans.json, the board reads it again
 has a plan that came from somewhere else. That check misses a change that's made between the read
 and the write. draft.json is simply replaced.
 
+## Finding a better plan
+`f` looks for a plan with fewer clashes. On a tie it wants fewer people beyond the trainers' places,
+and on a tie again a lower total, so a better plan may cost more. It leaves pinned moves alone, and
+moves nothing into or out of a wave that's over. What it finds is one step for undo, and has no
+needless change: putting any one move back would make it worse.
+
+**It may not find the best plan,** and "nothing better" doesn't mean that there's none. The same
+programme, plan and pins always give the same answer. It takes about half a second on the sample,
+and about five on 1,000 offices with 20 applications and 40 waves.
+
 ## Describing your own state
 Edit programme.json in the folder, and start the board again. The draft keeps its quarters, and
 new moves go in the last wave. If you take out an office or an application, the draft remembers its
-quarters until you put it back. To start from a fresh first plan instead, delete draft.json.
+quarters and pins until you put it back. To start from a fresh first plan instead, delete
+draft.json.
 
 ```json
 {
   "first_wave": "2027-Q3",
+  "next_wave": "2027-Q4",
   "trainer_places": [300, 300, 200, 300],
   "contracts": [
     {"name": "Old mail", "cost_per_quarter": 90000, "earliest_end": "2027-Q3", "term_quarters": 4}
@@ -51,7 +74,7 @@ quarters until you put it back. To start from a fresh first plan instead, delete
   "converters": [{"name": "Mail gateway", "cost_per_quarter": 18000}],
   "applications": [{"name": "Mail", "contract": "Old mail", "converter": "Mail gateway"}],
   "offices": [
-    {"name": "Treasury", "people": {"Mail": 180}},
+    {"name": "Treasury", "people": {"Mail": 180}, "blackouts": ["2028-Q1"]},
     {"name": "Courts and Tribunals", "short_name": "Courts", "people": {"Mail": 290}}
   ],
   "links": [{"offices": ["Treasury", "Courts and Tribunals"], "applications": ["Mail"]}]
@@ -59,6 +82,10 @@ quarters until you put it back. To start from a fresh first plan instead, delete
 ```
 
 - `trainer_places` has a number for each quarterly wave: how many people can be trained in it.
+- `next_wave` is optional. The waves before it are over, so `f` leaves them as they are. You can
+  still move things into or out of them, to record what happened.
+- `blackouts` is optional too, and lists the quarters in which an office can't move. Both fields
+  take any quarter, even outside the waves.
 - A contract may end on the last day of `earliest_end`, or every `term_quarters` after that. Costs
   are in whole units of your currency.
 - Several applications may share a contract or a converter. One that's in no link needs no converter.
@@ -81,11 +108,19 @@ Proved, for every plan of a programme that has been read:
   charged for exactly the quarters in which some linked offices differ, once each.
 - **Waves.** A wave's bookings are the people of its moves, and everyone is booked once. A wave
   counts as overfilled exactly when it has more people than places.
+- **Clashes.** A move counts as a clash exactly when it's in one of its office's blackouts.
 - **Totals.** The total is one charge for each contract and each converter. The cost of a move is
   exactly what it would add to that total.
-- **The board.** Every move is always in some wave, and the charges, total and overfilled waves are
-  always those of the present plan. Undo and redo go one step, and forget no plan. Nor does
-  saving or deleting a named plan put any out of their reach.
+- **The board.** Every move is always in some wave, and the charges, total, overfilled waves and
+  clashes are always those of the present plan. Undo and redo go one step, and forget no plan. Nor
+  does saving or deleting a named plan put any out of their reach.
+- **Pins.** No step on the board, and no undo or redo, changes the quarter of a move that's pinned
+  both before and after it. Moving things changes no pin, and opening a plan unpins just the moves
+  that it shifts.
+
+Checked on every search, and proved never to get past that check: `f` either leaves the board just
+as it was, or puts a better plan on it, with the same name and pins, in which no pinned move and no
+wave that's over has changed. How the people beyond the places are added up for that is only tested.
 
 Proved of saved plans:
 - No two have the same name. The comparison prices each as it was stored, and ranks all of them,
@@ -95,9 +130,12 @@ Proved of saved plans:
   for a save has the board's plan.
 - A plan that's stored comes back as it was, and so does the text of draft.json and plans.json,
   whatever the names in them. After an edit to the programme, each move keeps its calendar quarter,
-  or goes in the nearest wave, or if it's missing in the last. Those that didn't keep it are counted.
-- Whenever the draft is written, it has the board's plan, and each move that the programme lacks has
-  the quarter that was read at the start. A plan that's saved under a name has no such move.
+  or goes in the nearest wave, or if it's missing in the last. Those that didn't keep it are
+  counted, and just those lose their pins.
+- Whenever the draft is written, it has the board's plan and pins, and each move that the programme
+  lacks has the quarter and the pin that were read at the start. The one exception is the write that
+  takes out lost pins, which keeps every quarter as it was read, and the pins of missing moves. A
+  plan that's saved under a name has no missing move and no pin.
 - The board's title is its plan's bare name exactly when a plan is saved under that name, and gives
   every move the quarter that it has on the board.
 - Choosing a saved plan to open leaves an unsaved one on the board, and raises a question instead.
@@ -105,16 +143,23 @@ Proved of saved plans:
 
 Those proofs start once the files have been read, and stop at the numbers that are handed to the
 screens and the text that's handed to the disk. The rest is only tested:
-- That the programme has just what programme.json says: its people, prices, dates and links.
-- What the screens and the timetables show, including the dates and the `!` and `*` marks. The board,
-  the lists of contracts and converters, the comparison and whole timetables are compared with a
-  separate model, on generated programmes of 4 offices, 3 applications and 6 waves. The explanation
-  of a converter, the scrolling of lists and small terminals are tested only on the sample. Odd
-  names on the board and the scrolling of panels are tested on generated text.
+- That the programme has just what programme.json says: its people, prices, dates, blackouts and
+  links.
+- What the screens and the timetables show, including the dates and the `!`, `#` and `*` marks. The
+  board, the lists of contracts and converters, the comparison and whole timetables are compared
+  with a separate model, on generated programmes of 4 offices, 3 applications and 6 waves. The `@`
+  mark, the explanation of a converter, the scrolling of lists and small terminals are tested only
+  on the sample. Odd names on the board and the scrolling of panels are tested on generated text.
+- That the search changes nothing needlessly, always gives the same answer, and doesn't give up
+  while a single move would help, against that model. That it comes within 5% of the sample's
+  cheapest plan is tested in four cases: as it is, and with a pin, blackouts or past waves.
+- What the screen says of a search and of lost pins, that a lost pin stays lost, and that a new name
+  can't end in "(adjusted)" or "(draft)".
 - That the title reaches the screens and the timetables, and whether it says "(adjusted)" or
   "(draft)".
 - That `w` warns of the other .txt files, on generated folders and paths.
-- That a missing move comes back where it was left, over several starts with generated edits.
+- That a missing move comes back where it was left, with its pin, over several starts with generated
+  edits.
 - That short names are shown only on the board's rows, and that a blank or taken one is refused.
 - That a question names the plan that it's about, and that it's the selected one.
 - That `s` really saves, under the name that was typed, and that each text goes to the right file.
@@ -125,7 +170,8 @@ screens and the text that's handed to the disk. The rest is only tested:
 - That the files survive simulated crashes, disk failures and power cuts, while a plan is added,
   replaced or deleted, or the draft is saved.
 - That a programme whose total could overflow is refused.
-- Size: a script drives a state of 1,000 offices, 20 applications and 40 waves.
+- Size: a script drives a state of 1,000 offices, 20 applications and 40 waves, and has its
+  plan improved within twenty seconds. The sample's limit of two seconds is tested in a script too.
 
 Indexes and sums are checked as the program runs. It isn't proved that those checks never fail, and
 the proofs are about the calls in which they don't.
