@@ -1,9 +1,10 @@
 # Notes
 
 ## Open questions
-- **Should a slip in the programme cost a pin for good?** Today it does. If `first_wave` is mistyped
-  and then mended, an untouched draft gets its quarters back, but the pins that the screen said were
-  lost stay lost. They could come back with the quarters instead.
+- **Should `>` be refused when a pinned move is among those that would slip?** The ticket says that
+  every move from the selected wave on slips, but rule 10 says that a pinned one never changes its
+  quarter. Today the pinned ones stay, as they do for `o`, and the rest slip. That can change the
+  order of the plan, so the screen says how many were left behind.
 
 ## Rules that must always hold
 1. A contract is charged until the first permitted end date after its last user leaves. It never
@@ -23,6 +24,9 @@
 11. The search never leaves a worse plan than it was given, and never changes a wave that's over.
 12. A clash is always marked, like an overfilled wave: on its row, at the top of every screen, in
     the comparison and in its office's timetable.
+13. A slip never makes a move earlier, or more than one quarter later, and never changes a move in a
+    wave before the selected one.
+14. One undo puts back all that a slip changed.
 
 ## Other rules
 - An office moves on the first day of its wave, and a contract can end only on the last day of a
@@ -48,7 +52,8 @@
   under a name. It returns to the draft's quarter, even if a plan that was opened since has another.
 - A missing move keeps its pin in the same way, and isn't counted among those that lose one.
 - A pin that's lost to an edit of the programme is taken out of draft.json as the board appears.
-  That changes no quarter in the file.
+  That changes no quarter in the file. So if the edit is taken back, an untouched draft gets its
+  quarters back, but the pin stays lost.
 - Pinning a move doesn't make a plan unsaved, and neither does undoing or redoing that.
 - The title, on the screens and in the timetables, is "Agreed (adjusted)" if the board has the saved
   plan "Agreed" with some moves given a new wave in that way. After any other difference it's
@@ -77,7 +82,10 @@
 - The board shortens a number of 10,000 or more, rounding down, as in 12k. Other screens are exact.
 - Each move in a blackout is one clash, even if it's pinned, has no people or is in a wave that's
   over.
-- `o` says how many pinned moves it left behind. The comparison has a column of clashes only if some
-  saved plan has one.
+- `o` and `>` say how many pinned moves they left behind. The comparison has a column of clashes
+  only if some saved plan has one.
+- A pinned move doesn't stop a slip, even if it's the selected one or is in the last wave. If all
+  that would slip are pinned, it isn't a step for undo, and leaves what can be redone.
+- A slip doesn't change the quarter that the draft keeps for a missing move.
 - A key that's pressed during the search takes effect after it, even `q` or Ctrl-C. The draft is
   saved before it starts, since a signal such as SIGTERM waits only five seconds for it.
