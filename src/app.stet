@@ -159,7 +159,7 @@ pub fn App.save_draft(edit self) {
 }
 
 // For before the first key. It leaves the draft's quarters alone, so that those still come back if
-// the edit that cost the pins was a slip.
+// the edit that cost the pins was a mistake.
 pub fn App.save_lost_pins(edit self) {
   claim before folder.save_draft(_, written) {
     identical(written.offices, (old @draft_at_start).offices)

@@ -365,7 +365,7 @@ test "a pin outlasts its office's absence, but not a change of quarter" with sce
   })
 }
 
-test "a pin that the screen said was lost stays lost, but a slip costs no quarter" with scenarios {
+test "a pin that the screen said was lost stays lost, but a typo costs no quarter" with scenarios {
   with_sample(() => {
     visit("p", "@")
     set_programme(programme_file.sample.replace("2027-Q3", "2037-Q3"))

@@ -4,7 +4,7 @@ import ./programme { Programme }
 import ./stored_plan { StoredPlan }
 import ./units { Plan }
 
-// `stored` is written back just as it was read, so that a slip in the programme's file can't spoil
+// `stored` is written back just as it was read, so that a typo in the programme's file can't spoil
 // it. The other fields are what it comes to under the present programme.
 pub data SavedPlan { stored: StoredPlan, plan: Plan, adjusted: Size, assessment: Assessment }
 

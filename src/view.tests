@@ -348,7 +348,7 @@ test "a plan that another program has put in the file is never overwritten" {
   expect Fs.files["state/plans.json"] == theirs
 }
 
-test "a slip in the programme doesn't spoil a saved plan" {
+test "a typo in the programme doesn't spoil a saved plan" {
   _ = screen_after("sA\r")
   before = folder.read_plans("state")[0]
   Fs.files["state/programme.json"] = programme_file.sample.replace("Treasury", "Tresury")
