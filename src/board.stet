@@ -152,6 +152,21 @@ pub fn Board.move_to(edit self, moves: [MoveId], wave: Wave) {
   @step_to(next)
 }
 
+// Puts each move that's in `first` or a later wave one quarter later, unless it's pinned, as one
+// step. Returns how many moves that was, or none if one of them has no later wave to go to.
+pub fn Board.slip_from(edit self, first: Wave) -> Size? {
+  var next = copy @current, slipped: Size = 0
+  for move, wave in @current.plan {
+    if wave < first or @is_pinned(move) { continue }
+    if wave == @programme.last_wave() { return none }
+    next.plan[move] = wave + 1
+    slipped += 1
+  }
+
+  @step_to(next)
+  slipped
+}
+
 // How much the total would rise if one move were in another wave. Only its own contract and
 // converter can change, so this leaves out the others.
 pub fn Board.cost_of_moving(self, move: MoveId, wave: Wave) -> Int {

@@ -29,6 +29,27 @@ test "a new move forgets what was undone" {
   expect not board.redo()
 }
 
+test "a slip is one step, and forgets what was undone" {
+  var board = sample_board()
+  board.move_to([0], 5)
+  expect board.undo() and board.slip_from(4) == 11 and not board.redo()
+  expect board.undo() and board.current == sample_board().current and not board.undo()
+}
+
+test "a slip that's refused, or finds only pinned moves, leaves what can be redone" {
+  var board = sample_board()
+  board.move_to([20], 11)
+  is_pinned = each(false, true)
+  if is_pinned { board.toggle_pin(20) }
+  before = board.current
+  board.move_to([0], 5)
+  expect board.undo()
+
+  expect board.slip_from(11) == if is_pinned { some(0) } else { none }
+  expect board.current == before
+  expect board.redo() and board.current.plan[0] == 5
+}
+
 test "a move changes the total by just what was foretold" (steps: List<(u8, u8)>) {
   var board = sample_board()
   for (pick, place) in steps {

@@ -219,6 +219,20 @@ pub fn World.cost_of_moving(self, office: Int, app: Int, wave: Int) -> Int {
   moved.live_through().total - @live_through().total
 }
 
+// The world in which all that isn't pinned, from the quarter `first` on, happens a quarter later.
+// It's none if there aren't enough waves for that.
+pub fn World.slipped(self, first: Int, is_pinned: [[Bool; 3]; 4]) -> World? {
+  var later = copy self
+  for now in first..wave_count {
+    for (office, app) in @moves() {
+      if @waves[office][app] != now or is_pinned[office][app] { continue }
+      later.waves[office][app] = try Slot.of(now + 1)
+    }
+  }
+
+  later
+}
+
 // The program's board for this world. It's what the model is compared with.
 pub fn board_of(world: World) -> Board {
   plan: List<Size> = world.moves().map(((office, app)) => Size(world.waves[office][app]))
@@ -253,4 +267,23 @@ test "the cost of every possible move matches the model" (world: World) {
       expect board.cost_of_moving(id, wave) == world.cost_of_moving(office, app, wave)
     }
   }
+}
+
+test "a slip matches the model" (world: World, first: Slot, is_pinned: [[Bool; 3]; 4]) {
+  var board = board_of(world)
+  for id, (office, app) in world.moves() {
+    if is_pinned[office][app] { board.toggle_pin(id) }
+  }
+
+  before = board.current
+  count = board.slip_from(first)
+  later = world.slipped(first, is_pinned) else {
+    expect count is none and board.current == before
+    return
+  }
+
+  expect board.current == NamedPlan { ..before, plan: board_of(later).current.plan }
+  expect board.assessment.total == later.live_through().total
+  expect count
+    == world.moves().count(((office, app)) => later.waves[office][app] != world.waves[office][app])
 }
