@@ -75,6 +75,7 @@ pub type App {
   claim every method except [
     shift_selected,
     gather_office,
+    slip,
     toggle_pin,
     run_search,
     ask_to_open,
@@ -192,9 +193,20 @@ pub fn App.gather_office(edit self) {
   moves = @board.programme.moves_of(@board.programme.moves[@selected].office)
   @board.move_to(moves, @selected_wave())
   left = moves.count(move => @board.current.plan[move] != @selected_wave())
-  if left > 0 {
-    @notice = "{left.with_noun("pinned move was", "pinned moves were")} left behind."
+  if left > 0 { @notice = wording.left_behind(left) }
+}
+
+// Delays the selected move's wave and all later ones by a quarter, apart from pinned moves.
+pub fn App.slip(edit self) {
+  (first, before) = (@selected_wave(), @board.assessment.total)
+  slipped = @board.slip_from(first) else {
+    @notice = "There's no later wave, so nothing slipped. One can be added to trainer_places."
+    return
   }
+
+  @notice = wording.slipped(slipped, before, @board.assessment.total)
+  left = @board.current.pins.count(move => @board.current.plan[move] >= first)
+  if left > 0 { @notice += "\n{wording.left_behind(left)}" }
 }
 
 pub fn App.toggle_pin(edit self) { @board.toggle_pin(@selected) }

@@ -33,6 +33,9 @@ pub fn show(edit app: App) {
   if ui.is_pressed(:char('o'), help: "whole office") { app.gather_office() }
   if ui.is_pressed(:char('p'), help: "pin") { app.toggle_pin() }
   if ui.is_pressed(:char('f'), help: "find") { app.ask_for_search() }
+
+  // The line of keys has no room for this one at 80 columns.
+  if ui.is_pressed(:char('>')) { app.slip() }
 }
 
 fn wave_headings(board: Board, grid: Timeline) {

@@ -5,6 +5,7 @@ const help = """
   Up, Down     Choose a row. Page Up, Page Down, Home and End go further.
   Left, Right  Move the chosen application to an earlier or a later wave.
   o            Bring the office's other applications to that wave too.
+  >            Slip all unpinned moves, from the chosen wave on, a quarter.
   p            Pin the chosen move where it is, or unpin it.
   f            Find a better plan, leaving pinned moves and past waves.
   u, r         Undo and redo.

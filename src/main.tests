@@ -554,3 +554,26 @@ test "the screen says that it's searching, even if another key is right behind f
     expect not screen(waves).contains("Searching")
   })
 }
+
+test "a slip is a draft, which outlasts a restart and changes no saved plan" with scenarios {
+  with_sample(() => {
+    waves = start()
+    press(waves, "sAgreed\r", "Saved")
+    plans = file("plans.json")
+    press(waves, ">", "21 moves slipped, and the total went from 5,109,000 to 5,669,000.")
+    expect line(screen(waves), "!") == "! 2 waves overfilled: 2028-Q3, 2029-Q3"
+    expect screen(waves).contains("\nAgreed (draft)  Total 5,669,000")
+    quit(waves)
+    expect file("plans.json") == plans
+    visit("", "\nAgreed (draft)  Total 5,669,000")
+  })
+}
+
+test "a plan that has reached the last wave can slip once another is added" with scenarios {
+  with_sample(() => {
+    visit("{down.repeat(14)}>>", "Total 5,769,000")
+    set_programme(programme_file.sample.replace("600]", "600, 600]"))
+    visit(">", "21 moves slipped, and the total went from 5,769,000 to 6,129,000.")
+    expect draft_quarters()[14..=15] == ["2030-Q3", "2030-Q3"]
+  })
+}

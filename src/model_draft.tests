@@ -7,13 +7,14 @@ import ./folder
 import ./model { Staff, World, wave_count }
 import ./view { down, left, right, type_into }
 
-// These move and pin things, undo and redo, save a plan under two names, open one, delete one, and
-// write the timetables. Each ends on the board.
+// These move, slip and pin things, undo and redo, save a plan under two names, open one, delete
+// one, and write the timetables. Each ends on the board.
 const actions: List<Text> = [
   left,
   right,
   down,
   "o",
+  ">",
   "p",
   "u",
   "r",

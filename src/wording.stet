@@ -49,9 +49,23 @@ pub fn adjusted(count: Size) -> Text {
 pub const searching = "Searching for a better plan…"
 
 pub fn found(changed: Size, before: Money, after: Money) -> Text {
-  moves: Text = if changed == 1 { "1 move" } else { "{changed.with_commas()} moves" }
-  totals = "from {before.with_commas()} to {after.with_commas()}"
-  "Better plan: {moves} changed, and the total went {totals}."
+  "Better plan: {move_count(changed)} changed, and {total_change(before, after)}."
+}
+
+pub fn slipped(count: Size, before: Money, after: Money) -> Text {
+  "{move_count(count)} slipped, and {total_change(before, after)}."
+}
+
+fn move_count(count: Size) -> Text {
+  if count == 1 { "1 move" } else { "{count.with_commas()} moves" }
+}
+
+fn total_change(before: Money, after: Money) -> Text {
+  "the total went from {before.with_commas()} to {after.with_commas()}"
+}
+
+pub fn left_behind(count: Size) -> Text {
+  "{count.with_noun("pinned move was", "pinned moves were")} left behind."
 }
 
 pub fn lost_pins(count: Size) -> Text {
