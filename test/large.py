@@ -1,5 +1,5 @@
 #!/usr/bin/env python3
-"""Drives the built program on a large state, and judges the saved and found plans for itself."""
+"""Drives the built program on a large state, and judges its plans for itself."""
 import fcntl
 import json
 import os
@@ -78,14 +78,32 @@ def total_of(plan):
     return total
 
 
+def first_plan(delay):
+    """Each move is in the first wave that has room, and then that many quarters later."""
+    room, plan = [PLACES] * WAVES, {office: {} for office in offices}
+    for office in programme["offices"]:
+        for name, people in office["people"].items():
+            wave = next(wave for wave, free in enumerate(room) if free >= people)
+            room[wave] -= people
+            plan[office["name"]][name] = quarters[wave + delay]
+    return plan
+
+
 try:
     # Keys that are typed before the first frame would be taken in line mode.
     select.select([terminal], [], [], 50)
     press("", "Every wave is within")
+    before, after = total_of(first_plan(0)), total_of(first_plan(1))
+    os.write(terminal, b">")  # Ctrl-L would clear the notice.
+    wait_for(f"20,000 moves slipped, and the total went from {before:,} to {after:,}.")
+    press("sSlipped\ru", "First plan (draft)")
+    with open("state/plans.json") as file:
+        assert json.load(file)["plans"][0]["offices"] == first_plan(1)
+
     press("\x1b[C" * (WAVES - 1) + "osLarge\r2", "Stragglers")
     press("3", "It runs in")
     with open("state/plans.json") as file:
-        plan = json.load(file)["plans"][0]["offices"]
+        plan = json.load(file)["plans"][1]["offices"]
     assert set(plan["Office 0"].values()) == {quarters[-1]}
     press("4", f"Total {total_of(plan):,}")
     press("5w?", "Keys and marks")
