@@ -198,6 +198,15 @@ pub fn App.gather_office(edit self) {
 
 // Delays the selected move's wave and all later ones by a quarter, apart from pinned moves.
 pub fn App.slip(edit self) {
+  // No move becomes earlier, or more than a quarter later, and the earlier waves keep theirs.
+  spec was = (old @board).current.plan
+  claim every move, wave in was {
+    now = @board.current.plan[move]
+    wave <= now <= wave + 1 and if wave < was[old @selected] { now == wave }
+  }
+
+  claim @selected == old @selected
+
   (first, before) = (@selected_wave(), @board.assessment.total)
   slipped = @board.slip_from(first) else {
     @notice = "There's no later wave, so nothing slipped. One can be added to trainer_places."

@@ -155,6 +155,24 @@ pub fn Board.move_to(edit self, moves: [MoveId], wave: Wave) {
 // Puts each move that's in `first` or a later wave one quarter later, unless it's pinned, as one
 // step. Returns how many moves that was, or none if one of them has no later wave to go to.
 pub fn Board.slip_from(edit self, first: Wave) -> Size? {
+  spec was = old @current
+
+  // It's refused just if a move would pass the last wave, and then nothing changes.
+  claim (result is none) == any id, wave in was.plan {
+    wave >= first and not was.pins.has(id) and wave + 1 >= @programme.places.size
+  }
+
+  claim if result is none { identical(self, old self) }
+
+  // Otherwise just those moves have slipped, and they're counted.
+  claim @current.name == was.name and @current.pins == was.pins
+  claim if result is some(count) {
+    count == range_list(0, was.plan.size).count(id => @current.plan[id] != was.plan[id])
+      and every id, wave in was.plan {
+        @current.plan[id] == if wave >= first and not was.pins.has(id) { wave + 1 } else { wave }
+      }
+  }
+
   var next = copy @current, slipped: Size = 0
   for move, wave in @current.plan {
     if wave < first or @is_pinned(move) { continue }
@@ -165,6 +183,15 @@ pub fn Board.slip_from(edit self, first: Wave) -> Size? {
 
   @step_to(next)
   slipped
+}
+
+// One undo puts back all that a slip changed. This is here to be proved, and nothing calls it.
+pub fn undo_reverses_slip(take board: Board, first: Wave) -> Bool {
+  claim result
+
+  var tried = copy board
+  _ = tried.slip_from(first)
+  tried.current == board.current or (tried.undo() and tried.current == board.current)
 }
 
 // How much the total would rise if one move were in another wave. Only its own contract and
