@@ -17,6 +17,7 @@ timetable for each office.
 | Up, Down | Choose a row |
 | Left, Right | Move the chosen application to an earlier or a later wave |
 | `o` | Bring the office's other applications to that wave too |
+| `>` | Slip the rest of the plan by a quarter, from the chosen move's wave on |
 | `p` | Pin the chosen move in its quarter, or unpin it |
 | `f` | Find a better plan |
 | `u`, `r` | Undo, redo |
@@ -34,9 +35,9 @@ case files and press Left: that overfills a wave, but ends a contract two quarte
 allowed and costs nothing. It's also marked at the top of every screen, in the comparison and in
 that office's timetable.
 
-`@` marks a pinned move, which Left, Right, `o` and `f` leave where it is. Pins belong to the draft,
-and saved plans have none. If opening a saved plan or editing the programme gives a pinned move
-another quarter, it loses its pin, and the screen says how many did.
+`@` marks a pinned move, which Left, Right, `o`, `>` and `f` leave where it is. Pins belong to the
+draft, and saved plans have none. If opening a saved plan or editing the programme gives a pinned
+move another quarter, it loses its pin, and the screen says how many did.
 
 The plan on the board is saved in the folder's draft.json as you work. Named plans go in plans.json,
 and timetables in timetables/. `w` removes nothing there, but warns of any other .txt files, such as
@@ -46,6 +47,19 @@ the timetable of an office that has been renamed. Check those before you send th
 that syncs the folder. Before each write of plans.json, the board reads it again, and refuses if it
 has a plan that came from somewhere else. That check misses a change that's made between the read
 and the write. draft.json is simply replaced.
+
+## Slipping the plan
+When the rollout is paused, choose a move in the first wave that's held up, and press `>` on the
+board. Every move in that wave or a later one goes a quarter later, whichever office it belongs to.
+The screen says how many slipped, and the total before and after. It's one step for undo.
+
+**Pinned moves don't slip,** and the screen says how many were left behind. Unpin them first if they
+should go too.
+
+Trainers' places, blackouts and contracts' end dates stay in their calendar quarters, so a slip may
+cost more, overfill a wave or make a clash. It's made anyway, and in waves that are over too. But if
+a move would slip past the last wave, nothing changes: add a wave to `trainer_places`, and start the
+board again.
 
 ## Finding a better plan
 `f` looks for a plan with fewer clashes. On a tie it wants fewer people beyond the trainers' places,
@@ -117,6 +131,11 @@ Proved, for every plan of a programme that has been read:
 - **Pins.** No step on the board, and no undo or redo, changes the quarter of a move that's pinned
   both before and after it. Moving things changes no pin, and opening a plan unpins just the moves
   that it shifts.
+- **Slips.** A slip from a wave delays just the unpinned moves in that wave and the later ones, each
+  by one quarter, counts them, and keeps the plan's name and pins. It's refused exactly when one of
+  them is in the last wave, and then changes nothing, not even what can be redone. One undo puts
+  back the plan that it changed. `>` keeps the same move selected, and never changes a move in a
+  wave before that one's.
 
 Checked on every search, and proved never to get past that check: `f` either leaves the board just
 as it was, or puts a better plan on it, with the same name and pins, in which no pinned move and no
@@ -153,8 +172,9 @@ screens and the text that's handed to the disk. The rest is only tested:
 - That the search changes nothing needlessly, always gives the same answer, and doesn't give up
   while a single move would help, against that model. That it comes within 5% of the sample's
   cheapest plan is tested in four cases: as it is, and with a pin, blackouts or past waves.
-- What the screen says of a search and of lost pins, that a lost pin stays lost, and that a new name
-  can't end in "(adjusted)" or "(draft)".
+- That `>` makes one slip, from the selected move's wave, and only on the board.
+- What the screen says of a search, of a slip and of lost pins, that a lost pin stays lost, and that
+  a new name can't end in "(adjusted)" or "(draft)".
 - That the title reaches the screens and the timetables, and whether it says "(adjusted)" or
   "(draft)".
 - That `w` warns of the other .txt files, on generated folders and paths.
@@ -170,8 +190,8 @@ screens and the text that's handed to the disk. The rest is only tested:
 - That the files survive simulated crashes, disk failures and power cuts, while a plan is added,
   replaced or deleted, or the draft is saved.
 - That a programme whose total could overflow is refused.
-- Size: a script drives a state of 1,000 offices, 20 applications and 40 waves, and has its
-  plan improved within twenty seconds. The sample's limit of two seconds is tested in a script too.
+- Size: a script drives a state of 1,000 offices, 20 applications and 40 waves, slips its plan, and
+  has it improved within twenty seconds. The sample's limit of two seconds is tested in a script too.
 
 Indexes and sums are checked as the program runs. It isn't proved that those checks never fail, and
 the proofs are about the calls in which they don't.

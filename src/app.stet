@@ -70,8 +70,8 @@ pub type App {
     identical(@shelf, old @shelf)
   }
 
-  // Only moving or pinning something, or finding or opening a plan, can put a plan out of reach of
-  // undo and redo.
+  // Only moving or pinning something, or slipping, finding or opening a plan, can put a plan out of
+  // reach of undo and redo.
   claim every method except [
     shift_selected,
     gather_office,
