@@ -117,7 +117,8 @@ Proved, for every plan of a programme that has been read:
   until then. So no office loses its old software before it has moved.
 - **Stragglers.** The moves that count as stragglers are exactly the users who leave after the
   permitted date before that one. The contract can't end on that date unless each of them moves
-  earlier, and it ends by then if they all move in time and the rest stay where they are.
+  earlier, and it ends by then if they all move in time and the rest stay where they are. There are
+  no stragglers if that date is before the first wave.
 - **Converters.** Each of the programme's links belongs to its application's converter, which is
   charged for exactly the quarters in which some linked offices differ, once each.
 - **Waves.** A wave's bookings are the people of its moves, and everyone is booked once. A wave
@@ -126,35 +127,37 @@ Proved, for every plan of a programme that has been read:
 - **Totals.** The total is one charge for each contract and each converter. The cost of a move is
   exactly what it would add to that total.
 - **The board.** Every move is always in some wave, and the charges, total, overfilled waves and
-  clashes are always those of the present plan. Undo and redo go one step, and forget no plan. Nor
-  does saving or deleting a named plan put any out of their reach.
-- **Pins.** No step on the board, and no undo or redo, changes the quarter of a move that's pinned
-  both before and after it. Moving things changes no pin, and opening a plan unpins just the moves
-  that it shifts.
+  clashes are always those of the present plan. Undo and redo go one step, and forget no plan.
+  Saving or deleting a named plan leaves all that could be undone or redone.
+- **Pins.** For as long as a move stays pinned, nothing on the board changes its quarter, not even
+  undo or redo. Moving things changes no pin, and opening a plan unpins just the moves that it
+  shifts.
 - **Slips.** A slip from a wave delays just the unpinned moves in that wave and the later ones, each
-  by one quarter, counts them, and keeps the plan's name and pins. It's refused exactly when one of
-  them is in the last wave, and then changes nothing, not even what can be redone. One undo puts
+  by one quarter. It counts them, and keeps the plan's name and pins. It's refused exactly when one
+  of them is in the last wave, and then changes nothing, not even what can be redone. One undo puts
   back the plan that it changed. `>` keeps the same move selected, and never changes a move in a
-  wave before that one's.
+  wave before the selected one.
 
-Checked on every search, and proved never to get past that check: `f` either leaves the board just
-as it was, or puts a better plan on it, with the same name and pins, in which no pinned move and no
-wave that's over has changed. How the people beyond the places are added up for that is only tested.
+The search isn't proved, but its answer is checked every time, and the check is proved. So `f` either
+leaves the board just as it was, or puts a better plan on it. That plan has the same name and pins,
+and changes no pinned move and no wave that's over. Adding up the people beyond the trainers' places,
+which helps to decide what's better, is only tested.
 
 Proved of saved plans:
-- No two have the same name. The comparison prices each as it was stored, and ranks all of them,
-  cheapest first.
-- Whenever the list is written, it has every plan that was read at the start or successfully saved
-  since, as it was, unless the planner has pressed `y` to replace or delete that one. What's written
-  for a save has the board's plan.
-- A plan that's stored comes back as it was, and so does the text of draft.json and plans.json,
-  whatever the names in them. After an edit to the programme, each move keeps its calendar quarter,
-  or goes in the nearest wave, or if it's missing in the last. Those that didn't keep it are
-  counted, and just those lose their pins.
-- Whenever the draft is written, it has the board's plan and pins, and each move that the programme
-  lacks has the quarter and the pin that were read at the start. The one exception is the write that
-  takes out lost pins, which keeps every quarter as it was read, and the pins of missing moves. A
-  plan that's saved under a name has no missing move and no pin.
+- No two have the same name. The comparison ranks all of them, cheapest first. Each is priced by
+  the programme as it is now, so editing the programme can change a saved plan's total.
+- Whenever plans.json is written, it keeps every plan that was read at the start or successfully
+  saved since, unchanged, unless the planner has pressed `y` to replace or delete that one.
+- Saving under a name writes the board's plan, with no pins. It leaves out any move that has been
+  taken out of the programme, even if the plan that it replaces had one.
+- A draft or a plan reads back as it was written, whatever the names in it.
+- After an edit to the programme, each move keeps its calendar quarter if that's still a wave, and
+  otherwise goes in the nearest wave. A move that the plan lacks goes in the last. The moves that
+  get a new wave are counted, and just those lose their pins.
+- Whenever the draft is written, it has the board's plan and pins. It also keeps the quarter and the
+  pin of each move that has been taken out of the programme. The one exception is at the start, when
+  lost pins are taken out of draft.json: that keeps every quarter as it was read, but that it takes
+  out just the lost pins is only tested.
 - The board's title is its plan's bare name exactly when a plan is saved under that name, and gives
   every move the quarter that it has on the board.
 - Choosing a saved plan to open leaves an unsaved one on the board, and raises a question instead.
@@ -164,6 +167,9 @@ Those proofs start once the files have been read, and stop at the numbers that a
 screens and the text that's handed to the disk. The rest is only tested:
 - That the programme has just what programme.json says: its people, prices, dates, blackouts and
   links.
+- That the board starts with the draft's plan and pins.
+- That each key makes the right step, on the selected move. For `>`, that's one slip, from that
+  move's wave, and only on the board.
 - What the screens and the timetables show, including the dates and the `!`, `#` and `*` marks. The
   board, the lists of contracts and converters, the comparison and whole timetables are compared
   with a separate model, on generated programmes of 4 offices, 3 applications and 6 waves. The `@`
@@ -172,7 +178,6 @@ screens and the text that's handed to the disk. The rest is only tested:
 - That the search changes nothing needlessly, always gives the same answer, and doesn't give up
   while a single move would help, against that model. That it comes within 5% of the sample's
   cheapest plan is tested in four cases: as it is, and with a pin, blackouts or past waves.
-- That `>` makes one slip, from the selected move's wave, and only on the board.
 - What the screen says of a search, of a slip and of lost pins, that a lost pin stays lost, and that
   a new name can't end in "(adjusted)" or "(draft)".
 - That the title reaches the screens and the timetables, and whether it says "(adjusted)" or
@@ -181,7 +186,8 @@ screens and the text that's handed to the disk. The rest is only tested:
 - That a missing move comes back where it was left, with its pin, over several starts with generated
   edits.
 - That short names are shown only on the board's rows, and that a blank or taken one is refused.
-- That a question names the plan that it's about, and that it's the selected one.
+- That the question before replacing or deleting a plan names it, and that `d` and Enter act on the
+  selected one.
 - That `s` really saves, under the name that was typed, and that each text goes to the right file.
 - That the draft is saved in time, even for a first plan once it's been saved or its timetables
   written.
@@ -193,5 +199,5 @@ screens and the text that's handed to the disk. The rest is only tested:
 - Size: a script drives a state of 1,000 offices, 20 applications and 40 waves, slips its plan, and
   has it improved within twenty seconds. The sample's limit of two seconds is tested in a script too.
 
-Indexes and sums are checked as the program runs. It isn't proved that those checks never fail, and
-the proofs are about the calls in which they don't.
+Indexes and sums are checked as the program runs. It isn't proved that those checks always pass, and
+the proofs don't cover a step in which one fails.
