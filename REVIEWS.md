@@ -53,3 +53,57 @@ Each of these is allowed by README.md or NOTES.md, and was seen on the sample.
 Also noticed: if draft.json or plans.json is a symbolic link, the board opens it, but every save
 fails with "access is denied". And two applications whose names begin alike, such as "Microsoft
 Office Word" and "Microsoft Office Access", look the same on the board's rows at 80 columns.
+
+## 2027-01-09, a second look, at 6832f7c
+One small bug, of speed. No wrong total, missing mark, panic or lost saved plan was found. The code
+is as it was for the review above, so its findings still stand.
+
+Tried, on the built program in a terminal, where that review hadn't looked:
+- 600 generated folders, each started 7 times with a different programme, against a new model. The
+  keys saved, replaced, opened and deleted plans, among moves, pins, slips, undo and redo. After each
+  run, draft.json, plans.json and the lines of every timetable agreed.
+- Folders written by three earlier versions (69e70be, a971cc3, b6541dd). The totals were the same.
+- Held keys, `w` and `f` on large states of other shapes: one contract and converter for everything,
+  a hub, every office linked to every other, twice as many people as places, and most waves over.
+  The slowest search took 15 seconds, on 850,000 links.
+- Stopping a search, and renaming or replacing the whole folder while it's open.
+- Pasting, clicks, modified arrows, other keys in a dialog, resizing and `NO_COLOR`.
+- A byte order mark, CRLF, other encodings, odd numbers, and odd paths to the folder.
+
+### Bugs
+**1. On a large state with one shared converter, holding an arrow freezes the board.**
+- Input: the state of test/large.py, with all 20 applications given the converter "App 0", on a
+  terminal of 200 by 50. Press Right, and then hold Down for 8 seconds, at 30 keys a second.
+- Right: the selection keeps up, and draft.json is saved within half a second, as NOTES.md says.
+  README.md gives this size, and lets applications share a converter. With a converter each, the
+  keys were done in 8.5 seconds, and the screen never stood still for more than 0.1.
+- Seen, in three runs: the screen stood still for 6 to 15 seconds at a time, and the keys took 17 to
+  30 seconds. The draft was saved after 0.75 to 1.3 seconds. Nothing was lost. On a like state at 80
+  columns, the board was only a second behind.
+
+### For the owner to decide
+README.md and NOTES.md allow each of these, or don't cover it. All were seen on the sample.
+- **Ctrl-C during a search replaces the draft for good.** Press Left on the Police's case files
+  (4,624,000), then `f`, and Ctrl-C while it says that it's searching. The search finishes, its plan
+  is saved, and the program exits with nothing printed. At the next start, 17 of the 21 moves have
+  other quarters (3,363,000), there's no notice, and there's nothing to undo. `q` and closing the
+  terminal do the same. So a planner who hits `f` by mistake and tries to stop it loses any plan that
+  has no name. Esc doesn't stop it either, and clears the line that says what changed. Should leaving
+  during a search keep the plan that it started from?
+- **A mistyped `next_wave` makes any plan look hard to beat.** With 2038-Q3, `f` says that it "found
+  nothing better" than 5,109,000. With 2028-Q3 it finds 4,145,000. No screen shows `next_wave`, or
+  says that every wave is over.
+- **Screen 2 offers savings that are past.** With `next_wave` at 2029-Q4, it says that ending
+  PostRoom mail on 30 Jun 2029 "would save 360,000", if Education moves by 2029-Q2.
+- **Dropping the finished waves books their people again.** Save the plan, set `first_wave` to
+  2028-Q3, and take out the first four `trainer_places`. The 10 finished moves go in 2028-Q3, which
+  has 2,520 booked. The screen says that they got a new wave, but `f` then gives them future dates,
+  even with `next_wave` at 2028-Q3. README.md doesn't say to leave `first_wave` alone.
+- **If the folder is renamed while it's open, `w` hides the failed save.** After Right, the screen
+  says "Not saved". `w` makes a new folder of the old name, the draft is saved there, the warning
+  goes, and the exit code is 0. The renamed folder, which has the programme, lacks the change.
+- **If the folder is replaced by a copy while it's open, a second board gets in.** Both then write
+  the same draft.json. The first board's move was lost, and both exited with 0.
+
+Also noticed: timetables' file names lose vowel and tone marks, so सेना and सोना become स-न.txt and
+स-न-2.txt, and İçişleri becomes i-çişleri.txt. Each file has the right name inside.
