@@ -572,6 +572,48 @@ test "a key that's typed ahead acts on the plan that f has found" {
   expect app.shelf.plans[0].assessment.total == 2010
 }
 
+const board_keys = [left, right, up, down, ">", "p", "u", "r", "f", "s\ry", "sA\ry"]
+
+type BoardKey = Int where 0 <= it < board_keys.size
+type BoardKeys = List<BoardKey> where it.size <= 8
+
+test "whenever a search is called off, the board, its history and the files are as they were" (
+  picks: BoardKeys,
+) {
+  set_time_limit(120s)
+  Fs.files["state/programme.json"] = copy two_offices.bytes
+  var app = App.open("state")
+  _ = type_into(edit app, down + left)
+  for pick in picks { _ = type_into(edit app, board_keys[pick]) }
+
+  app.save_draft()
+  (board, files) = (app.board, Fs.files)
+
+  // It's stopped before the first frame, or at any later one that says that it's searching.
+  var session = ui.Session.new((80, 24))
+  session.send_keys("f")
+  for _ in 0..each(0..5) {
+    if not draw(edit session, edit app).contains("Searching") { return }
+    session.advance(session.next_timeout() else panic("it has to end"))
+    if not draw(edit session, edit app).contains("Searching") { return }
+  }
+
+  // A signal or a closed terminal sends no key. The view just stops, and the draft is saved.
+  key = each("q", "\x03", "\x1b", "")
+  session.send_keys(key, uses_alt: false)
+  _ = draw(edit session, edit app)
+  if key == "\x1b" {
+    session.advance(1s)
+    expect line(draw(edit session, edit app), "The search")
+      == "The search was called off, so the plan is unchanged."
+    expect app.screen == :board
+  }
+
+  app.save_draft()
+  expect app.board == board and Fs.files == files
+  expect session.has_quit() == (key is "q" | "\x03")
+}
+
 test "the draft is saved before a search" {
   _ = screen_after("{right}f")
   expect App.open("state").board.assessment.total == 5_091_000
