@@ -27,6 +27,7 @@
 13. A slip never makes a move earlier, or more than one quarter later, and never changes a move in a
     wave before the selected one.
 14. One undo puts back all that a slip changed.
+15. A search that's called off changes nothing.
 
 ## Other rules
 - An office moves on the first day of its wave, and a contract can end only on the last day of a
@@ -87,5 +88,8 @@
 - A pinned move doesn't stop a slip, even if it's the selected one or is in the last wave. If all
   that would slip are pinned, it isn't a step for undo, and leaves what can be redone.
 - A slip doesn't change the quarter that the draft keeps for a missing move.
-- A key that's pressed during the search takes effect after it, even `q` or Ctrl-C. The draft is
-  saved before it starts, since a signal such as SIGTERM waits only five seconds for it.
+- Keys are read when the search has run, about a tenth of a second before its result is shown. A
+  signal or a closed terminal calls it off even if a key was waiting to be read, since their order
+  can't be told by then. A click or a resize isn't a key.
+- The draft is saved before a search starts, since a signal such as SIGTERM waits only five seconds
+  for it.

@@ -19,7 +19,7 @@ timetable for each office.
 | `o` | Bring the office's other applications to that wave too |
 | `>` | Slip the rest of the plan by a quarter, from the chosen move's wave on |
 | `p` | Pin the chosen move in its quarter, or unpin it |
-| `f` | Find a better plan |
+| `f` | Find a better plan. Esc calls the search off |
 | `u`, `r` | Undo, redo |
 | `s` | Save the plan under a name |
 | `1` to `5`, Tab | Show the board, the contracts, the converters, the saved plans or the timetables |
@@ -66,6 +66,11 @@ board again.
 and on a tie again a lower total, so a better plan may cost more. It leaves pinned moves alone, and
 moves nothing into or out of a wave that's over. What it finds is one step for undo, and has no
 needless change: putting any one move back would make it worse.
+
+To call a search off, make Esc your first key while it's running. `q` and Ctrl-C call it off and
+leave, and so does closing the terminal or a signal such as SIGTERM. The board, the draft, undo and
+redo are then as they were before `f`, though you have to wait for the search to end. Any other key
+acts on the search's result.
 
 **It may not find the best plan,** and "nothing better" doesn't mean that there's none. The same
 programme, plan and pins always give the same answer. It takes about half a second on the sample,

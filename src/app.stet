@@ -6,7 +6,7 @@ import ./search
 import ./shelf { SavedPlan, Shelf }
 import ./stored_plan { Restored, StoredPlan }
 import ./timetable
-import ./units { MoveId, Wave }
+import ./units { MoveId, Plan, Wave }
 import ./wording
 
 pub table Screen | key: Char | title: Str {
@@ -23,6 +23,10 @@ const title_endings: List<Text> = ["(adjusted)", "(draft)"]
 
 // A Size here is a position on the shelf.
 pub type Question = name_to_save | replace(Text) | delete(Size) | leave_draft_for(Size)
+
+// No key can be read while a search runs. So its proposal is kept off the board until it's known
+// that the planner hasn't called it off meanwhile.
+pub type Search = idle | asked_for | proposed(Plan)
 
 pub type App {
   path: Path,
@@ -51,8 +55,9 @@ pub type App {
   pub first_shown: Wave = 0,
   pub question: Question? = none,
   pub typed_name: Text = "",
-  // Whether the planner has asked for a search that hasn't been run yet.
-  pub readonly is_searching: Bool = false,
+  pub readonly search: Search = :idle,
+  // How often the view has listened for a key since the search made its proposal.
+  pub turns_listened: Size = 0,
   // What came of the last key. The next one clears both.
   pub notice: Text = "",
   pub warning: Text = "",
@@ -77,7 +82,7 @@ pub type App {
     gather_office,
     slip,
     toggle_pin,
-    run_search,
+    finish_search,
     ask_to_open,
     open_saved,
     confirm,
@@ -220,10 +225,33 @@ pub fn App.slip(edit self) {
 
 pub fn App.toggle_pin(edit self) { @board.toggle_pin(@selected) }
 
-pub fn App.ask_for_search(edit self) { (@is_searching, @notice) = (true, wording.searching) }
+pub fn App.is_searching(self) -> Bool { @search is not :idle }
 
-// Does nothing unless a search has been asked for.
+pub fn App.ask_for_search(edit self) {
+  claim identical(@board, old @board)
+
+  (@search, @notice) = (:asked_for, wording.searching)
+}
+
+// Does nothing unless a search has been asked for, and hasn't been run.
 pub fn App.run_search(edit self) {
+  claim identical(@board, old @board)
+
+  if @search is not :asked_for { return }
+
+  // The autosave can't run during the search.
+  @save_draft()
+  @search = :proposed(search.propose(@board.programme, @board.current))
+}
+
+pub fn App.call_off_search(edit self) {
+  claim identical(@board, old @board) and @search is :idle
+
+  (@search, @notice) = (:idle, "The search was called off, so the plan is unchanged.")
+}
+
+// Runs the search if it has yet to run, and puts what it found on the board.
+pub fn App.finish_search(edit self) {
   // It changes nothing, or else leaves a better plan with the same name and pins.
   spec programme = (old @board).programme.value
   claim identical(@board, old @board)
@@ -237,12 +265,9 @@ pub fn App.run_search(edit self) {
     if programme.is_over(wave) or programme.is_over(now) { now == wave }
   }
 
-  if not @is_searching { return }
-  @is_searching = false
-
-  // The autosave can't run during the search.
-  @save_draft()
-  found = search.find_better(@board.programme, @board.current) else {
+  @run_search()
+  :proposed(proposal) = replace(edit @search, :idle) else return
+  found = search.check(@board.programme.value, @board.current, proposal) else {
     @notice = "The search found nothing better, so the plan is unchanged."
     return
   }

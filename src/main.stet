@@ -47,7 +47,7 @@ const time_to_stop = 5s
 // starts the search at once, this writes the notice on the last row itself.
 fn announce_search(app: App) {
   ui.intercept_keys(_ => {
-    if app.is_searching {
+    if app.search is :asked_for {
       ScreenIo.write("\x1b[{ScreenIo.size().1};1H\x1b[0m\x1b[2K{wording.searching}")
       ui.repaint()
     }

@@ -31,18 +31,28 @@ pub fn Scope.changes_added(self, move: MoveId, from: Wave, to: Wave) -> Int {
   Int(to != @given[move]) - Int(from != @given[move])
 }
 
-// Returns none if it finds nothing better.
-pub fn find_better(
-  programme: Frozen<Programme>,
-  given: NamedPlan,
-  effort: Int = full_effort,
-) -> Plan? {
+// Returns the best plan that it finds, which may be the given one. Only `check` vouches for it.
+pub fn propose(programme: Frozen<Programme>, given: NamedPlan, effort: Int = full_effort) -> Plan {
+  first_wave = programme.first_open_wave()
+  var movable = List<MoveId>()
+  for move, wave in given.plan {
+    if wave >= first_wave and not given.pins.has(move) { movable.push(move) }
+  }
+
+  if movable.is_empty() { return given.plan }
+  start = Tally(programme, given.plan)
+  shifts = effort / (movable.sum(move => start.work_to_shift(move)) / movable.size)
+  explore(start, Scope { given: given.plan, movable, first_wave, shifts })
+}
+
+// Returns the proposal if it's better than the given plan. The claims rest on this check, so that
+// the search itself needs no proof.
+pub fn check(programme: Programme, given: NamedPlan, proposal: Plan) -> Plan? {
   claim if result is some(found) { programme.fits(found) }
 
   // It never leaves a worse plan than it was given.
   claim if result is some(found) {
-    assess(programme.value, found).score(programme.value)
-      < assess(programme.value, given.plan).score(programme.value)
+    assess(programme, found).score(programme) < assess(programme, given.plan).score(programme)
   }
 
   // It shifts no pinned move, and nothing into or out of a wave that's over.
@@ -53,29 +63,21 @@ pub fn find_better(
     }
   }
 
+  if proposal.any(wave => wave > programme.last_wave()) {
+    panic("the search went past the last wave")
+  }
+
   first_wave = programme.first_open_wave()
-  var movable = List<MoveId>()
   for move, wave in given.plan {
-    if wave >= first_wave and not given.pins.has(move) { movable.push(move) }
+    is_free = not given.pins.has(move) and min(wave, proposal[move]) >= first_wave
+    if proposal[move] != wave and not is_free { panic("the search shifted a move that's fixed") }
   }
 
-  if movable.is_empty() { return none }
-  start = Tally(programme, given.plan)
-  shifts = effort / (movable.sum(move => start.work_to_shift(move)) / movable.size)
-  found = propose(start, Scope { given: given.plan, movable, first_wave, shifts })
-
-  // The claims rest on these checks, so that the search itself needs no proof.
-  if found.any(wave => wave > programme.last_wave()) { panic("the search went past the last wave") }
-  for move, wave in given.plan {
-    is_free = not given.pins.has(move) and min(wave, found[move]) >= first_wave
-    if found[move] != wave and not is_free { panic("the search shifted a move that's fixed") }
-  }
-
-  (before, after) = (assess(programme.value, given.plan), assess(programme.value, found))
-  if after.score(programme.value) < before.score(programme.value) { found } else { none }
+  (before, after) = (assess(programme, given.plan), assess(programme, proposal))
+  if after.score(programme) < before.score(programme) { proposal } else { none }
 }
 
-fn propose(take start: Tally, scope: Scope) -> Plan {
+fn explore(take start: Tally, scope: Scope) -> Plan {
   // A step of annealing takes about three shifts.
   choices = scope.movable.size * (start.programme.wave_count() - scope.first_wave)
   steps = min(choices * steps_per_choice, scope.shifts / 3)

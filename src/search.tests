@@ -4,6 +4,11 @@ import ./programme_file { with_next_wave }
 // Enough for the model's small programmes.
 const small_effort = 1_000_000
 
+// The whole search, as the board runs it. Returns none if it finds nothing better.
+pub fn find_better(programme: Frozen<Programme>, given: NamedPlan, effort: Int) -> Plan? {
+  check(programme.value, given, propose(programme, given, effort))
+}
+
 fn World.with_move(self, office: Int, application: Int, wave: Int) -> World {
   var moved = copy self
   moved.waves[office][application] = Slot(wave)

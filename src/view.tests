@@ -23,11 +23,14 @@ with Fs, Disk, FileInfo, FileControl = disk_with_sample()
 pub fn type_into(edit app: App, keys: Str, size: (Int, Int) = (80, 24)) -> Text {
   var session = ui.Session.new(size)
   session.send_keys(keys, uses_alt: false)
-  screen = draw(edit session, edit app)
-  if not app.is_searching { return screen }
-  expect screen.contains("Searching")
-  session.advance(search_delay)
-  draw(edit session, edit app)
+  var screen = draw(edit session, edit app)
+  while app.is_searching() {
+    expect screen.contains("Searching")
+    session.advance(session.next_timeout() else panic("it has to end"))
+    screen = draw(edit session, edit app)
+  }
+
+  screen
 }
 
 fn draw(edit session: ui.Session, edit app: App) -> Text {
@@ -565,6 +568,12 @@ test "f overfills a wave to end a clash" {
   expect not screen.contains("#")
 }
 
+test "only the first key during a search can call it off" {
+  Fs.files["state/programme.json"] = copy two_offices.bytes
+  first = each(up, "Q", "c", "\x11", "2")
+  expect screen_after("{down}{left}f{first}{each("q", "\x03", "\x1b")}").contains("Total 2,010")
+}
+
 test "a key that's typed ahead acts on the plan that f has found" {
   Fs.files["state/programme.json"] = copy two_offices.bytes
   var app = App.open("state")
@@ -592,7 +601,7 @@ test "whenever a search is called off, the board, its history and the files are 
   // It's stopped before the first frame, or at any later one that says that it's searching.
   var session = ui.Session.new((80, 24))
   session.send_keys("f")
-  for _ in 0..each(0..5) {
+  for _ in 0..each(0..=listening_turns) {
     if not draw(edit session, edit app).contains("Searching") { return }
     session.advance(session.next_timeout() else panic("it has to end"))
     if not draw(edit session, edit app).contains("Searching") { return }

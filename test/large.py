@@ -111,6 +111,13 @@ try:
 
     # Office 0's first move is pinned in the last wave, which isn't where the search would put it.
     press("1p", "@")
+    os.write(terminal, b"f")
+    wait_for("Searching for a better plan")
+    time.sleep(0.5)
+    os.write(terminal, b"\x1b")
+    wait_for("called off")
+    press("", f"Total {total_of(plan):,}")
+
     started = time.monotonic()
     press("f", "Searching for a better plan")
     wait_for("Better plan")
