@@ -577,3 +577,62 @@ test "a plan that has reached the last wave can slip once another is added" with
     expect draft_quarters()[14..=15] == ["2030-Q3", "2030-Q3"]
   })
 }
+
+fn set_first_wave(when: Str) {
+  set_programme(programme_file.sample.replace("2027-Q3", when))
+}
+
+test "a key after a mistyped first wave costs only the quarter of a move that it pins"
+    with scenarios {
+  is_pinned = each(true, false)
+  with_sample(() => {
+    visit(down.repeat(10) + left, "Total 4,624,000")
+    before = draft_quarters()
+    set_first_wave("2037-Q3")
+    var waves = start()
+    if is_pinned {
+      press(waves, "p", "@")
+    } else {
+      press(waves, right, "from 1 Oct 2037")
+      _ = tasks.sleep(1s)
+      press(waves, "u", "from 1 Jul 2037")
+    }
+
+    quit(waves)
+    set_first_wave("2027-Q3")
+    waves = start()
+    if is_pinned {
+      press(waves, "", "Total 4,678,000")
+      press(waves, "", "Treasury / Mail: 180 people, on the new software from 1 Apr 2030.")
+      expect screen(waves).contains("1 move lost its pin") and not screen(waves).contains("@")
+      expect draft_quarters()[1..] == before[1..]
+    } else {
+      press(waves, "", "Total 4,624,000")
+      expect draft_quarters() == before and not screen(waves).contains("new wave")
+    }
+  })
+}
+
+test "saving under a name accepts the waves as they're shown" with scenarios {
+  with_sample(() => {
+    visit("sAgreed\r", "Saved")
+    agreed = draft_quarters()
+    set_first_wave("2028-Q3")
+    var waves = start()
+    press(waves, "", "10 moves were given a new wave")
+    expect screen(waves).contains("Total 3,055,000")
+    press(waves, "sLater\r", "Saved")
+    quit(waves)
+
+    waves = start()
+    expect screen(waves).contains("\nLater  Total") and not screen(waves).contains("new wave")
+    quit(waves)
+
+    set_first_wave("2027-Q3")
+    waves = start()
+    press(waves, "", "Treasury / Mail: 180 people, on the new software from 1 Jul 2028.")
+    expect draft_quarters() == agreed.map(when => "{max(when, "2028-Q3")}")
+    press(waves, "4", "cheapest first")
+    expect line(screen(waves), "Agreed").starts_with("Agreed 5,109,000 ")
+  })
+}
