@@ -4,7 +4,7 @@ import json
 import system { FakeDisk }
 import ./app { App }
 import ./folder
-import ./model { Staff, World, wave_count }
+import ./model { Offset, Staff, World, wave_count }
 import ./view { down, left, right, type_into }
 
 // These move, slip and pin things, undo and redo, save a plan under two names, open one, delete
@@ -29,8 +29,17 @@ type Action = Int where 0 <= it < actions.size
 type Actions = List<Action> where it.size <= 5
 
 // One start of the board. `staff` says which applications each office has, and a misspelled name
-// takes a whole office or a whole application out of the programme.
-data Visit { staff: [Staff; 4], misspelled: Misspelled?, starts_late: Bool, actions: Actions }
+// takes a whole office or a whole application out of the programme. The first wave is `delay`
+// quarters later than the world's.
+data Visit {
+  staff: [Staff; 4],
+  misspelled: Misspelled?,
+  delay: Offset,
+  added_waves: AddedWaves,
+  actions: Actions,
+}
+
+type AddedWaves = Int where 0 <= it <= 2
 
 type Misspelled = o0 | o3 | a0 | a2
 type Visits = List<Visit> where it.size <= 4
@@ -41,7 +50,17 @@ fn Visit.respell(self, text: Str) -> Text {
   if @misspelled is some(word) { text.replace(word.name, "x{word.name}") } else { text }
 }
 
-test "whatever is done while a move is missing, it comes back as it was left" (
+fn Visit.programme(self, world: World) -> List<u8> {
+  text = World { ..world, staff: @staff }.file()
+    .replace(
+      "\"first_wave\": \"{world.quarter_text(0)}",
+      "\"first_wave\": \"{world.quarter_text(@delay)}",
+    )
+    .replace(`"trainer_places": [`, `"trainer_places": [` + "5,".repeat(@added_waves))
+  @respell(text).into_bytes()
+}
+
+test "whatever is done while a move is missing or outside the waves, it comes back as it was left" (
   world: World,
   starts_pinned: [[Bool; 3]; 4],
   visits: Visits,
@@ -59,24 +78,26 @@ test "whatever is done while a move is missing, it comes back as it was left" (
     .replace(`"offices"`, "\"pins\": {json.encode(pinned)}, \"offices\"")
     .into_bytes()
 
-  put_back = Visit { staff: world.staff, misspelled: none, starts_late: false, actions: [] }
+  put_back = Visit { staff: world.staff, misspelled: none, delay: 0, added_waves: 0, actions: [] }
   for visit in visits + [put_back] {
-    edited = World {
-      ..world,
-      staff: visit.staff,
-      first_season: if visit.starts_late { 3 } else { 0 },
-    }
-
-    Fs.files["state/programme.json"] = visit.respell(edited.file()).into_bytes()
-    moves = edited.moves()
+    Fs.files["state/programme.json"] = visit.programme(world)
+    (first, last_wave) = (world.first_season + visit.delay, wave_count + visit.added_waves - 1)
+    moves = World { ..world, staff: visit.staff }.moves()
       .map(((office, application)) => (visit.respell("o{office}"), visit.respell("a{application}")))
 
+    // The moves whose own quarters are outside the waves, with those and the nearest waves.
+    var outside = Map<Int, (Int, Int)>()
     var app = App.open("state"), lost = 0
     app.save_lost_pins()
     for id, names in moves {
-      wave = if left_in.get(names) is some(when) { when - edited.first_season } else { wave_count }
-      expect app.board.current.plan[id] == wave.clamp(0, wave_count - 1)
-      if not 0 <= wave < wave_count and pinned.swap_remove(names) { lost += 1 }
+      wave = if left_in.get(names) is some(when) { when - first } else { last_wave }
+      nearest = wave.clamp(0, last_wave)
+      expect app.board.current.plan[id] == nearest
+      if wave != nearest {
+        outside[id] = (first + wave, nearest)
+        if pinned.swap_remove(names) { lost += 1 }
+      }
+
       expect app.board.is_pinned(id) == pinned.has(names)
     }
 
@@ -84,15 +105,42 @@ test "whatever is done while a move is missing, it comes back as it was left" (
 
     for action in visit.actions {
       _ = type_into(edit app, actions[action])
-      if app.notice.starts_with("Saved") { expect_saved_just(app.board.current.name, moves) }
-      if not app.has_draft_to_save() { continue }
+      if actions[action].starts_with("s") {
+        expect_saved_just(app.board.current.name, moves)
+        outside.clear()
+      } else if not app.has_draft_to_save() {
+        continue
+      }
+
       app.save_draft()
       for id, names in moves {
-        left_in[names] = edited.first_season + app.board.current.plan[id]
-        if app.board.is_pinned(id) { pinned.add(names) } else { pinned.swap_remove(names) }
+        wave = app.board.current.plan[id]
+        left_in[names] = first + wave
+        if app.board.is_pinned(id) {
+          pinned.add(names)
+        } else {
+          pinned.swap_remove(names)
+          if outside.get(id) is some((own, nearest)) and wave == nearest { left_in[names] = own }
+        }
       }
     }
+
+    expect quarters_in_draft() == left_in
   }
+}
+
+fn quarters_in_draft() -> Map<(Text, Text), Int> {
+  draft = folder.read_draft("state") else panic("there's a draft")
+  var found = Map<(Text, Text), Int>()
+  for office, applications in draft.offices {
+    for application, when in applications {
+      (some(year), some(season)) =
+        (when[..4].to_int(), when[6..].to_int()) else panic("it's a quarter")
+      found[(office, application)] = (year - 2030) * 4 + season - 1
+    }
+  }
+
+  found
 }
 
 fn expect_saved_just(name: Str, moves: [(Text, Text)]) {
