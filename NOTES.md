@@ -28,6 +28,8 @@
     wave before the selected one.
 14. One undo puts back all that a slip changed.
 15. A search that's called off changes nothing.
+16. Taking back an edit to the waves restores each move's quarter in the draft, unless the planner
+    has since moved or pinned it, or saved the plan under a name.
 
 ## Other rules
 - An office moves on the first day of its wave, and a contract can end only on the last day of a
@@ -53,8 +55,13 @@
   under a name. It returns to the draft's quarter, even if a plan that was opened since has another.
 - A missing move keeps its pin in the same way, and isn't counted among those that lose one.
 - A pin that's lost to an edit of the programme is taken out of draft.json as the board appears.
-  That changes no quarter in the file. So if the edit is taken back, an untouched draft gets its
-  quarters back, but the pin stays lost.
+  That changes no quarter in the file. So if the edit is taken back, the move gets its quarter back,
+  but the pin stays lost.
+- A move whose quarter is outside the waves gets that back in the draft if it's unpinned again, or
+  returns to the nearest wave, before the board is closed. The planner is told of it at every start.
+  Writing the timetables doesn't accept the waves, and nor does a save that's declined or fails.
+- Only the draft's own quarters are kept in that way. A move that opening a saved plan shifts is
+  kept in the wave where it's shown, even if that plan has it outside the waves.
 - Pinning a move doesn't make a plan unsaved, and neither does undoing or redoing that.
 - The title, on the screens and in the timetables, is "Agreed (adjusted)" if the board has the saved
   plan "Agreed" with some moves given a new wave in that way. After any other difference it's

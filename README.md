@@ -82,6 +82,14 @@ new moves go in the last wave. If you take out an office or an application, the 
 quarters and pins until you put it back. To start from a fresh first plan instead, delete
 draft.json.
 
+A move whose quarter is outside the waves is shown, priced and timetabled in the nearest wave. While
+it's in that wave and unpinned, the draft keeps its own quarter, so mending a mistyped date brings
+it back. Saving the plan under a name accepts the waves as shown, and the draft then forgets those
+quarters.
+
+**Record finished waves by `next_wave`, and not by changing `first_wave`.** A later `first_wave` puts
+the finished moves in the new first wave, and books their people again.
+
 ```json
 {
   "first_wave": "2027-Q3",

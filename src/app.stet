@@ -31,9 +31,11 @@ pub type Search = idle | asked_for | proposed(Plan)
 pub type App {
   path: Path,
   pub readonly board: Board,
-  // What draft.json had at the start. It may have moves that the programme no longer has, so each
-  // save starts from this.
+  // What draft.json had at the start. It may have moves that the programme no longer has, and
+  // quarters that are outside the waves, so each save starts from this.
   draft_at_start: Frozen<StoredPlan>,
+  // Whether the plan has since been saved under a name, which gives up those quarters.
+  has_accepted_waves: Bool = false,
   // The moves that it had pinned in quarters that they couldn't keep.
   unpinned_at_start: List<MoveId>,
   // What the board would show if the program were started again now, or none after `keep_draft`.
@@ -66,6 +68,11 @@ pub type App {
 
   // Nothing that the planner does can lose the quarter of a move that's missing.
   claim every method { identical(@draft_at_start, old @draft_at_start) }
+
+  // Only saving under a name can give up the quarters that are outside the waves.
+  claim every method except [accept_name, confirm, save_as] {
+    @has_accepted_waves == old @has_accepted_waves
+  }
 
   // The saved plans are fitted to the board's programme.
   claim every saved in @shelf.plans { saved.is_fitted_to(@board.programme.value) }
@@ -146,16 +153,21 @@ pub fn App.has_draft_to_save(self) -> Bool {
 fn App.keep_draft(edit self) { @saved_draft = none }
 
 pub fn App.save_draft(edit self) {
-  // What's written has the board's plan and pins, and every other move as it was at the start.
+  // What's written has the board's pins, and every missing move as it was at the start. It has the
+  // board's plan too, but with the moves' own quarters until the waves have been accepted.
   claim before folder.save_draft(_, written) {
-    programme = (old @board).programme.value
-    written.agrees_with(programme, (old @board).current.plan)
-      and written.has_pins(programme, (old @board).current.pins)
+    (programme, named) = ((old @board).programme.value, (old @board).current)
+    written.has_pins(programme, named.pins)
       and written.matches_outside(programme, (old @draft_at_start).value)
+      and if old @has_accepted_waves {
+        written.agrees_with(programme, named.plan)
+      } else {
+        written.keeps_own_quarters(programme, named, (old @draft_at_start).value)
+      }
   }
 
   if not @has_draft_to_save() { return }
-  draft = @draft_at_start.updated(@board.programme.value, @board.current)
+  draft = @draft_at_start.updated(@board.programme.value, @board.current, @has_accepted_waves)
   folder.save_draft(@path, draft) catch problem {
     @save_problem = problem.message
     return
@@ -391,6 +403,7 @@ fn App.save_as(edit self, name: Str) {
   next.put(SavedPlan(programme.value, StoredPlan(programme.value, named)))
   if not @replace_shelf(next) { return }
   @board.rename(name)
+  @has_accepted_waves = true
   @keep_draft()
   @notice = "Saved \"{name}\"."
 }

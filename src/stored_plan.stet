@@ -4,7 +4,7 @@ import json { Json }
 import ./board { NamedPlan }
 import ./programme { Move, Programme }
 import ./quarter { Quarter }
-import ./units { MoveId, Plan }
+import ./units { MoveId, Plan, Wave }
 
 pub data StoredPlan {
   name: Text,
@@ -86,28 +86,59 @@ pub fn StoredPlan.new(programme: Programme, named: NamedPlan) -> StoredPlan {
         and not result.pins.has((office, application)))
   }
 
-  StoredPlan.empty().updated(programme, named)
+  StoredPlan.empty().updated(programme, named, accepts_waves: true)
+}
+
+// Whether each move that's unpinned, and in the wave that stands for its quarter in `earlier`,
+// still has that quarter, and every other has its wave's.
+pub spec fn StoredPlan.keeps_own_quarters(
+  self,
+  programme: Programme,
+  named: NamedPlan,
+  earlier: StoredPlan,
+) -> Bool {
+  named.plan.size == programme.moves.size and every id, move in programme.moves {
+    is_untouched = named.plan[id] == earlier.wave_for(move, programme) and not named.pins.has(id)
+    entry_for(move, programme, @offices) is some(when)
+      and if is_untouched and entry_for(move, programme, earlier.offices) is some(own) {
+        when == own
+      } else {
+        when == programme.first_wave + named.plan[id]
+      }
+  }
 }
 
 // Writes a plan over this one. The moves that the programme doesn't have keep their quarters and
-// their pins.
-pub fn StoredPlan.updated(self, programme: Programme, named: NamedPlan) -> StoredPlan {
+// their pins. Unless it `accepts_waves`, a move whose quarter is outside the waves keeps that too,
+// as long as it's unpinned and in the nearest wave.
+pub fn StoredPlan.updated(
+  self,
+  programme: Programme,
+  named: NamedPlan,
+  accepts_waves: Bool,
+) -> StoredPlan {
   proved require programme.fits(named.plan) and @has_only_quarters()
 
   claim result.name == named.name and result.has_only_quarters()
-  claim result.agrees_with(programme, named.plan) and result.matches_outside(programme, self)
-  claim result.has_pins(programme, named.pins)
+  claim result.has_pins(programme, named.pins) and result.matches_outside(programme, self)
+  claim if accepts_waves {
+    result.agrees_with(programme, named.plan)
+  } else {
+    result.keeps_own_quarters(programme, named, self)
+  }
 
   var offices = copy @offices, pins = copy @pins
   for move, wave in named.plan {
-    invariant every id in 0..move {
-      entry_for(programme.moves[id], programme, offices) is some(when)
-        and when == programme.first_wave + named.plan[id]
+    var when = programme.quarter_of(wave)
+    if not accepts_waves
+        and not named.pins.has(move)
+        and @quarter_of(programme, move) is some(own) {
+      if nearest_wave(programme, own) == wave { when = own }
     }
 
-    proof quarter.reads_back(programme.first_wave + wave)
+    proof quarter.reads_back(when)
     edit applications = offices.get_or_insert(programme.office_name(move), Map())
-    applications[programme.application_of(move).name] = programme.wave_name(wave)
+    applications[programme.application_of(move).name] = quarter.name(when)
     pin = pin_for(programme, move)
     if named.pins.has(move) { pins.put(pin) } else { pins.swap_remove(pin) }
   }
@@ -162,13 +193,8 @@ pub fn StoredPlan.restore(self, programme: Programme) -> Restored {
 
   var plan: Plan = [], adjusted: Size = 0, pins = Set<MoveId>(), unpinned = List<MoveId>()
   for move in 0..programme.moves.size {
-    stored = @quarter_of(programme.office_name(move), programme.application_of(move).name)
-    wave = if stored is some(when) {
-      (when - programme.first_wave).clamp(0, programme.last_wave())
-    } else {
-      programme.last_wave()
-    }
-
+    stored = @quarter_of(programme, move)
+    wave = if stored is some(when) { nearest_wave(programme, when) } else { programme.last_wave() }
     is_kept = stored == programme.quarter_of(wave)
     if not is_kept { adjusted += 1 }
     if @pins.has(pin_for(programme, move)) {
@@ -181,8 +207,13 @@ pub fn StoredPlan.restore(self, programme: Programme) -> Restored {
   Restored { named: NamedPlan { name: @name, plan, pins }, adjusted, unpinned }
 }
 
-fn StoredPlan.quarter_of(self, office: Str, application: Str) -> Quarter? {
-  quarter.parse(try (try @offices.get(office)).get(application))
+fn StoredPlan.quarter_of(self, programme: Programme, move: MoveId) -> Quarter? {
+  applications = try @offices.get(programme.office_name(move))
+  quarter.parse(try applications.get(programme.application_of(move).name))
+}
+
+fn nearest_wave(programme: Programme, when: Quarter) -> Wave {
+  (when - programme.first_wave).clamp(0, programme.last_wave())
 }
 
 // If the programme hasn't been edited, a plan comes back just as it was.

@@ -359,6 +359,21 @@ test "a typo in the programme doesn't spoil a saved plan" {
   expect folder.read_plans("state").size == 2 and folder.read_plans("state")[0] == before
 }
 
+test "a save that's declined, refused or fails doesn't accept the waves of a mistyped programme" {
+  var first = app_with_two_plans()
+  first.save_draft()
+  before = folder.read_draft("state")
+  Fs.files["state/programme.json"] = programme_file.sample.replace("2027-Q3", "2037-Q3")
+  var app = App.open("state")
+  _ = type_into(edit app, "s\rnsA (draft)\r")
+  Fs.free_bytes = 0
+  expect type_into(edit app, "sA\r").contains("Failed")
+  Fs.free_bytes = 1_000_000
+  expect type_into(edit app, "5w").contains("Wrote")
+  app.save_draft()
+  expect folder.read_draft("state") == before
+}
+
 // It has saved the first plan as "Steady", and then a cheaper one that overfills a wave as
 // "Rushed".
 fn app_with_two_plans() -> App {
