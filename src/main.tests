@@ -636,3 +636,37 @@ test "saving under a name accepts the waves as they're shown" with scenarios {
     expect line(screen(waves), "Agreed").starts_with("Agreed 5,109,000 ")
   })
 }
+
+fn with_thirteenth_wave(contents: [u8]) -> List<u8> { contents.replace("600]", "600, 600]") }
+
+test "a new office stays put when a wave is added for a slip that was refused" with scenarios {
+  with_sample(() => {
+    visit("sAgreed\r", "Saved")
+    archives = `"Case files": 30}}`
+    programme = programme_file.sample.replace(
+      archives,
+      archives + `, {"name": "Parks", "people": {"Mail": 50}}`,
+    )
+    set_programme(programme)
+    visit(">", "There's no later wave")
+
+    set_programme(with_thirteenth_wave(programme))
+    waves = start()
+    press(waves, down.repeat(21), "Parks / Mail: 50 people, on the new software from 1 Apr 2030.")
+    press(
+      waves,
+      "{up.repeat(21)}>",
+      "22 moves slipped, and the total went from 5,109,000 to 6,029,000.",
+    )
+  })
+}
+
+test "a first plan stays put when a wave is added for a slip that was refused" with scenarios {
+  with_sample(() => {
+    programme = programme_file.sample.replace("420", "650")
+    set_programme(programme)
+    visit(">", "There's no later wave")
+    set_programme(with_thirteenth_wave(programme))
+    visit(">", "21 moves slipped, and the total went from 4,628,000 to 5,408,000.")
+  })
+}
