@@ -152,3 +152,49 @@ fn expect_saved_just(name: Str, moves: [(Text, Text)]) {
 
   expect found == moves and saved.pins.is_empty()
 }
+
+// The board starts with a first plan, or with a draft that was made for other offices and waves.
+test "once a slip has been refused, a new wave shifts only moves that are on their way back" (
+  world: World,
+  visit: Visit,
+  pick: u8,
+) {
+  set_time_limit(120s)
+
+  // Most keys have the draft saved anyway, so it's also tried with none.
+  (has_draft, earlier_actions) = (each(false, true), visit.actions.first_items(each(0, 5)))
+  if has_draft {
+    Fs.files["state/draft.json"] = world.stored_plan("Draft").into_bytes()
+  }
+
+  Fs.files["state/programme.json"] = visit.programme(world)
+  var app = App.open("state")
+  for action in earlier_actions { _ = type_into(edit app, actions[action]) }
+
+  app.selected = pick % app.board.current.plan.size
+  if not type_into(edit app, ">").contains("One can be added") { return }
+  app.save_draft()
+
+  Fs.files["state/programme.json"] =
+    visit.programme(world).replace("],\n\"contracts\"", ",5],\n\"contracts\"")
+  var again = App.open("state"), is_any_returning = false
+  new_wave = wave_count + visit.added_waves
+  expect again.board.programme.last_wave() == new_wave
+  is_accepted = earlier_actions.any(action => actions[action].starts_with("s"))
+  for id, (office, application) in World { ..world, staff: visit.staff }.moves() {
+    is_spelled_alike = visit.respell("o{office} a{application}") == "o{office} a{application}"
+    is_returning = has_draft
+      and is_spelled_alike
+      and world.wave_in(world, office, application) is some(own)
+      and own - visit.delay >= new_wave
+      and app.board.current.plan[id] == new_wave - 1
+      and not (is_accepted or app.board.is_pinned(id))
+    expect again.board.current.plan[id] == app.board.current.plan[id] + Int(is_returning)
+    if is_returning { is_any_returning = true }
+  }
+
+  again.selected = app.selected
+  if not is_any_returning {
+    expect type_into(edit again, ">").contains("slipped, and the total")
+  }
+}
