@@ -39,8 +39,9 @@
 - The total has only old contracts and converters. New software and training aren't priced.
 - Every application of every office is always in some wave, so every plan has a total.
 - A new board puts each move, in the file's order, in the first wave that has room, or else the last.
-  It does so afresh at each start, until the planner moves or pins something, saves the plan or
-  writes its timetables. Until then there's no draft. It takes no notice of blackouts or past waves.
+  It does so afresh at each start, until the planner moves or pins something, saves the plan, writes
+  its timetables or has a slip refused. Until then there's no draft. It takes no notice of blackouts
+  or past waves.
 - A contract is charged from the first wave, and after the last one if it ends later. One that
   nobody uses ends on its first permitted date from the first wave on.
 - An application has one old contract and one converter for all offices. Linked offices differ when

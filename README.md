@@ -59,7 +59,8 @@ should go too.
 Trainers' places, blackouts and contracts' end dates stay in their calendar quarters, so a slip may
 cost more, overfill a wave or make a clash. It's made anyway, and in waves that are over too. But if
 a move would slip past the last wave, nothing changes: add a wave to `trainer_places`, and start the
-board again.
+board again. Every move then keeps its quarter, unless it's returning to one that was outside the
+waves.
 
 ## Finding a better plan
 `f` looks for a plan with fewer clashes. On a tie it wants fewer people beyond the trainers' places,

@@ -226,6 +226,8 @@ pub fn App.slip(edit self) {
 
   (first, before) = (@selected_wave(), @board.assessment.total)
   slipped = @board.slip_from(first) else {
+    // Otherwise a move that the program put in the last wave would follow into the new one.
+    @keep_draft()
     @notice = "There's no later wave, so nothing slipped. One can be added to trainer_places."
     return
   }
