@@ -1,10 +1,7 @@
 # Notes
 
 ## Open questions
-- **Should `>` be refused when a pinned move is among those that would slip?** The ticket says that
-  every move from the selected wave on slips, but rule 10 says that a pinned one never changes its
-  quarter. Today the pinned ones stay, as they do for `o`, and the rest slip. That can change the
-  order of the plan, so the screen says how many were left behind.
+None.
 
 ## Rules that must always hold
 1. A contract is charged until the first permitted end date after its last user leaves. It never
