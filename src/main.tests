@@ -670,3 +670,29 @@ test "a first plan stays put when a wave is added for a slip that was refused" w
     visit(">", "21 moves slipped, and the total went from 4,628,000 to 5,408,000.")
   })
 }
+
+// Leaves Transport out of the sample's offices and links.
+fn without_transport(contents: [u8]) -> List<u8> {
+  contents
+    .replace(`{"name": "Transport", "people": {"Mail": 200, "Documents": 160}},`, "")
+    .replace(`{"offices": ["Treasury", "Transport"], "applications": ["Documents"]},`, "")
+    .replace(",\n    " + `{"offices": ["Police", "Transport"], "applications": ["Mail"]}`, "")
+}
+
+test "the question before replacing a plan says which moves it will lose" with scenarios {
+  with_sample(() => {
+    visit("sAgreed\r", "Saved")
+    plans = file("plans.json")
+    set_programme(without_transport(programme_file.sample))
+    waves = start()
+    press(waves, "sAgreed\r", `Replace the saved plan "Agreed"?`)
+    expect screen(waves).contains("2 moves will be dropped") and screen(waves).contains("Transport")
+    press(waves, "n", "q quit")
+    expect not screen(waves).contains("Replace") and file("plans.json") == plans
+
+    press(waves, "sAgreed\ry", "Saved")
+    expect file("plans.json").count("-Q") == 19
+    press(waves, "sAgreed\r", `Replace the saved plan "Agreed"?`)
+    expect not screen(waves).contains("dropped")
+  })
+}
