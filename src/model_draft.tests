@@ -5,6 +5,7 @@ import system { FakeDisk }
 import ./app { App }
 import ./folder
 import ./model { Offset, Staff, World, wave_count }
+import ./stored_plan { StoredPlan }
 import ./view { down, left, right, type_into }
 
 // These move, slip and pin things, undo and redo, save a plan under two names, open one, delete
@@ -143,14 +144,21 @@ fn quarters_in_draft() -> Map<(Text, Text), Int> {
   found
 }
 
-fn expect_saved_just(name: Str, moves: [(Text, Text)]) {
-  saved = folder.read_plans("state").first_where(plan => plan.name == name) else panic("it's saved")
+fn saved_plan(name: Str) -> StoredPlan {
+  folder.read_plans("state").first_where(plan => plan.name == name) else panic("it's saved")
+}
+
+fn moves_in(saved: StoredPlan) -> List<(Text, Text)> {
   var found = List<(Text, Text)>()
   for office, applications in saved.offices {
     for application, _ in applications { found.push((office, application)) }
   }
 
-  expect found == moves and saved.pins.is_empty()
+  found
+}
+
+fn expect_saved_just(name: Str, moves: [(Text, Text)]) {
+  expect moves_in(saved_plan(name)) == moves and saved_plan(name).pins.is_empty()
 }
 
 // The board starts with a first plan, or with a draft that was made for other offices and waves.
@@ -197,4 +205,43 @@ test "once a slip has been refused, a new wave shifts only moves that are on the
   if not is_any_returning {
     expect type_into(edit again, ">").contains("slipped, and the total")
   }
+}
+
+// Each is added to the names of the plan and of every office.
+const name_tails: List<Text> = ["", " and more".repeat(200), "界".repeat(500), "\nx".repeat(50)]
+
+test "a saved plan loses just the moves that the question said, whatever the names" (
+  world: World,
+  visit: Visit,
+) {
+  set_time_limit(120s)
+  tail = json.encode(each(name_tails))[1..]
+  var plan = world.stored_plan("A").replace(`"A"`, "\"A{tail}")
+  var programme = visit.programme(world)
+  for office in 0..4 {
+    plan = plan.replace("\"o{office}\"", "\"o{office}{tail}")
+    programme = programme.replace("\"o{office}\"", "\"o{office}{tail}")
+  }
+
+  Fs.files["state/programme.json"] = programme
+  Fs.files["state/draft.json"] = copy plan.bytes
+  Fs.files["state/plans.json"] = "\{\"plans\": [{plan}]}".into_bytes()
+  var app = App.open("state")
+  before = moves_in(saved_plan(app.board.current.name))
+  screen = type_into(edit app, "s\r", (80, each(24, 8)))
+  _ = type_into(edit app, "y")
+  expect app.notice.starts_with("Saved")
+
+  after = moves_in(saved_plan(app.board.current.name))
+  lost = before.filter(move => not after.has(move))
+  if lost.is_empty() {
+    expect not screen.contains("dropped")
+    return
+  }
+
+  question = screen.lines().filter_map(row => row.split_text("│").get(1)).join("\n")
+  expect question.contains("Replace the saved plan") and question.contains(`"?`)
+  expect question.contains(" {lost.size.with_noun("move", "moves")} will be dropped")
+  expect lost.any(((office, _)) => question.contains(" {office[..2]}"))
+  expect question.contains("y yes")
 }
