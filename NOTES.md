@@ -27,6 +27,7 @@ None.
 15. A search that's called off changes nothing.
 16. Taking back an edit to the waves restores each move's quarter in the draft, unless the planner
     has since moved or pinned it, or saved the plan under a name.
+17. A saved plan never loses a move unless the question said so.
 
 ## Other rules
 - An office moves on the first day of its wave, and a contract can end only on the last day of a
@@ -70,6 +71,8 @@ None.
   name can be opened, replaced and deleted. Once it's deleted, the name is a new one.
 - Opening a saved plan asks first if the board's plan isn't saved, and can be undone. Replacing or
   deleting a saved plan can't be.
+- The question before replacing a plan names the first move that it will drop, in the order of
+  plans.json. Only then does it shorten the plan's name, to 40 columns.
 - If another program adds or changes a plan in plans.json while the board is open, saving or deleting
   a plan is refused until the board has been started again.
 - The draft is saved within half a second of a change, and at exit. If that fails, the screen says

@@ -83,6 +83,9 @@ new moves go in the last wave. If you take out an office or an application, the 
 quarters and pins until you put it back. To start from a fresh first plan instead, delete
 draft.json.
 
+Saving over a named plan drops any of its moves that the programme now lacks. The question says how
+many, and names one of them.
+
 A move whose quarter is outside the waves is shown, priced and timetabled in the nearest wave. While
 it's in that wave and unpinned, the draft keeps its own quarter, so mending a mistyped date brings
 it back. Saving the plan under a name accepts the waves as shown, and the draft then forgets those

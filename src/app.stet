@@ -4,7 +4,7 @@ import ./board { Board, NamedPlan }
 import ./folder { Problem }
 import ./search
 import ./shelf { SavedPlan, Shelf }
-import ./stored_plan { Restored, StoredPlan }
+import ./stored_plan { MoveNames, Restored, StoredPlan }
 import ./timetable
 import ./units { MoveId, Plan, Wave }
 import ./wording
@@ -22,7 +22,11 @@ pub table Screen | key: Char | title: Str {
 const title_endings: List<Text> = ["(adjusted)", "(draft)"]
 
 // A Size here is a position on the shelf.
-pub type Question = name_to_save | replace(Text) | delete(Size) | leave_draft_for(Size)
+pub type Question =
+  | name_to_save
+  | replace(name: Text, dropped: List<MoveNames>)
+  | delete(Size)
+  | leave_draft_for(Size)
 
 // No key can be read while a search runs. So its proposal is kept off the board until it's known
 // that the planner hasn't called it off meanwhile.
@@ -98,7 +102,7 @@ pub type App {
 // Whether a yes to this question gives up the saved plan that's at this position.
 spec fn is_given_up(question: Question?, at: Int, saved: SavedPlan) -> Bool {
   match question {
-    some(:replace(name)) => saved.stored.name == name
+    some(:replace(name, _)) => saved.stored.name == name
     some(:delete(position)) => at == position
     else => false
   }
@@ -331,8 +335,8 @@ pub fn App.accept_name(edit self) {
   typed = unicode.trim(@typed_name)
   name: Text = if typed.is_empty() { @board.current.name } else { typed }
   @question = none
-  if @shelf.find(name) is not none {
-    @question = :replace(name)
+  if @shelf.find(name) is some(at) {
+    @question = :replace(name, @shelf.plans[at].stored.missing_moves(@board.programme.value))
   } else if title_endings.first_where(ending => name.ends_with(ending)) is some(ending) {
     @notice = "Not saved: a name can't end in \"{ending}\", which marks a changed plan."
   } else {
@@ -356,7 +360,7 @@ pub fn App.confirm(edit self) {
   question = @question.take() else return
   match question {
     :name_to_save => panic("a name is typed, and not confirmed")
-    :replace(name) => @save_as(name)
+    :replace(name, _) => @save_as(name)
     :delete(at) => @delete(at)
     :leave_draft_for(at) => @open_saved(at)
   }

@@ -23,7 +23,10 @@ pub StoredPlan is Json {
 // `unpinned` are those of them that were pinned.
 pub data Restored { named: NamedPlan, adjusted: Size, unpinned: List<MoveId> = [] }
 
-fn pin_for(programme: Programme, move: MoveId) -> (Text, Text) {
+// A move's office and application.
+pub type MoveNames = (Text, Text)
+
+fn names_of(programme: Programme, move: MoveId) -> MoveNames {
   (programme.office_name(move), programme.application_of(move).name)
 }
 
@@ -139,7 +142,7 @@ pub fn StoredPlan.updated(
     proof quarter.reads_back(when)
     edit applications = offices.get_or_insert(programme.office_name(move), Map())
     applications[programme.application_of(move).name] = quarter.name(when)
-    pin = pin_for(programme, move)
+    pin = names_of(programme, move)
     if named.pins.has(move) { pins.put(pin) } else { pins.swap_remove(pin) }
   }
 
@@ -150,7 +153,21 @@ pub fn StoredPlan.unpin(edit self, programme: Programme, moves: [MoveId]) {
   claim @name == old @name and identical(@offices, old @offices)
   claim @matches_outside(programme, old self)
 
-  for move in moves { @pins.swap_remove(pin_for(programme, move)) }
+  for move in moves { @pins.swap_remove(names_of(programme, move)) }
+}
+
+// The moves that this plan has and the programme lacks, in the order of the file.
+pub fn StoredPlan.missing_moves(self, programme: Programme) -> List<MoveNames> {
+  var present = Set<MoveNames>(), missing = List<MoveNames>()
+  for move in 0..programme.moves.size { present.add(names_of(programme, move)) }
+
+  for office, applications in @offices {
+    for application, _ in applications {
+      if not present.has((office, application)) { missing.push((office, application)) }
+    }
+  }
+
+  missing
 }
 
 pub spec fn StoredPlan.is_in_a_wave(self, move: Move, programme: Programme) -> Bool {
@@ -197,7 +214,7 @@ pub fn StoredPlan.restore(self, programme: Programme) -> Restored {
     wave = if stored is some(when) { nearest_wave(programme, when) } else { programme.last_wave() }
     is_kept = stored == programme.quarter_of(wave)
     if not is_kept { adjusted += 1 }
-    if @pins.has(pin_for(programme, move)) {
+    if @pins.has(names_of(programme, move)) {
       if is_kept { pins.add(move) } else { unpinned.push(move) }
     }
 

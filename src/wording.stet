@@ -1,5 +1,6 @@
 // Phrases that several screens share.
 import ./programme { Programme }
+import ./stored_plan { MoveNames }
 import ./units { Money, MoveId, People, Plan, Wave }
 
 // Names waves that are in order, and joins neighbors, as in "2027-Q3 to 2028-Q1, 2028-Q4".
@@ -74,6 +75,17 @@ pub fn lost_pins(count: Size) -> Text {
     1 => "1 move lost its pin, because its quarter changed."
     else => "{count.with_commas()} moves lost their pins, because their quarters changed."
   }
+}
+
+// Warns of the moves that a saved plan will lose if it's replaced. The names have a line of their
+// own, so that they're the only part that a dialog can be too narrow for.
+pub fn dropped(moves: [MoveNames]) -> List<Text> {
+  (office, application) = moves.first() else return []
+  [
+    "{move_count(moves.size)} will be dropped from it,",
+    "which the programme no longer has{if moves.size == 1 { ":" } else { ", such as" }}",
+    "{office} / {application}",
+  ]
 }
 
 // Warns of the files that are beside the timetables. The name comes last, so that it's the only
