@@ -258,6 +258,26 @@ test "the contracts screen names the stragglers, the latest first" {
   expect line(screen, "│ 2029") == "│ 2029-Q4 Education / Documents, 240 people │"
 }
 
+test "the contracts screen offers no saving on a date that has passed" {
+  next_wave = each("2029-Q2", "2029-Q3")
+  Fs.files["state/programme.json"] = with_next_wave(programme_file.sample, next_wave)
+  for row, (name, date, count) in [
+    ("PostRoom", "30 Jun 2029", 1),
+    ("DeskWriter", "31 Dec 2028", 3),
+    ("CaseVault", "31 Mar 2029", 1),
+  ] {
+    screen = screen_after("2" + down.repeat(row))
+    expect screen.contains("Total 5,109,000") and screen.count(" / ") == count
+    expect line(screen, name).words().list().reversed()[1] == "{count}"
+    if name == "PostRoom" and next_wave == "2029-Q2" {
+      expect screen.contains("Ending it on 30 Jun 2029 would save 360,000.")
+    } else {
+      expect screen.contains("{date} has passed")
+      expect not screen.contains("would save") and not screen.contains("to move")
+    }
+  }
+}
+
 test "the converters screen says which links need each one, and when" {
   screen = screen_after("3")
   expect line(screen, "Mail gateway") == "Mail gateway 18,000 7 126,000"
