@@ -2,6 +2,7 @@
 import system { FakeDisk }
 import ./app { App, Screen }
 import ./model { History, Pick, Waves, World, wave_count }
+import ./programme_file { with_next_wave }
 import ./view { down, left, line, right, type_into }
 
 // Every wave and every row fits on a terminal of this size, and a cell is this wide.
@@ -177,6 +178,36 @@ test "a contract's screen names the model's stragglers, and what they cost" (
   for (office, application) in history.stragglers[id] {
     when = world.quarter_text(world.waves[office][application])
     expect screen.contains("{when}  o{office} / a{application},")
+  }
+}
+
+// The screen's rows, without those that say what an earlier end would take.
+fn all_but_advice(screen: Str) -> List<Text> {
+  screen.lines()
+    .filter(
+      row => not row.contains("stragglers")
+        and not row.contains("would save")
+        and not row.contains("has passed")
+    )
+    .map(row => "{row}")
+}
+
+test "a contract's screen gives advice just while there's time to follow it" (world: World) {
+  set_time_limit(120s)
+  id = each(0, 1)
+  var app = open(world)
+  timeless = type_into(edit app, "2{down.repeat(id)}", roomy)
+  for next_wave in -1..=wave_count {
+    Fs.files["state/programme.json"] = with_next_wave(world.file(), world.quarter_text(next_wave))
+    app = App.open("state")
+    screen = type_into(edit app, "2{down.repeat(id)}", roomy)
+    if world.live_through().renewals[id] is some(renewal) and renewal < next_wave {
+      expect screen.contains("{world.last_day(renewal)} has passed")
+      expect not screen.contains("would save") and not screen.contains("to move")
+      expect all_but_advice(screen) == all_but_advice(timeless)
+    } else {
+      expect screen == timeless
+    }
   }
 }
 
