@@ -114,7 +114,8 @@ the finished moves in the new first wave, and books their people again.
 
 - `trainer_places` has a number for each quarterly wave: how many people can be trained in it.
 - `next_wave` is optional. The waves before it are over, so `f` leaves them as they are. You can
-  still move things into or out of them, to record what happened.
+  still move things into or out of them, to record what happened. If a contract's earlier end date is
+  in a quarter before it, screen 2 says that the date has passed, and offers no saving.
 - `blackouts` is optional too, and lists the quarters in which an office can't move. Both fields
   take any quarter, even outside the waves.
 - A contract may end on the last day of `earliest_end`, or every `term_quarters` after that. Costs

@@ -82,9 +82,15 @@ fn explain_contract(board: Board, id: Size) -> List<Text> {
     return lines
   }
 
-  saving = (charge.end - missed) * contract.cost_per_quarter
-  lines.push("Ending it on {programme.end_date(missed)} would save {saving.with_commas()}.")
-  lines.push("For that, these stragglers have to move by {programme.wave_name(missed)}:")
+  if missed < programme.first_open_wave() {
+    lines.push("The earlier end date of {programme.end_date(missed)} has passed.")
+    lines.push("These stragglers kept the contract past it:")
+  } else {
+    saving = (charge.end - missed) * contract.cost_per_quarter
+    lines.push("Ending it on {programme.end_date(missed)} would save {saving.with_commas()}.")
+    lines.push("For that, these stragglers have to move by {programme.wave_name(missed)}:")
+  }
+
   for move in charge.stragglers.sorted_by(straggler => -plan[straggler]) {
     people = wording.people(programme.moves[move].people)
     lines.push("  {programme.wave_name(plan[move])}  {wording.move(programme, move)}, {people}")
