@@ -332,6 +332,13 @@ pub fn App.accept_name(edit self) {
 
   claim identical(@shelf, old @shelf) or @has_written_shelf()
 
+  // The question has the moves that a yes would drop.
+  claim if @question is some(:replace(asked, dropped)) {
+    any saved in @shelf.plans {
+      saved.stored.name == asked and dropped == saved.stored.missing_moves(@board.programme.value)
+    }
+  }
+
   typed = unicode.trim(@typed_name)
   name: Text = if typed.is_empty() { @board.current.name } else { typed }
   @question = none
@@ -402,6 +409,9 @@ fn App.save_as(edit self, name: Str) {
       identical(stored, StoredPlan((old @board).programme.value, named_plan))
     }
   }
+
+  // A save that fails doesn't accept the waves.
+  claim @has_accepted_waves == (old @has_accepted_waves or folder.save_plans returned _)
 
   programme = @board.programme
   named = NamedPlan { name, plan: @board.current.plan }

@@ -46,6 +46,10 @@ pub spec fn entry_for(
   entry(offices, office.name, application.name)
 }
 
+pub spec fn StoredPlan.has_entry(self, office: Str, application: Str) -> Bool {
+  @offices.get(office) is some(applications) and applications.has(application)
+}
+
 // Whether every entry is a quarter. Then a move that `entry_for` doesn't find is really missing.
 pub spec fn StoredPlan.has_only_quarters(self) -> Bool {
   every _, applications in @offices {
@@ -92,22 +96,31 @@ pub fn StoredPlan.new(programme: Programme, named: NamedPlan) -> StoredPlan {
   StoredPlan.empty().updated(programme, named, accepts_waves: true)
 }
 
-// Whether each move that's unpinned, and in the wave that stands for its quarter in `earlier`,
-// still has that quarter, and every other has its wave's.
+// A move keeps the quarter that this plan gives it while it's unpinned, and in the wave that stands
+// for that quarter. Otherwise it has its wave's.
+spec fn StoredPlan.own_quarter(
+  self,
+  id: Int,
+  move: Move,
+  programme: Programme,
+  named: NamedPlan,
+) -> Int? {
+  wave = try named.plan.get(id)
+  is_untouched = wave == @wave_for(move, programme) and not named.pins.has(id)
+  if is_untouched and entry_for(move, programme, @offices) is some(own) { return own }
+  programme.first_wave + wave
+}
+
 pub spec fn StoredPlan.keeps_own_quarters(
   self,
   programme: Programme,
   named: NamedPlan,
   earlier: StoredPlan,
 ) -> Bool {
-  named.plan.size == programme.moves.size and every id, move in programme.moves {
-    is_untouched = named.plan[id] == earlier.wave_for(move, programme) and not named.pins.has(id)
+  every id, move in programme.moves {
     entry_for(move, programme, @offices) is some(when)
-      and if is_untouched and entry_for(move, programme, earlier.offices) is some(own) {
-        when == own
-      } else {
-        when == programme.first_wave + named.plan[id]
-      }
+      and earlier.own_quarter(id, move, programme, named) is some(own)
+      and when == own
   }
 }
 
@@ -132,6 +145,15 @@ pub fn StoredPlan.updated(
 
   var offices = copy @offices, pins = copy @pins
   for move, wave in named.plan {
+    invariant every id in 0..move {
+      entry_for(programme.moves[id], programme, offices) is some(when)
+        and if accepts_waves {
+          when == programme.first_wave + named.plan[id]
+        } else {
+          @own_quarter(id, programme.moves[id], programme, named) is some(own) and when == own
+        }
+    }
+
     var when = programme.quarter_of(wave)
     if not accepts_waves
         and not named.pins.has(move)
@@ -158,11 +180,32 @@ pub fn StoredPlan.unpin(edit self, programme: Programme, moves: [MoveId]) {
 
 // The moves that this plan has and the programme lacks, in the order of the file.
 pub fn StoredPlan.missing_moves(self, programme: Programme) -> List<MoveNames> {
+  claim every office: Text, application: Text {
+    result.has((office, application))
+      == (@has_entry(office, application) and not programme.has_move(office, application))
+  }
+
   var present = Set<MoveNames>(), missing = List<MoveNames>()
   for move in 0..programme.moves.size { present.add(names_of(programme, move)) }
 
+  prove every office: Text, application: Text {
+    present.has((office, application)) == programme.has_move(office, application)
+  }
+
   for office, applications in @offices {
+    invariant every other: Text, used: Text {
+      missing.has((other, used))
+        == (@has_entry(other, used) and not _rest.has(other) and not present.has((other, used)))
+    }
+
+    spec earlier = missing
     for application, _ in applications {
+      invariant every other: Text, used: Text {
+        is_done = other == office and applications.has(used) and not _rest.has(used)
+        missing.has((other, used))
+          == (earlier.has((other, used)) or (is_done and not present.has((other, used))))
+      }
+
       if not present.has((office, application)) { missing.push((office, application)) }
     }
   }
@@ -231,6 +274,33 @@ fn StoredPlan.quarter_of(self, programme: Programme, move: MoveId) -> Quarter? {
 
 fn nearest_wave(programme: Programme, when: Quarter) -> Wave {
   (when - programme.first_wave).clamp(0, programme.last_wave())
+}
+
+// Whatever is done to the other moves, an edit to the waves costs a move its quarter in the draft
+// only if the planner moves it, pins it or accepts the waves.
+pub proof fn outlasts_an_edit(draft: StoredPlan, edited: Programme, named: NamedPlan, id: MoveId) {
+  require draft.has_only_quarters(), edited.fits(named.plan), id < edited.moves.size
+  require named.plan[id] == draft.restore(edited).named.plan[id], not named.pins.has(id)
+
+  claim if entry_for(edited.moves[id], edited, draft.offices) is some(own) {
+    entry_for(edited.moves[id], edited, draft.updated(edited, named, false).offices) == own
+  }
+}
+
+// Replacing a saved plan drops no move but those that the planner is told of.
+pub proof fn drops_only_missing_moves(
+  replaced: StoredPlan,
+  programme: Programme,
+  named: NamedPlan,
+) {
+  require programme.fits(named.plan)
+
+  claim every office: Text, application: Text {
+    if replaced.has_entry(office, application) {
+      StoredPlan(programme, named).has_entry(office, application)
+        or replaced.missing_moves(programme).has((office, application))
+    }
+  }
 }
 
 // If the programme hasn't been edited, a plan comes back just as it was.
