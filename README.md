@@ -152,14 +152,18 @@ Proved, for every plan of a programme that has been read:
   shifts.
 - **Slips.** A slip from a wave delays just the unpinned moves in that wave and the later ones, each
   by one quarter. It counts them, and keeps the plan's name and pins. It's refused exactly when one
-  of them is in the last wave, and then changes nothing, not even what can be redone. One undo puts
-  back the plan that it changed. `>` keeps the same move selected, and never changes a move in a
-  wave before the selected one.
+  of them is in the last wave, and then changes nothing on the board, not even what can be redone.
+  One undo puts back the plan that it changed. `>` keeps the same move selected, and never changes a
+  move in a wave before the selected one.
 
 The search isn't proved, but its answer is checked every time, and the check is proved. So `f` either
 leaves the board just as it was, or puts a better plan on it. That plan has the same name and pins,
 and changes no pinned move and no wave that's over. Adding up the people beyond the trainers' places,
 which helps to decide what's better, is only tested.
+
+It's also proved that starting a search, running it and calling it off each leave the board just as
+it was, with its undo and redo. That the right keys and signals call it off in time, and that the
+files stay as they were, is only tested.
 
 Proved of saved plans:
 - No two have the same name. The comparison ranks all of them, cheapest first. Each is priced by
@@ -167,15 +171,18 @@ Proved of saved plans:
 - Whenever plans.json is written, it keeps every plan that was read at the start or successfully
   saved since, unchanged, unless the planner has pressed `y` to replace or delete that one.
 - Saving under a name writes the board's plan, with no pins. It leaves out any move that has been
-  taken out of the programme, even if the plan that it replaces had one.
+  taken out of the programme, even if the plan that it replaces had one. Just those moves are
+  handed to the question before replacing it, and it loses no others.
 - A draft or a plan reads back as it was written, whatever the names in it.
 - After an edit to the programme, each move keeps its calendar quarter if that's still a wave, and
   otherwise goes in the nearest wave. A move that the plan lacks goes in the last. The moves that
   get a new wave are counted, and just those lose their pins.
-- Whenever the draft is written, it has the board's plan and pins. It also keeps the quarter and the
-  pin of each move that has been taken out of the programme. The one exception is at the start, when
-  lost pins are taken out of draft.json: that keeps every quarter as it was read, but that it takes
-  out just the lost pins is only tested.
+- Whenever the draft is written, it has the board's pins, and each move has its quarter on the board.
+  But until the waves are accepted, a move that was outside them at the start keeps its own quarter
+  while it's unpinned and in the nearest wave. The draft also keeps the quarter and the pin of each
+  move that has been taken out of the programme. The one exception is at the start, when lost pins
+  are taken out of draft.json: that keeps every quarter as it was read, but that it takes out just
+  the lost pins is only tested.
 - The board's title is its plan's bare name exactly when a plan is saved under that name, and gives
   every move the quarter that it has on the board.
 - Choosing a saved plan to open leaves an unsaved one on the board, and raises a question instead.
@@ -202,10 +209,14 @@ screens and the text that's handed to the disk. The rest is only tested:
   "(draft)".
 - That `w` warns of the other .txt files, on generated folders and paths.
 - That a missing move comes back where it was left, with its pin, over several starts with generated
-  edits.
+  edits. So does one that was outside the waves, and only saving under a name accepts the waves.
+- That adding a wave after a refused slip shifts only the moves that are returning to their own
+  quarters, on generated programmes and drafts.
+- That screen 2 offers a saving just until its date has passed, against the model.
 - That short names are shown only on the board's rows, and that a blank or taken one is refused.
 - That the question before replacing or deleting a plan names it, and that `d` and Enter act on the
-  selected one.
+  selected one. That it counts the moves that will be dropped and names an office, at 80 columns, is
+  tested on generated edits and long names.
 - That `s` really saves, under the name that was typed, and that each text goes to the right file.
 - That the draft is saved in time, even for a first plan once it's been saved or its timetables
   written.
@@ -214,8 +225,9 @@ screens and the text that's handed to the disk. The rest is only tested:
 - That the files survive simulated crashes, disk failures and power cuts, while a plan is added,
   replaced or deleted, or the draft is saved.
 - That a programme whose total could overflow is refused.
-- Size: a script drives a state of 1,000 offices, 20 applications and 40 waves, slips its plan, and
-  has it improved within twenty seconds. The sample's limit of two seconds is tested in a script too.
+- Size: a script drives a state of 1,000 offices, 20 applications and 40 waves, slips its plan, calls
+  a search off, and has the plan improved within twenty seconds. The sample's limit of two seconds is
+  tested in a script too.
 
 Indexes and sums are checked as the program runs. It isn't proved that those checks always pass, and
 the proofs don't cover a step in which one fails.
