@@ -38,10 +38,11 @@ pub type App {
   // What draft.json had at the start. It may have moves that the programme no longer has, and
   // quarters that are outside the waves, so each save starts from this.
   draft_at_start: Frozen<StoredPlan>,
-  // Whether the plan has since been saved under a name, which gives up those quarters.
-  has_accepted_waves: Bool = false,
   // The moves that it had pinned in quarters that they couldn't keep.
   unpinned_at_start: List<MoveId>,
+  // Whether the plan has since been saved under a name, which gives up the quarters outside the
+  // waves.
+  has_accepted_waves: Bool = false,
   // What the board would show if the program were started again now, or none after `keep_draft`.
   saved_draft: NamedPlan?,
   // Why the draft couldn't be saved, for as long as it can't.

@@ -603,6 +603,25 @@ test "f overfills a wave to end a clash" {
   expect not screen.contains("#")
 }
 
+test "a search that's asked for during another one ends too" {
+  Fs.files["state/programme.json"] = copy two_offices.bytes
+  var app = App.open("state"), session = ui.Session.new((80, 24))
+  session.send_keys("{down}{left}f")
+  for _ in 0..=each(0..listening_turns) {
+    _ = draw(edit session, edit app)
+    session.advance(session.next_timeout() else panic("it has to end"))
+  }
+
+  // These arrive with a timer that's due, so no frame is drawn in between.
+  session.send_keys(each("f", "\x1bf"), uses_alt: false)
+  for _ in 0..20 {
+    _ = draw(edit session, edit app)
+    session.advance(listening_turn)
+  }
+
+  expect not app.is_searching() and app.board.assessment.total == 2010
+}
+
 test "only the first key during a search can call it off" {
   Fs.files["state/programme.json"] = copy two_offices.bytes
   first = each(up, "Q", "c", "\x11", "2")
