@@ -128,6 +128,16 @@ the finished moves in the new first wave, and books their people again.
   It can't be blank, or the same as another office's name or short name.
 - A link says that two offices exchange work in those applications.
 
+## Known limits
+- The draft is saved within half a second of a change, with one exception. A change just before
+  Ctrl-Z isn't saved until the board resumes.
+- With 1,000 offices, one converter for all 20 applications and a wide terminal, holding an arrow
+  can freeze the board for ten seconds or more.
+- Opening a saved plan changes waves that are over too.
+- With `next_wave` after the last wave, `f` only says that it found nothing better.
+- `w` replaces any file that has a timetable's name, even if it's one of your own.
+- Renaming or replacing the folder while it's open can lose a change.
+
 ## What's proved, and what's tested
 Proved, for every plan of a programme that has been read:
 - **Contracts.** A contract's users are just the moves of its applications. It ends on the first
