@@ -2,17 +2,16 @@
 import tasks
 import extra/tui
 import server/scenarios { HostProcess, becomes_true, run_command, start_command }
-import ./programme_file { with_blackouts, with_next_wave, with_short_name }
+import ./programme_file { sample }
+import ./tests/helpers/programmes {
+  with_added_wave, with_blackouts, with_first_wave, with_next_wave, with_office_first,
+  with_office_last, with_people, with_short_name, without_office,
+}
 import ./view { down, left, line, right, up }
 
 // Runs a test on a machine that has the sample in the folder "state".
 fn with_sample(scene: fn()) {
-  scenarios.run(
-    main,
-    autostart: false,
-    files: [("state/programme.json", programme_file.sample)],
-    scene,
-  )
+  scenarios.run(main, autostart: false, files: [("state/programme.json", sample)], scene)
 }
 
 fn screen(waves: HostProcess) -> Text {
@@ -48,7 +47,7 @@ fn refusal(arguments: Str) -> Text {
 test "--sample starts a new folder" with scenarios {
   with_sample(() => {
     quit(start("--sample new"))
-    expect scenarios.read_file("new/programme.json") == programme_file.sample.utf8_lossy()
+    expect scenarios.read_file("new/programme.json") == sample.utf8_lossy()
   })
 }
 
@@ -64,7 +63,7 @@ test "a missing or mistaken programme is explained" with scenarios {
   with_sample(() => {
     scenarios.write_file("empty/notes.txt", "")
     expect refusal("empty").contains("--sample writes one")
-    scenarios.write_file("state/programme.json", programme_file.sample.replace("2027-Q3", "soon"))
+    scenarios.write_file("state/programme.json", with_first_wave(sample, "soon"))
     expect refusal("state") == "waves: programme.json: \"soon\" isn't a quarter such as 2027-Q3\n"
   })
 }
@@ -93,7 +92,7 @@ test "it says so if there's no terminal" with scenarios {
 
 test "the totals and the overfilled waves are shown" with scenarios {
   with_sample(() => {
-    scenarios.write_file("state/programme.json", programme_file.sample.replace("420", "601"))
+    scenarios.write_file("state/programme.json", with_people(sample, "Police", "Mail", 601))
     waves = start()
     press(waves, "", "! 1 wave overfilled: 2030-Q2")
     quit(waves)
@@ -208,11 +207,7 @@ test "a first plan keeps its timetables' dates when an office is added" with sce
     sent = scenarios.read_file("state/timetables/treasury.txt") else panic("it was written")
     expect sent.contains("1 Jul 2027  Mail")
 
-    added = `"offices": [{"name": "Mint", "people": {"Mail": 300}},`
-    scenarios.write_file(
-      "state/programme.json",
-      programme_file.sample.replace("\"offices\": [\n", added),
-    )
+    set_programme(with_office_first(sample, "Mint", [("Mail", 300)]))
     again = start()
     press(again, "5\x1b[B", "Timetable for Treasury")
     expect screen(again).contains("1 Jul 2027  Mail")
@@ -224,10 +219,7 @@ test "the planner is told when an edited programme changes the draft" with scena
     waves = start()
     press(waves, right, "overfilled")
     quit(waves)
-    scenarios.write_file(
-      "state/programme.json",
-      programme_file.sample.replace("Treasury", "Finance"),
-    )
+    scenarios.write_file("state/programme.json", sample.replace("Treasury", "Finance"))
     press(start(), "", "2 moves were given a new wave")
   })
 }
@@ -248,7 +240,7 @@ fn visit(keys: Str, expected: Str) {
 test "a saved plan that the programme has adjusted says so, until it's saved again" with scenarios {
   with_sample(() => {
     visit("sAgreed\r", "Saved")
-    set_programme(programme_file.sample.replace("2027-Q3", "2028-Q3"))
+    set_programme(with_first_wave(sample, "2028-Q3"))
     waves = start()
     press(waves, "", "\nAgreed (adjusted)  Total 3,055,000")
     press(waves, "5w", "Wrote 8 timetables")
@@ -264,13 +256,6 @@ test "a saved plan that the programme has adjusted says so, until it's saved aga
   })
 }
 
-// Leaves the Archives out of the sample's offices and links.
-fn without_archives(contents: [u8]) -> List<u8> {
-  office = `{"name": "Archives", "people": {"Mail": 40, "Documents": 40, "Case files": 30}}`
-  link = `{"offices": ["Courts", "Archives"], "applications": ["Case files"]},`
-  contents.replace(",\n    {office}", "").replace(link, "")
-}
-
 test "timetables that are left from an earlier programme are warned of, and stay" with scenarios {
   folder = "f".repeat(100)
   with_sample(() => {
@@ -280,7 +265,7 @@ test "timetables that are left from an earlier programme are warned of, and stay
     sent = scenarios.read_file("{folder}/timetables/treasury.txt") else panic("it was written")
     scenarios.write_file("{folder}/timetables/notes.md", "mine")
 
-    renamed = programme_file.sample.replace("Treasury", "Finance")
+    renamed = sample.replace("Treasury", "Finance")
     scenarios.write_file("{folder}/programme.json", renamed)
     waves = start(folder)
     press(waves, "5w", "Wrote 8 timetables")
@@ -289,7 +274,7 @@ test "timetables that are left from an earlier programme are warned of, and stay
     expect scenarios.read_file("{folder}/timetables/treasury.txt") == sent
     expect scenarios.read_file("{folder}/timetables/notes.md") == "mine"
 
-    scenarios.write_file("{folder}/programme.json", without_archives(renamed))
+    scenarios.write_file("{folder}/programme.json", without_office(renamed, "Archives"))
     waves = start(folder)
     press(waves, "5w", "Wrote 7 timetables")
     expect screen(waves).contains("Warning: 2 other files may be out of date, first archives.txt")
@@ -309,10 +294,10 @@ test "timetables that are left from an earlier programme are warned of, and stay
 test "an office that was misspelled for a while comes back where it was left" with scenarios {
   with_sample(() => {
     visit(right + right, "overfilled: 2028-Q1")
-    set_programme(programme_file.sample.replace("Treasury", "Tresury"))
+    set_programme(sample.replace("Treasury", "Tresury"))
     visit(down + down + right, "Revenue / Mail: 340 people, on the new software from 1 Jan 2028.")
 
-    set_programme(programme_file.sample)
+    set_programme(sample)
     waves = start()
     press(waves, "", "Treasury / Mail: 180 people, on the new software from 1 Jan 2028.")
     expect screen(waves).contains("Total 5,091,000")
@@ -327,7 +312,7 @@ test "an office that was misspelled for a while comes back where it was left" wi
 test "an office that's left out is in no named plan, but stays in the draft" with scenarios {
   with_sample(() => {
     visit("sAgreed\r", "Saved")
-    set_programme(without_archives(programme_file.sample))
+    set_programme(without_office(sample, "Archives"))
     var waves = start()
     expect line(screen(waves), "People").starts_with("People booked 360 ")
     press(waves, "sWithout\r", "Saved")
@@ -335,7 +320,7 @@ test "an office that's left out is in no named plan, but stays in the draft" wit
     (agreed, some(without)) = file("plans.json").cut_text("Without") else panic("it was saved")
     expect agreed.contains("Archives") and not without.contains("Archives")
 
-    set_programme(programme_file.sample)
+    set_programme(sample)
     waves = start()
     press(waves, "", "\nWithout (draft)  Total")
     expect line(screen(waves), "People").starts_with("People booked 400 ")
@@ -352,10 +337,10 @@ test "an office that's left out is in no named plan, but stays in the draft" wit
 test "a pin outlasts its office's absence, but not a change of quarter" with scenarios {
   with_sample(() => {
     visit("p{down.repeat(20)}p", "Archives    Case files @")
-    set_programme(without_archives(programme_file.sample))
+    set_programme(without_office(sample, "Archives"))
     visit(down + down + right, "Revenue / Mail: 340 people, on the new software from 1 Jan 2028.")
 
-    set_programme(programme_file.sample.replace("2027-Q3", "2027-Q4"))
+    set_programme(with_first_wave(sample, "2027-Q4"))
     waves = start()
     press(waves, "", "\n1 move lost its pin, because its quarter changed.")
     press(waves, "", "Treasury / Mail: 180 people, on the new software from 1 Oct 2027.")
@@ -368,11 +353,11 @@ test "a pin outlasts its office's absence, but not a change of quarter" with sce
 test "a pin that the screen said was lost stays lost, but a typo costs no quarter" with scenarios {
   with_sample(() => {
     visit("p", "@")
-    set_programme(programme_file.sample.replace("2027-Q3", "2037-Q3"))
+    set_programme(with_first_wave(sample, "2037-Q3"))
     expect refusal("state").contains("can't use the terminal")
     visit("", "1 move lost its pin")
 
-    set_programme(programme_file.sample)
+    set_programme(sample)
     waves = start()
     press(waves, "", "Total 5,109,000")
     expect not screen(waves).contains("@") and not screen(waves).contains("lost")
@@ -381,7 +366,7 @@ test "a pin that the screen said was lost stays lost, but a typo costs no quarte
 
 test "the board's rows have the short names, and all else the full ones" with scenarios {
   with_sample(() => {
-    var programme = copy programme_file.sample
+    var programme = copy sample
     for name in ["Health", "Education"] {
       programme = programme.replace(name, "Department of {name}")
     }
@@ -414,7 +399,7 @@ test "a short name that's blank or taken is refused, and no file is changed" wit
 
   with_sample(() => {
     visit("sAgreed\r5w", "Wrote 8 timetables")
-    programme = with_short_name(programme_file.sample, "Treasury", short_name)
+    programme = with_short_name(sample, "Treasury", short_name)
     set_programme(
       if is_shared { with_short_name(programme, "Revenue", short_name) } else { programme }
     )
@@ -486,7 +471,7 @@ test "f works around a pin, which outlasts a restart and is in no saved plan" wi
 test "f ends a clash, and the plan that was saved with it stays marked" with scenarios {
   set_time_limit(120s)
   with_sample(() => {
-    set_programme(with_blackouts(programme_file.sample, "Revenue", ["2027-Q3", "2027-Q4"]))
+    set_programme(with_blackouts(sample, "Revenue", ["2027-Q3", "2027-Q4"]))
     waves = start()
     press(waves, "sBefore\r5w", "Wrote 8 timetables")
     expect file("timetables/revenue.txt")
@@ -505,11 +490,11 @@ test "f ends a clash, and the plan that was saved with it stays marked" with sce
 test "f leaves the waves that are over, but the planner may change them" with scenarios {
   set_time_limit(120s)
   with_sample(() => {
-    set_programme(with_next_wave(programme_file.sample, "2031-Q1"))
+    set_programme(with_next_wave(sample, "2031-Q1"))
     visit("sFirst\rf", "found nothing better")
     first = draft_quarters()
 
-    set_programme(with_next_wave(programme_file.sample, "2028-Q3"))
+    set_programme(with_next_wave(sample, "2028-Q3"))
     waves = start()
     expect search(waves) <= 4_352_250
     expect line(screen(waves), "People").starts_with("People booked 400 490 600 580 ")
@@ -526,11 +511,8 @@ test "f leaves the waves that are over, but the planner may change them" with sc
 test "a next wave or a blackout that isn't a quarter is refused, and no file is changed"
     with scenarios {
   (programme, complaint) = each(
-    (with_next_wave(programme_file.sample, "2028-Q5"), `next_wave: "2028-Q5"`),
-    (
-      with_blackouts(programme_file.sample, "Revenue", ["spring"]),
-      `the blackouts of "Revenue": "spring"`,
-    ),
+    (with_next_wave(sample, "2028-Q5"), `next_wave: "2028-Q5"`),
+    (with_blackouts(sample, "Revenue", ["spring"]), `the blackouts of "Revenue": "spring"`),
   )
 
   with_sample(() => {
@@ -572,14 +554,10 @@ test "a slip is a draft, which outlasts a restart and changes no saved plan" wit
 test "a plan that has reached the last wave can slip once another is added" with scenarios {
   with_sample(() => {
     visit("{down.repeat(14)}>>", "Total 5,769,000")
-    set_programme(programme_file.sample.replace("600]", "600, 600]"))
+    set_programme(with_added_wave(sample))
     visit(">", "21 moves slipped, and the total went from 5,769,000 to 6,129,000.")
     expect draft_quarters()[14..=15] == ["2030-Q3", "2030-Q3"]
   })
-}
-
-fn set_first_wave(when: Str) {
-  set_programme(programme_file.sample.replace("2027-Q3", when))
 }
 
 test "a key after a mistyped first wave costs only the quarter of a move that it pins"
@@ -588,7 +566,7 @@ test "a key after a mistyped first wave costs only the quarter of a move that it
   with_sample(() => {
     visit(down.repeat(10) + left, "Total 4,624,000")
     before = draft_quarters()
-    set_first_wave("2037-Q3")
+    set_programme(with_first_wave(sample, "2037-Q3"))
     var waves = start()
     if is_pinned {
       press(waves, "p", "@")
@@ -599,7 +577,7 @@ test "a key after a mistyped first wave costs only the quarter of a move that it
     }
 
     quit(waves)
-    set_first_wave("2027-Q3")
+    set_programme(with_first_wave(sample, "2027-Q3"))
     waves = start()
     if is_pinned {
       press(waves, "", "Total 4,678,000")
@@ -617,7 +595,7 @@ test "saving under a name accepts the waves as they're shown" with scenarios {
   with_sample(() => {
     visit("sAgreed\r", "Saved")
     agreed = draft_quarters()
-    set_first_wave("2028-Q3")
+    set_programme(with_first_wave(sample, "2028-Q3"))
     var waves = start()
     press(waves, "", "10 moves were given a new wave")
     expect screen(waves).contains("Total 3,055,000")
@@ -628,7 +606,7 @@ test "saving under a name accepts the waves as they're shown" with scenarios {
     expect screen(waves).contains("\nLater  Total") and not screen(waves).contains("new wave")
     quit(waves)
 
-    set_first_wave("2027-Q3")
+    set_programme(with_first_wave(sample, "2027-Q3"))
     waves = start()
     press(waves, "", "Treasury / Mail: 180 people, on the new software from 1 Jul 2028.")
     expect draft_quarters() == agreed.map(when => "{max(when, "2028-Q3")}")
@@ -637,20 +615,14 @@ test "saving under a name accepts the waves as they're shown" with scenarios {
   })
 }
 
-fn with_thirteenth_wave(contents: [u8]) -> List<u8> { contents.replace("600]", "600, 600]") }
-
 test "a new office stays put when a wave is added for a slip that was refused" with scenarios {
   with_sample(() => {
     visit("sAgreed\r", "Saved")
-    archives = `"Case files": 30}}`
-    programme = programme_file.sample.replace(
-      archives,
-      archives + `, {"name": "Parks", "people": {"Mail": 50}}`,
-    )
+    programme = with_office_last(sample, "Parks", [("Mail", 50)])
     set_programme(programme)
     visit(">", "There's no later wave")
 
-    set_programme(with_thirteenth_wave(programme))
+    set_programme(with_added_wave(programme))
     waves = start()
     press(waves, down.repeat(21), "Parks / Mail: 50 people, on the new software from 1 Apr 2030.")
     press(
@@ -663,27 +635,19 @@ test "a new office stays put when a wave is added for a slip that was refused" w
 
 test "a first plan stays put when a wave is added for a slip that was refused" with scenarios {
   with_sample(() => {
-    programme = programme_file.sample.replace("420", "650")
+    programme = with_people(sample, "Police", "Mail", 650)
     set_programme(programme)
     visit(">", "There's no later wave")
-    set_programme(with_thirteenth_wave(programme))
+    set_programme(with_added_wave(programme))
     visit(">", "21 moves slipped, and the total went from 4,628,000 to 5,408,000.")
   })
-}
-
-// Leaves Transport out of the sample's offices and links.
-fn without_transport(contents: [u8]) -> List<u8> {
-  contents
-    .replace(`{"name": "Transport", "people": {"Mail": 200, "Documents": 160}},`, "")
-    .replace(`{"offices": ["Treasury", "Transport"], "applications": ["Documents"]},`, "")
-    .replace(",\n    " + `{"offices": ["Police", "Transport"], "applications": ["Mail"]}`, "")
 }
 
 test "the question before replacing a plan says which moves it will lose" with scenarios {
   with_sample(() => {
     visit("sAgreed\r", "Saved")
     plans = file("plans.json")
-    set_programme(without_transport(programme_file.sample))
+    set_programme(without_office(sample, "Transport"))
     waves = start()
     press(waves, "sAgreed\r", `Replace the saved plan "Agreed"?`)
     expect screen(waves).contains("2 moves will be dropped") and screen(waves).contains("Transport")

@@ -6,6 +6,7 @@ import ./app { App }
 import ./folder
 import ./model { Offset, Staff, World, wave_count }
 import ./stored_plan { StoredPlan }
+import ./tests/helpers/programmes { with_added_wave }
 import ./view { down, left, right, type_into }
 
 // These move, slip and pin things, undo and redo, save a plan under two names, open one, delete
@@ -183,8 +184,7 @@ test "once a slip has been refused, a new wave shifts only moves that are on the
   if not type_into(edit app, ">").contains("One can be added") { return }
   app.save_draft()
 
-  Fs.files["state/programme.json"] =
-    visit.programme(world).replace("],\n\"contracts\"", ",5],\n\"contracts\"")
+  Fs.files["state/programme.json"] = with_added_wave(visit.programme(world), 5)
   var again = App.open("state"), is_any_returning = false
   new_wave = wave_count + visit.added_waves
   expect again.board.programme.last_wave() == new_wave

@@ -2,7 +2,7 @@
 import system { FakeDisk }
 import ./app { App, Screen }
 import ./model { History, Pick, Waves, World, wave_count }
-import ./programme_file { with_next_wave }
+import ./tests/helpers/programmes { with_next_wave }
 import ./view { down, left, line, right, type_into }
 
 // Every wave and every row fits on a terminal of this size, and a cell is this wide.

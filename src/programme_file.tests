@@ -1,25 +1,7 @@
-import json
 import ./assessment
 import ./board { NamedPlan }
 import ./search
-
-// Gives one of the programme's offices a short name.
-pub fn with_short_name(contents: [u8], office: Str, short_name: Str) -> List<u8> {
-  name = "\"name\": \"{office}\""
-  expect contents.contains(name)
-  contents.replace(name, "{name}, \"short_name\": {json.encode("{short_name}")}")
-}
-
-// Gives one of the programme's offices these blackouts.
-pub fn with_blackouts(contents: [u8], office: Str, quarters: List<Text>) -> List<u8> {
-  name = "\"name\": \"{office}\""
-  expect contents.contains(name)
-  contents.replace(name, "{name}, \"blackouts\": {json.encode(quarters)}")
-}
-
-pub fn with_next_wave(contents: [u8], when: Str) -> List<u8> {
-  contents.replace(`"first_wave"`, "\"next_wave\": \"{when}\", \"first_wave\"")
-}
+import ./tests/helpers/programmes { with_blackouts, with_next_wave }
 
 // Returns what's said about the sample once this text in it is replaced.
 fn mistake_after(text: Str, replacement: Str) -> Text {

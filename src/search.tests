@@ -1,5 +1,6 @@
 import ./model { Offset, Slot, World, wave_count }
-import ./programme_file { with_next_wave }
+import ./programme_file
+import ./tests/helpers/programmes { with_next_wave }
 
 // Enough for the model's small programmes.
 const small_effort = 1_000_000

@@ -1,6 +1,7 @@
 import ./board { NamedPlan }
 import ./model { History, World, board_of, wave_count }
 import ./programme_file
+import ./tests/helpers/programmes { with_office_first }
 
 fn board_for(contents: [u8]) -> Board {
   programme = programme_file.read(contents)
@@ -38,9 +39,7 @@ test "a timetable has an office's moves, converters and contracts" {
 }
 
 test "an office with nothing to move still gets a timetable" {
-  board = board_for(
-    programme_file.sample.replace("\"offices\": [\n", `"offices": [{"name": "Mint", "people": {}},`)
-  )
+  board = board_for(with_office_first(programme_file.sample, "Mint", []))
   expect lines(board, "Steady", 0).count(line => line == "  None") == 3
 }
 

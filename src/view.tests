@@ -4,7 +4,11 @@ import json
 import system { FakeDisk }
 import extra/tui
 import ./folder
-import ./programme_file { with_blackouts, with_next_wave, with_short_name }
+import ./programme_file { sample }
+import ./tests/helpers/programmes {
+  with_added_wave, with_blackouts, with_first_wave, with_next_wave, with_office_first, with_people,
+  with_places, with_short_name,
+}
 
 pub const left = "\x1b[D"
 pub const right = "\x1b[C"
@@ -13,7 +17,7 @@ pub const down = "\x1b[B"
 
 fn disk_with_sample() -> FakeDisk {
   var disk = FakeDisk.new()
-  disk.files["state/programme.json"] = copy programme_file.sample
+  disk.files["state/programme.json"] = copy sample
   disk
 }
 
@@ -99,7 +103,7 @@ test "the board shows when each contract ends and each converter runs" {
 }
 
 test "a tab in an office's name doesn't put its move under another wave" {
-  Fs.files["state/programme.json"] = programme_file.sample.replace("Treasury", `Treasury\t`)
+  Fs.files["state/programme.json"] = sample.replace("Treasury", `Treasury\t`)
   rows = screen_after("").lines().map(row => "{row}")
   expect rows[6].cut_text("180").0.char_count() + 3 == rows[3].cut_text("27Q3").0.char_count() + 4
 }
@@ -113,7 +117,7 @@ test "whatever is in a name, each row's cells stay under their waves" (text: Tex
   (renamed, after_name) =
     each(("Treasury", 21), ("Documents", 43), ("CaseVault hosting", 38), ("Mail gateway", 36))
   Fs.files["state/programme.json"] =
-    programme_file.sample.replace("\"{renamed}\"", json.encode("{Char(code)}#{text}"))
+    sample.replace("\"{renamed}\"", json.encode("{Char(code)}#{text}"))
 
   for at, row in screen_after("", size).lines() {
     expected = plain[at]
@@ -159,7 +163,7 @@ test "a short name stands for one office, on the board's rows and nowhere else" 
   offices: List<Text> = ["Treasury", "Revenue", "Courts"]
 
   // Every name that an office goes by, with that office.
-  var programme = copy programme_file.sample, claimed = List<(Text, Text)>()
+  var programme = copy sample, claimed = List<(Text, Text)>()
   for office in offices + ["Archives"] { claimed.push((office, office)) }
   for at, office in offices {
     short_name = short_names[picks[at] else continue].0
@@ -189,12 +193,8 @@ test "a short name stands for one office, on the board's rows and nowhere else" 
 
 test "at 80 columns, an office has as many as README.md says" {
   (wave_count, columns) = each((1, 21), (5, 21), (9, 11), (40, 11))
-  places = List.filled(wave_count, "600").join(", ")
-  Fs.files["state/programme.json"] = with_short_name(
-    programme_file.sample,
-    "Treasury",
-    "x".repeat(30),
-  ).replace("400, 500, 600, 600, 450, 600, 600, 600, 450, 600, 600, 600", places)
+  programme = with_places(sample, List.filled(wave_count, 600))
+  Fs.files["state/programme.json"] = with_short_name(programme, "Treasury", "x".repeat(30))
   expect screen_after("").contains("\n{"x".repeat(columns - 1)}… Mail")
 }
 
@@ -223,8 +223,7 @@ test "every screen names the overfilled waves" {
 }
 
 fn black_out_revenue() {
-  Fs.files["state/programme.json"] =
-    with_blackouts(programme_file.sample, "Revenue", ["2027-Q3", "2027-Q4"])
+  Fs.files["state/programme.json"] = with_blackouts(sample, "Revenue", ["2027-Q3", "2027-Q4"])
 }
 
 test "every screen counts the clashes as well as the overfilled waves, however small it is" {
@@ -260,7 +259,7 @@ test "the contracts screen names the stragglers, the latest first" {
 
 test "the contracts screen offers no saving on a date that has passed" {
   next_wave = each("2029-Q2", "2029-Q3")
-  Fs.files["state/programme.json"] = with_next_wave(programme_file.sample, next_wave)
+  Fs.files["state/programme.json"] = with_next_wave(sample, next_wave)
   for row, (name, date, count) in [
     ("PostRoom", "30 Jun 2029", 1),
     ("DeskWriter", "31 Dec 2028", 3),
@@ -292,7 +291,7 @@ test "details that don't fit can be scrolled" {
 
 test "the end of a comparison can be reached when its last line wraps" {
   long_name = "Case file bridge from CaseVault to OpenDocket, hosted"
-  Fs.files["state/programme.json"] = programme_file.sample.replace("Case file bridge", long_name)
+  Fs.files["state/programme.json"] = sample.replace("Case file bridge", long_name)
   expect screen_after("sA\r4{" ".repeat(20)}", (80, each(20..=26))).contains("325,000")
 }
 
@@ -374,7 +373,7 @@ test "a plan that another program has put in the file is never overwritten" {
 test "a typo in the programme doesn't spoil a saved plan" {
   _ = screen_after("sA\r")
   before = folder.read_plans("state")[0]
-  Fs.files["state/programme.json"] = programme_file.sample.replace("Treasury", "Tresury")
+  Fs.files["state/programme.json"] = sample.replace("Treasury", "Tresury")
   _ = screen_after("sB\r")
   expect folder.read_plans("state").size == 2 and folder.read_plans("state")[0] == before
 }
@@ -383,7 +382,7 @@ test "a save that's declined, refused or fails doesn't accept the waves of a mis
   var first = app_with_two_plans()
   first.save_draft()
   before = folder.read_draft("state")
-  Fs.files["state/programme.json"] = programme_file.sample.replace("2027-Q3", "2037-Q3")
+  Fs.files["state/programme.json"] = with_first_wave(sample, "2037-Q3")
   var app = App.open("state")
   _ = type_into(edit app, "s\rnsA (draft)\r")
   Fs.free_bytes = 0
@@ -457,8 +456,8 @@ test "a pinned move is marked, and Left, Right and o leave it" {
 }
 
 test "a row has room for all of its marks at 80 columns" {
-  Fs.files["state/programme.json"] =
-    with_blackouts(programme_file.sample, "Police", ["2029-Q1"]).replace("380", "3800")
+  programme = with_people(sample, "Police", "Case files", 3800)
+  Fs.files["state/programme.json"] = with_blackouts(programme, "Police", ["2029-Q1"])
   screen = screen_after("{down.repeat(10)}{left.repeat(5)}p")
   expect line(screen, "Police Case").starts_with("Police Case files#@ ─")
   expect line(screen, "Police Case").contains("!3800")
@@ -520,7 +519,7 @@ test "> changes nothing if a move would pass the last wave, not even what can be
 
 test "> works in waves that are over, and into a blackout" {
   Fs.files["state/programme.json"] =
-    with_next_wave(with_blackouts(programme_file.sample, "Revenue", ["2028-Q2"]), "2028-Q3")
+    with_next_wave(with_blackouts(sample, "Revenue", ["2028-Q2"]), "2028-Q3")
   var app = App.open("state")
   screen = type_into(edit app, "{down.repeat(3)}>")
   expect screen.contains("\n16 moves slipped, and the total went from 5,109,000 to 5,701,000.")
@@ -556,7 +555,7 @@ test "> leaves pinned moves behind, even the selected one or one in the last wav
 }
 
 test "both of a slip's totals can be read at 80 columns, however large they are" {
-  Fs.files["state/programme.json"] = programme_file.sample.replace("90000", "90000000000000000")
+  Fs.files["state/programme.json"] = sample.replace("90000", "90000000000000000")
   var app = App.open("state")
   before = app.board.assessment.total.with_commas()
   words = type_into(edit app, "p>").words().list().join(" ")
@@ -684,7 +683,7 @@ test "the draft is saved before a search" {
 
 test "the comparison says when a plan no longer fits the programme" {
   _ = app_with_two_plans()
-  Fs.files["state/programme.json"] = programme_file.sample.replace("Treasury", "Finance")
+  Fs.files["state/programme.json"] = sample.replace("Treasury", "Finance")
   expect screen_after("4").contains("Steady (adjusted)")
 }
 
@@ -725,7 +724,7 @@ test "whatever is in the folder, and however long its path, w warns of just the 
   for _ in 0..depth { path = "{path}/{"f".repeat(250)}" }
 
   io.make_folders("{path}/timetables")
-  io.save("{path}/programme.json", programme_file.sample)
+  io.save("{path}/programme.json", sample)
   io.save("{path}/timetables/treasury.txt", "This one is replaced.")
   var others = List<Text>()
   for at, stem in stray_stems {
@@ -841,13 +840,6 @@ test "whatever is typed, overfilled waves are marked, pins hold, and saved plans
   }
 }
 
-// The office that's added comes first and takes a whole wave, and the last wave is a later one.
-fn enlarge_programme() {
-  Fs.files["state/programme.json"] = programme_file.sample
-    .replace("\"offices\": [\n", `"offices": [{"name": "Mint", "people": {"Mail": 400}},`)
-    .replace("600]", "600, 600]")
-}
-
 test "a plan that's been saved or sent out keeps its quarters when the programme grows" (
   picks: List<u8>,
 ) {
@@ -863,7 +855,10 @@ test "a plan that's been saved or sent out keeps its quarters when the programme
   for pick in picks.first_items(8) { _ = type_into(edit app, all_keys[pick % all_keys.size]) }
 
   app.save_draft()
-  enlarge_programme()
+
+  // The office that's added takes a whole wave, and the last wave is a later one.
+  Fs.files["state/programme.json"] =
+    with_added_wave(with_office_first(sample, "Mint", [("Mail", 400)]))
   expect App.open("state").board.current.plan[1..] == app.board.current.plan
 }
 
