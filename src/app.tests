@@ -1,12 +1,6 @@
 import sim
-import system { FakeDisk, FakeLog }
-import ./programme_file
-
-fn disk_with_sample() -> FakeDisk {
-  var disk = FakeDisk.new()
-  disk.files["state/programme.json"] = copy programme_file.sample
-  disk
-}
+import system { FakeLog }
+import ./tests/helpers/sessions { disk_with_sample }
 
 with Fs, Disk, FileInfo, FileControl = disk_with_sample(), Log = FakeLog.new()
 

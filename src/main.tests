@@ -1,48 +1,15 @@
 // These tests run the real main on a simulated machine, and type into its terminal.
 import tasks
-import extra/tui
-import server/scenarios { HostProcess, becomes_true, run_command, start_command }
+import server/scenarios { HostProcess, becomes_true }
 import ./programme_file { sample }
 import ./tests/helpers/programmes {
   with_added_wave, with_blackouts, with_first_wave, with_next_wave, with_office_first,
   with_office_last, with_people, with_short_name, without_office,
 }
-import ./view { down, left, line, right, up }
-
-// Runs a test on a machine that has the sample in the folder "state".
-fn with_sample(scene: fn()) {
-  scenarios.run(main, autostart: false, files: [("state/programme.json", sample)], scene)
+import ./tests/helpers/scenes {
+  draft_quarters, file, press, quit, refusal, screen, set_programme, start, visit, with_sample,
 }
-
-fn screen(waves: HostProcess) -> Text {
-  var pane = tui.Pane.new(80, 24, 0)
-  _ = pane.push(waves.terminal_output().bytes)
-  pane.frame(0).text()
-}
-
-// Types the keys, and waits for the screen to show the text.
-fn press(waves: HostProcess, keys: Str, expected: Str) {
-  waves.type_text(keys)
-  expect becomes_true(1s, () => screen(waves).contains(expected))
-}
-
-fn start(arguments: Str = "state") -> HostProcess {
-  waves = start_command(arguments, has_terminal: true)
-  expect becomes_true(1s, () => screen(waves).contains("Total"))
-  waves
-}
-
-fn quit(waves: HostProcess) {
-  waves.type_text("q")
-  expect waves.wait_for_exit(1s) == 0
-}
-
-// Returns what the program says when it refuses to start.
-fn refusal(arguments: Str) -> Text {
-  result = run_command(arguments)
-  expect result.exit_code == 1
-  result.stderr
-}
+import ./tests/helpers/console { down, left, line, right, up }
 
 test "--sample starts a new folder" with scenarios {
   with_sample(() => {
@@ -53,9 +20,9 @@ test "--sample starts a new folder" with scenarios {
 
 test "--sample never replaces a programme" with scenarios {
   with_sample(() => {
-    scenarios.write_file("state/programme.json", "mine")
+    set_programme("mine")
     expect refusal("--sample state").contains("can't write the sample")
-    expect scenarios.read_file("state/programme.json") == "mine"
+    expect file("programme.json") == "mine"
   })
 }
 
@@ -63,7 +30,7 @@ test "a missing or mistaken programme is explained" with scenarios {
   with_sample(() => {
     scenarios.write_file("empty/notes.txt", "")
     expect refusal("empty").contains("--sample writes one")
-    scenarios.write_file("state/programme.json", with_first_wave(sample, "soon"))
+    set_programme(with_first_wave(sample, "soon"))
     expect refusal("state") == "waves: programme.json: \"soon\" isn't a quarter such as 2027-Q3\n"
   })
 }
@@ -92,10 +59,8 @@ test "it says so if there's no terminal" with scenarios {
 
 test "the totals and the overfilled waves are shown" with scenarios {
   with_sample(() => {
-    scenarios.write_file("state/programme.json", with_people(sample, "Police", "Mail", 601))
-    waves = start()
-    press(waves, "", "! 1 wave overfilled: 2030-Q2")
-    quit(waves)
+    set_programme(with_people(sample, "Police", "Mail", 601))
+    visit("", "! 1 wave overfilled: 2030-Q2")
   })
 }
 
@@ -120,7 +85,7 @@ test "the draft is still there after q, Ctrl-C, SIGTERM or a kill" with scenario
 
 // These keys open a dialog, show another screen, or keep arriving.
 test "the draft is saved within half a second, whatever is typed next" with scenarios {
-  next = each("", "s", "4", "\x1b[B")
+  next = each("", "s", "4", down)
   with_sample(() => {
     waves = start()
     waves.type_text(right)
@@ -163,7 +128,7 @@ test "a damaged draft or list of plans is left alone" with scenarios {
   with_sample(() => {
     scenarios.write_file("state/{name}", "shopping list")
     expect refusal("state").contains("{name} is damaged")
-    expect scenarios.read_file("state/{name}") == "shopping list"
+    expect file(name) == "shopping list"
   })
 }
 
@@ -174,7 +139,7 @@ test "a draft or a plan with a mistyped quarter is refused, and left alone" with
     scenarios.write_file("state/{name}", text)
     expect refusal("state")
       == "waves: {name} is damaged: \"2027Q4\" isn't a quarter such as 2027-Q3\n"
-    expect scenarios.read_file("state/{name}") == text
+    expect file(name) == text
   })
 }
 
@@ -184,7 +149,7 @@ test "a list with two plans of one name is refused, and left alone" with scenari
   with_sample(() => {
     scenarios.write_file("state/plans.json", twins)
     expect refusal("state") == "waves: plans.json is damaged: two plans are named \"A\"\n"
-    expect scenarios.read_file("state/plans.json") == twins
+    expect file("plans.json") == twins
   })
 }
 
@@ -201,40 +166,23 @@ test "a draft that can't be saved is reported, on the screen and at the end" wit
 
 test "a first plan keeps its timetables' dates when an office is added" with scenarios {
   with_sample(() => {
-    waves = start()
-    press(waves, "5w", "Wrote 8 timetables")
-    quit(waves)
-    sent = scenarios.read_file("state/timetables/treasury.txt") else panic("it was written")
+    visit("5w", "Wrote 8 timetables")
+    sent = file("timetables/treasury.txt")
     expect sent.contains("1 Jul 2027  Mail")
 
     set_programme(with_office_first(sample, "Mint", [("Mail", 300)]))
     again = start()
-    press(again, "5\x1b[B", "Timetable for Treasury")
+    press(again, "5{down}", "Timetable for Treasury")
     expect screen(again).contains("1 Jul 2027  Mail")
   })
 }
 
 test "the planner is told when an edited programme changes the draft" with scenarios {
   with_sample(() => {
-    waves = start()
-    press(waves, right, "overfilled")
-    quit(waves)
-    scenarios.write_file("state/programme.json", sample.replace("Treasury", "Finance"))
+    visit(right, "overfilled")
+    set_programme(sample.replace("Treasury", "Finance"))
     press(start(), "", "2 moves were given a new wave")
   })
-}
-
-fn set_programme(contents: [u8]) { scenarios.write_file("state/programme.json", contents) }
-
-fn file(name: Str) -> Text {
-  scenarios.read_file("state/{name}") else panic("there's no {name}")
-}
-
-// Starts the board, types the keys, waits for the screen to show the text, and quits.
-fn visit(keys: Str, expected: Str) {
-  waves = start()
-  press(waves, keys, expected)
-  quit(waves)
 }
 
 test "a saved plan that the programme has adjusted says so, until it's saved again" with scenarios {
@@ -418,12 +366,6 @@ fn search(waves: HostProcess) -> Int {
   total = screen(waves).cut_text("Total ").1?.cut(' ').0 else panic("it has a total")
   expect screen(waves).contains("to {total}.")
   total.replace(",", "").to_int() else panic("it's a number")
-}
-
-// The quarter of each move in the draft, in the order of the board's rows.
-fn draft_quarters(folder: Str = "state") -> List<Text> {
-  text = scenarios.read_file("{folder}/draft.json") else panic("there's no draft")
-  text.split('"').filter(part => part.contains("-Q")).map(part => "{part}")
 }
 
 test "f comes close to the sample's cheapest plan, as one step, and always alike" with scenarios {

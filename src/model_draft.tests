@@ -7,7 +7,8 @@ import ./folder
 import ./model { Offset, Staff, World, wave_count }
 import ./stored_plan { StoredPlan }
 import ./tests/helpers/programmes { with_added_wave }
-import ./view { down, left, right, type_into }
+import ./tests/helpers/sessions { set_programme, type_into }
+import ./tests/helpers/console { down, left, right }
 
 // These move, slip and pin things, undo and redo, save a plan under two names, open one, delete
 // one, and write the timetables. Each ends on the board.
@@ -82,7 +83,7 @@ test "whatever is done while a move is missing or outside the waves, it comes ba
 
   put_back = Visit { staff: world.staff, misspelled: none, delay: 0, added_waves: 0, actions: [] }
   for visit in visits + [put_back] {
-    Fs.files["state/programme.json"] = visit.programme(world)
+    set_programme(visit.programme(world))
     (first, last_wave) = (world.first_season + visit.delay, wave_count + visit.added_waves - 1)
     moves = World { ..world, staff: visit.staff }.moves()
       .map(((office, application)) => (visit.respell("o{office}"), visit.respell("a{application}")))
@@ -176,7 +177,7 @@ test "once a slip has been refused, a new wave shifts only moves that are on the
     Fs.files["state/draft.json"] = world.stored_plan("Draft").into_bytes()
   }
 
-  Fs.files["state/programme.json"] = visit.programme(world)
+  set_programme(visit.programme(world))
   var app = App.open("state")
   for action in earlier_actions { _ = type_into(edit app, actions[action]) }
 
@@ -184,7 +185,7 @@ test "once a slip has been refused, a new wave shifts only moves that are on the
   if not type_into(edit app, ">").contains("One can be added") { return }
   app.save_draft()
 
-  Fs.files["state/programme.json"] = with_added_wave(visit.programme(world), 5)
+  set_programme(with_added_wave(visit.programme(world), 5))
   var again = App.open("state"), is_any_returning = false
   new_wave = wave_count + visit.added_waves
   expect again.board.programme.last_wave() == new_wave
@@ -223,7 +224,7 @@ test "a saved plan loses just the moves that the question said, whatever the nam
     programme = programme.replace("\"o{office}\"", "\"o{office}{tail}")
   }
 
-  Fs.files["state/programme.json"] = programme
+  set_programme(programme)
   Fs.files["state/draft.json"] = copy plan.bytes
   Fs.files["state/plans.json"] = "\{\"plans\": [{plan}]}".into_bytes()
   var app = App.open("state")

@@ -3,7 +3,8 @@ import system { FakeDisk }
 import ./app { App, Screen }
 import ./model { History, Pick, Waves, World, wave_count }
 import ./tests/helpers/programmes { with_next_wave }
-import ./view { down, left, line, right, type_into }
+import ./tests/helpers/sessions { set_programme, type_into }
+import ./tests/helpers/console { down, left, line, right }
 
 // Every wave and every row fits on a terminal of this size, and a cell is this wide.
 const roomy = (120, 50)
@@ -17,7 +18,7 @@ with Fs, Disk, FileInfo, FileControl = FakeDisk.new()
 fn open(world: World, rivals: [Waves] = []) -> App {
   plans =
     List.filled_by(rivals.size, at => World { ..world, waves: rivals[at] }.stored_plan("p{at}"))
-  Fs.files["state/programme.json"] = world.file().into_bytes()
+  set_programme(world.file())
   Fs.files["state/draft.json"] = world.stored_plan("Draft").into_bytes()
   Fs.files["state/plans.json"] = "\{\"plans\": [{plans.join(",")}]}".into_bytes()
   App.open("state")
@@ -198,7 +199,7 @@ test "a contract's screen gives advice just while there's time to follow it" (wo
   var app = open(world)
   timeless = type_into(edit app, "2{down.repeat(id)}", roomy)
   for next_wave in -1..=wave_count {
-    Fs.files["state/programme.json"] = with_next_wave(world.file(), world.quarter_text(next_wave))
+    set_programme(with_next_wave(world.file(), world.quarter_text(next_wave)))
     app = App.open("state")
     screen = type_into(edit app, "2{down.repeat(id)}", roomy)
     if world.live_through().renewals[id] is some(renewal) and renewal < next_wave {
@@ -280,7 +281,7 @@ test "after any edit to the programme, the title says how the board differs from
     other,
   )
 
-  Fs.files["state/programme.json"] = world.file().into_bytes()
+  set_programme(world.file())
   Fs.files["state/draft.json"] = earlier.stored_plan("Agreed").into_bytes()
   Fs.files["state/plans.json"] = "\{\"plans\": [{earlier.stored_plan("Agreed")}]}".into_bytes()
   var app = App.open("state")

@@ -1,6 +1,6 @@
 import ./board { NamedPlan }
 import ./programme_file
-import ./search { find_better }
+import ./tests/helpers/searches { find_better }
 
 // 100 offices of 10 people each have three applications, and a chain of links joins them all. The
 // first plan goes office by office, so it pays for everything until the last wave.

@@ -1,7 +1,7 @@
 import ./assessment
 import ./board { NamedPlan }
-import ./search
 import ./tests/helpers/programmes { with_blackouts, with_next_wave }
+import ./tests/helpers/searches { find_better }
 
 // Returns what's said about the sample once this text in it is replaced.
 fn mistake_after(text: Str, replacement: Str) -> Text {
@@ -112,7 +112,7 @@ test "the dearest plan of the dearest programme that's accepted can be added up,
   expect assessed.total == accepted * (assessed.contracts[0].end + wave_count)
 
   crowded = NamedPlan { name: "Crowded", plan: [wave_count - 1, wave_count - 1] }
-  found = search.find_better(Frozen.of(programme), crowded, 1_000_000)
+  found = find_better(Frozen.of(programme), crowded, 1_000_000)
   expect (found is not none) == (wave_count > 1)
 }
 

@@ -1,14 +1,10 @@
 import ./model { Offset, Slot, World, wave_count }
 import ./programme_file
 import ./tests/helpers/programmes { with_next_wave }
+import ./tests/helpers/searches { find_better }
 
 // Enough for the model's small programmes.
 const small_effort = 1_000_000
-
-// The whole search, as the board runs it. Returns none if it finds nothing better.
-pub fn find_better(programme: Frozen<Programme>, given: NamedPlan, effort: Int) -> Plan? {
-  check(programme.value, given, propose(programme, given, effort))
-}
 
 fn World.with_move(self, office: Int, application: Int, wave: Int) -> World {
   var moved = copy self

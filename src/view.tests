@@ -1,56 +1,19 @@
 // A Session runs the view with no terminal.
 import io
 import json
-import system { FakeDisk }
 import extra/tui
 import ./folder
 import ./programme_file { sample }
+import ./tests/helpers/sessions {
+  app_with_two_plans, disk_with_sample, draw, saved_plans, screen_after, set_programme, type_into,
+}
+import ./tests/helpers/console { down, left, line, right, up }
 import ./tests/helpers/programmes {
   with_added_wave, with_blackouts, with_first_wave, with_next_wave, with_office_first, with_people,
   with_places, with_short_name,
 }
 
-pub const left = "\x1b[D"
-pub const right = "\x1b[C"
-pub const up = "\x1b[A"
-pub const down = "\x1b[B"
-
-fn disk_with_sample() -> FakeDisk {
-  var disk = FakeDisk.new()
-  disk.files["state/programme.json"] = copy sample
-  disk
-}
-
 with Fs, Disk, FileInfo, FileControl = disk_with_sample()
-
-// Returns the text on the screen after these keys are typed.
-pub fn type_into(edit app: App, keys: Str, size: (Int, Int) = (80, 24)) -> Text {
-  var session = ui.Session.new(size)
-  session.send_keys(keys, uses_alt: false)
-  var screen = draw(edit session, edit app)
-  while app.is_searching() {
-    expect screen.contains("Searching")
-    session.advance(session.next_timeout() else panic("it has to end"))
-    screen = draw(edit session, edit app)
-  }
-
-  screen
-}
-
-fn draw(edit session: ui.Session, edit app: App) -> Text {
-  session.render((edit provider) => with ui.View = edit provider { show(edit app) }).text()
-}
-
-fn screen_after(keys: Str, size: (Int, Int) = (80, 24)) -> Text {
-  var app = App.open("state")
-  type_into(edit app, keys, size)
-}
-
-// Returns the first line that starts with this text, with single spaces between its words.
-pub fn line(screen: Str, start: Str) -> Text {
-  lines = screen.lines().map(each_line => each_line.words().list().join(" "))
-  lines.first_where(each_line => each_line.starts_with(start)) else panic("no {start} in {screen}")
-}
 
 test "the board starts with the waves filled in order" {
   screen = screen_after("")
@@ -103,7 +66,7 @@ test "the board shows when each contract ends and each converter runs" {
 }
 
 test "a tab in an office's name doesn't put its move under another wave" {
-  Fs.files["state/programme.json"] = sample.replace("Treasury", `Treasury\t`)
+  set_programme(sample.replace("Treasury", `Treasury\t`))
   rows = screen_after("").lines().map(row => "{row}")
   expect rows[6].cut_text("180").0.char_count() + 3 == rows[3].cut_text("27Q3").0.char_count() + 4
 }
@@ -116,8 +79,7 @@ test "whatever is in a name, each row's cells stay under their waves" (text: Tex
   // Each name's room ends at this column.
   (renamed, after_name) =
     each(("Treasury", 21), ("Documents", 43), ("CaseVault hosting", 38), ("Mail gateway", 36))
-  Fs.files["state/programme.json"] =
-    sample.replace("\"{renamed}\"", json.encode("{Char(code)}#{text}"))
+  set_programme(sample.replace("\"{renamed}\"", json.encode("{Char(code)}#{text}")))
 
   for at, row in screen_after("", size).lines() {
     expected = plain[at]
@@ -175,7 +137,7 @@ test "a short name stands for one office, on the board's rows and nowhere else" 
     name.is_blank() or claimed.any(other => other.0 == name and other.1 != office)
   })
 
-  Fs.files["state/programme.json"] = programme
+  set_programme(programme)
   var app = App.open("state") catch problem {
     expect at_fault.any(((_, office)) => problem.message.contains("of \"{office}\""))
     return
@@ -194,7 +156,7 @@ test "a short name stands for one office, on the board's rows and nowhere else" 
 test "at 80 columns, an office has as many as README.md says" {
   (wave_count, columns) = each((1, 21), (5, 21), (9, 11), (40, 11))
   programme = with_places(sample, List.filled(wave_count, 600))
-  Fs.files["state/programme.json"] = with_short_name(programme, "Treasury", "x".repeat(30))
+  set_programme(with_short_name(programme, "Treasury", "x".repeat(30)))
   expect screen_after("").contains("\n{"x".repeat(columns - 1)}… Mail")
 }
 
@@ -223,7 +185,7 @@ test "every screen names the overfilled waves" {
 }
 
 fn black_out_revenue() {
-  Fs.files["state/programme.json"] = with_blackouts(sample, "Revenue", ["2027-Q3", "2027-Q4"])
+  set_programme(with_blackouts(sample, "Revenue", ["2027-Q3", "2027-Q4"]))
 }
 
 test "every screen counts the clashes as well as the overfilled waves, however small it is" {
@@ -259,7 +221,7 @@ test "the contracts screen names the stragglers, the latest first" {
 
 test "the contracts screen offers no saving on a date that has passed" {
   next_wave = each("2029-Q2", "2029-Q3")
-  Fs.files["state/programme.json"] = with_next_wave(sample, next_wave)
+  set_programme(with_next_wave(sample, next_wave))
   for row, (name, date, count) in [
     ("PostRoom", "30 Jun 2029", 1),
     ("DeskWriter", "31 Dec 2028", 3),
@@ -291,7 +253,7 @@ test "details that don't fit can be scrolled" {
 
 test "the end of a comparison can be reached when its last line wraps" {
   long_name = "Case file bridge from CaseVault to OpenDocket, hosted"
-  Fs.files["state/programme.json"] = sample.replace("Case file bridge", long_name)
+  set_programme(sample.replace("Case file bridge", long_name))
   expect screen_after("sA\r4{" ".repeat(20)}", (80, each(20..=26))).contains("325,000")
 }
 
@@ -299,11 +261,6 @@ test "a plan's comparison can be scrolled whatever its name" {
   name = each("A", "plans")
   expect not screen_after("s{name}\r4", (80, 16)).contains("Case file bridge")
   expect screen_after("4 ", (80, 16)).contains("Case file bridge")
-}
-
-// Returns the name of each plan in the file, and the quarter in which it moves the Treasury's mail.
-fn saved_plans() -> List<(Text, Text)> {
-  folder.read_plans("state").map(stored => (stored.name, stored.offices["Treasury"]["Mail"]))
 }
 
 test "s saves the plan under a name, and it's a draft again once it changes" {
@@ -373,7 +330,7 @@ test "a plan that another program has put in the file is never overwritten" {
 test "a typo in the programme doesn't spoil a saved plan" {
   _ = screen_after("sA\r")
   before = folder.read_plans("state")[0]
-  Fs.files["state/programme.json"] = sample.replace("Treasury", "Tresury")
+  set_programme(sample.replace("Treasury", "Tresury"))
   _ = screen_after("sB\r")
   expect folder.read_plans("state").size == 2 and folder.read_plans("state")[0] == before
 }
@@ -382,7 +339,7 @@ test "a save that's declined, refused or fails doesn't accept the waves of a mis
   var first = app_with_two_plans()
   first.save_draft()
   before = folder.read_draft("state")
-  Fs.files["state/programme.json"] = with_first_wave(sample, "2037-Q3")
+  set_programme(with_first_wave(sample, "2037-Q3"))
   var app = App.open("state")
   _ = type_into(edit app, "s\rnsA (draft)\r")
   Fs.free_bytes = 0
@@ -391,14 +348,6 @@ test "a save that's declined, refused or fails doesn't accept the waves of a mis
   expect type_into(edit app, "5w").contains("Wrote")
   app.save_draft()
   expect folder.read_draft("state") == before
-}
-
-// It has saved the first plan as "Steady", and then a cheaper one that overfills a wave as
-// "Rushed".
-fn app_with_two_plans() -> App {
-  var app = App.open("state")
-  _ = type_into(edit app, "sSteady\r{right}sRushed\r")
-  app
 }
 
 test "saved plans are compared, cheapest first, with the overfilled ones marked" {
@@ -457,7 +406,7 @@ test "a pinned move is marked, and Left, Right and o leave it" {
 
 test "a row has room for all of its marks at 80 columns" {
   programme = with_people(sample, "Police", "Case files", 3800)
-  Fs.files["state/programme.json"] = with_blackouts(programme, "Police", ["2029-Q1"])
+  set_programme(with_blackouts(programme, "Police", ["2029-Q1"]))
   screen = screen_after("{down.repeat(10)}{left.repeat(5)}p")
   expect line(screen, "Police Case").starts_with("Police Case files#@ ─")
   expect line(screen, "Police Case").contains("!3800")
@@ -518,8 +467,7 @@ test "> changes nothing if a move would pass the last wave, not even what can be
 }
 
 test "> works in waves that are over, and into a blackout" {
-  Fs.files["state/programme.json"] =
-    with_next_wave(with_blackouts(sample, "Revenue", ["2028-Q2"]), "2028-Q3")
+  set_programme(with_next_wave(with_blackouts(sample, "Revenue", ["2028-Q2"]), "2028-Q3"))
   var app = App.open("state")
   screen = type_into(edit app, "{down.repeat(3)}>")
   expect screen.contains("\n16 moves slipped, and the total went from 5,109,000 to 5,701,000.")
@@ -555,7 +503,7 @@ test "> leaves pinned moves behind, even the selected one or one in the last wav
 }
 
 test "both of a slip's totals can be read at 80 columns, however large they are" {
-  Fs.files["state/programme.json"] = sample.replace("90000", "90000000000000000")
+  set_programme(sample.replace("90000", "90000000000000000"))
   var app = App.open("state")
   before = app.board.assessment.total.with_commas()
   words = type_into(edit app, "p>").words().list().join(" ")
@@ -577,7 +525,7 @@ const two_offices = """
   """
 
 test "f pays more to overfill less, and changes nothing if it finds nothing better" {
-  Fs.files["state/programme.json"] = copy two_offices.bytes
+  set_programme(two_offices)
   var app = App.open("state")
   expect type_into(edit app, "").contains("Total 2,010")
   expect type_into(edit app, down + left).contains("Total 1,000")
@@ -596,14 +544,14 @@ test "f overfills a wave to end a clash" {
     contents = with_blackouts(contents, office, ["2027-Q4", "2028-Q1"])
   }
 
-  Fs.files["state/programme.json"] = contents
+  set_programme(contents)
   screen = screen_after("f")
   expect screen.contains("Total 1,000") and screen.contains("! 1 wave overfilled: 2027-Q3")
   expect not screen.contains("#")
 }
 
 test "a search that's asked for during another one ends too" {
-  Fs.files["state/programme.json"] = copy two_offices.bytes
+  set_programme(two_offices)
   var app = App.open("state"), session = ui.Session.new((80, 24))
   session.send_keys("{down}{left}f")
   for _ in 0..=each(0..listening_turns) {
@@ -622,13 +570,13 @@ test "a search that's asked for during another one ends too" {
 }
 
 test "only the first key during a search can call it off" {
-  Fs.files["state/programme.json"] = copy two_offices.bytes
+  set_programme(two_offices)
   first = each(up, "Q", "c", "\x11", "2")
   expect screen_after("{down}{left}f{first}{each("q", "\x03", "\x1b")}").contains("Total 2,010")
 }
 
 test "a key that's typed ahead acts on the plan that f has found" {
-  Fs.files["state/programme.json"] = copy two_offices.bytes
+  set_programme(two_offices)
   var app = App.open("state")
   _ = type_into(edit app, "{down}{left}fsFound\r")
   expect app.shelf.plans[0].assessment.total == 2010
@@ -643,7 +591,7 @@ test "whenever a search is called off, the board, its history and the files are 
   picks: BoardKeys,
 ) {
   set_time_limit(120s)
-  Fs.files["state/programme.json"] = copy two_offices.bytes
+  set_programme(two_offices)
   var app = App.open("state")
   _ = type_into(edit app, down + left)
   for pick in picks { _ = type_into(edit app, board_keys[pick]) }
@@ -683,7 +631,7 @@ test "the draft is saved before a search" {
 
 test "the comparison says when a plan no longer fits the programme" {
   _ = app_with_two_plans()
-  Fs.files["state/programme.json"] = sample.replace("Treasury", "Finance")
+  set_programme(sample.replace("Treasury", "Finance"))
   expect screen_after("4").contains("Steady (adjusted)")
 }
 
@@ -857,8 +805,7 @@ test "a plan that's been saved or sent out keeps its quarters when the programme
   app.save_draft()
 
   // The office that's added takes a whole wave, and the last wave is a later one.
-  Fs.files["state/programme.json"] =
-    with_added_wave(with_office_first(sample, "Mint", [("Mail", 400)]))
+  set_programme(with_added_wave(with_office_first(sample, "Mint", [("Mail", 400)])))
   expect App.open("state").board.current.plan[1..] == app.board.current.plan
 }
 
@@ -871,12 +818,12 @@ test "every screen can be drawn on a terminal of any size" (columns: u8, rows: u
 }
 
 test "the smallest programme can be shown" {
-  Fs.files["state/programme.json"] = concat([
+  set_programme(concat([
     `{"first_wave": "2027-Q1", "trainer_places": [0], "contracts": [{"name": "Old",`,
     `"cost_per_quarter": 0, "earliest_end": "1990-Q1", "term_quarters": 1}],`,
     `"applications": [{"name": "Mail", "contract": "Old"}],`,
     `"offices": [{"name": "Mint", "people": {"Mail": 1}}]}`,
-  ])
+  ]))
   expect screen_after("s\r{left}{right}{each(Screen.all).key}")
     .contains("! 1 wave overfilled: 2027-Q1")
 }
