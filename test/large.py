@@ -1,15 +1,11 @@
 #!/usr/bin/env python3
 """Drives the built program on a large state, and judges its plans for itself."""
-import fcntl
 import json
 import os
-import pty
 import random
-import select
-import struct
-import subprocess
-import termios
 import time
+
+from driver import ESC, REDRAW, RIGHT, Board
 
 OFFICES, APPLICATIONS, WAVES, LINKS, PLACES = 1000, 20, 40, 5000, 60_000
 CONTRACT_COST, CONVERTER_COST, EARLIEST_END, TERM = 90_001, 9_007, 3, 12
@@ -45,24 +41,6 @@ os.mkdir("state")
 with open("state/programme.json", "w") as file:
     json.dump(programme, file)
 
-terminal, side = pty.openpty()
-fcntl.ioctl(side, termios.TIOCSWINSZ, struct.pack("HHHH", 50, 200, 0, 0))
-program = subprocess.Popen([os.environ["PROGRAM"], "state"], stdin=side, stdout=side, stderr=side)
-
-
-def press(keys, expected):
-    """Types the keys and then Ctrl-L, which redraws everything, and waits for the text."""
-    os.write(terminal, keys.encode() + b"\x0c")
-    wait_for(expected)
-
-
-def wait_for(expected):
-    output, deadline = b"", time.monotonic() + 50
-    while expected.encode() not in output:
-        assert time.monotonic() < deadline, f"it didn't show {expected}: {output[-2000:]}"
-        if select.select([terminal], [], [], 1)[0]:
-            output += os.read(terminal, 1 << 16)
-
 
 def total_of(plan):
     total = 0
@@ -89,49 +67,37 @@ def first_plan(delay):
     return plan
 
 
-try:
-    # Keys that are typed before the first frame would be taken in line mode.
-    select.select([terminal], [], [], 50)
-    press("", "Every wave is within")
+with Board("state", columns=200, rows=50, patience=50) as board:
+    board.press(REDRAW, "Every wave is within")
     before, after = total_of(first_plan(0)), total_of(first_plan(1))
-    os.write(terminal, b">")  # Ctrl-L would clear the notice.
-    wait_for(f"20,000 moves slipped, and the total went from {before:,} to {after:,}.")
-    press("sSlipped\ru", "First plan (draft)")
-    with open("state/plans.json") as file:
-        assert json.load(file)["plans"][0]["offices"] == first_plan(1)
+    board.press(">", f"20,000 moves slipped, and the total went from {before:,} to {after:,}.")
+    board.press("sSlipped\ru" + REDRAW, "First plan (draft)")
+    assert json.loads(board.file("plans.json"))["plans"][0]["offices"] == first_plan(1)
 
-    press("\x1b[C" * (WAVES - 1) + "osLarge\r2", "Stragglers")
-    press("3", "It runs in")
-    with open("state/plans.json") as file:
-        plan = json.load(file)["plans"][1]["offices"]
+    board.press(RIGHT * (WAVES - 1) + "osLarge\r2" + REDRAW, "Stragglers")
+    board.press("3" + REDRAW, "It runs in")
+    plan = json.loads(board.file("plans.json"))["plans"][1]["offices"]
     assert set(plan["Office 0"].values()) == {quarters[-1]}
-    press("4", f"Total {total_of(plan):,}")
-    press("5w?", "Keys and marks")
+    board.press("4" + REDRAW, f"Total {total_of(plan):,}")
+    board.press("5w?" + REDRAW, "Keys and marks")
     assert len(os.listdir("state/timetables")) == OFFICES
 
     # Office 0's first move is pinned in the last wave, which isn't where the search would put it.
-    press("1p", "@")
-    os.write(terminal, b"f")
-    wait_for("Searching for a better plan")
+    board.press("1p" + REDRAW, "@")
+    board.press("f", "Searching for a better plan")
     time.sleep(0.5)
-    os.write(terminal, b"\x1b")
-    wait_for("called off")
-    press("", f"Total {total_of(plan):,}")
+    board.press(ESC, "called off")
+    board.press(REDRAW, f"Total {total_of(plan):,}")
 
     started = time.monotonic()
-    press("f", "Searching for a better plan")
-    wait_for("Better plan")
+    board.press("f" + REDRAW, "Searching for a better plan")
+    board.press("", "Better plan")
     assert time.monotonic() - started < 20
 
-    os.write(terminal, b"q")
-    deadline = time.monotonic() + 50
-    while program.poll() is None and time.monotonic() < deadline:
-        if select.select([terminal], [], [], 0.1)[0]:
-            os.read(terminal, 1 << 16)
-    assert program.poll() == 0
+    board.press("q")
+    assert board.wait_for_exit() == 0
 
-    with open("state/draft.json") as file:
-        found = json.load(file)["offices"]
+    found = json.loads(board.file("draft.json"))["offices"]
     assert found["Office 0"]["App 0"] == quarters[-1]
     assert total_of(found) < 0.7 * total_of(plan)
     booked = dict.fromkeys(quarters, 0)
@@ -140,5 +106,3 @@ try:
             assert quarter not in office.get("blackouts", [])
             booked[quarter] += office["people"][name]
     assert max(booked.values()) <= PLACES
-finally:
-    program.kill()
