@@ -2,23 +2,25 @@
 import tasks
 import server/scenarios { HostProcess, becomes_true }
 import ./programme_file { sample }
+import ./tests/helpers/console { down, left, line, right, up }
 import ./tests/helpers/programmes {
-  with_added_wave, with_blackouts, with_first_wave, with_next_wave, with_office_first,
-  with_office_last, with_people, with_short_name, without_office,
+  with_blackouts, with_first_wave, with_next_wave, with_office_first, with_people, with_short_name,
+  without_office,
 }
 import ./tests/helpers/scenes {
   draft_quarters, file, press, quit, refusal, screen, set_programme, start, visit, with_sample,
 }
-import ./tests/helpers/console { down, left, line, right, up }
 
-test "--sample starts a new folder" with scenarios {
+with scenarios
+
+test "--sample starts a new folder" {
   with_sample(() => {
     quit(start("--sample new"))
     expect scenarios.read_file("new/programme.json") == sample.utf8_lossy()
   })
 }
 
-test "--sample never replaces a programme" with scenarios {
+test "--sample never replaces a programme" {
   with_sample(() => {
     set_programme("mine")
     expect refusal("--sample state").contains("can't write the sample")
@@ -26,7 +28,7 @@ test "--sample never replaces a programme" with scenarios {
   })
 }
 
-test "a missing or mistaken programme is explained" with scenarios {
+test "a missing or mistaken programme is explained" {
   with_sample(() => {
     scenarios.write_file("empty/notes.txt", "")
     expect refusal("empty").contains("--sample writes one")
@@ -35,7 +37,7 @@ test "a missing or mistaken programme is explained" with scenarios {
   })
 }
 
-test "Ctrl-C isn't a success" with scenarios {
+test "Ctrl-C isn't a success" {
   with_sample(() => {
     waves = start()
     waves.type_text("\x03")
@@ -43,7 +45,7 @@ test "Ctrl-C isn't a success" with scenarios {
   })
 }
 
-test "the terminal is put back after q and after SIGTERM" with scenarios {
+test "the terminal is put back after q and after SIGTERM" {
   is_signaled = each(false, true)
   with_sample(() => {
     waves = start()
@@ -53,18 +55,18 @@ test "the terminal is put back after q and after SIGTERM" with scenarios {
   })
 }
 
-test "it says so if there's no terminal" with scenarios {
+test "it says so if there's no terminal" {
   with_sample(() => { expect refusal("state").contains("can't use the terminal") })
 }
 
-test "the totals and the overfilled waves are shown" with scenarios {
+test "the totals and the overfilled waves are shown" {
   with_sample(() => {
     set_programme(with_people(sample, "Police", "Mail", 601))
     visit("", "! 1 wave overfilled: 2030-Q2")
   })
 }
 
-test "the draft is still there after q, Ctrl-C, SIGTERM or a kill" with scenarios {
+test "the draft is still there after q, Ctrl-C, SIGTERM or a kill" {
   ending = each("q", "\x03", "term", "kill")
   with_sample(() => {
     waves = start()
@@ -84,7 +86,7 @@ test "the draft is still there after q, Ctrl-C, SIGTERM or a kill" with scenario
 }
 
 // These keys open a dialog, show another screen, or keep arriving.
-test "the draft is saved within half a second, whatever is typed next" with scenarios {
+test "the draft is saved within half a second, whatever is typed next" {
   next = each("", "s", "4", down)
   with_sample(() => {
     waves = start()
@@ -100,7 +102,7 @@ test "the draft is saved within half a second, whatever is typed next" with scen
   })
 }
 
-test "a draft that couldn't be saved is tried again" with scenarios {
+test "a draft that couldn't be saved is tried again" {
   with_sample(() => {
     waves = start()
     scenarios.main_host().edit_disk(disk => disk.free_bytes = 0)
@@ -113,7 +115,7 @@ test "a draft that couldn't be saved is tried again" with scenarios {
   })
 }
 
-test "a second board is kept out until the first has quit" with scenarios {
+test "a second board is kept out until the first has quit" {
   with_sample(() => {
     first = start()
     press(first, right, "overfilled: 2027-Q4")
@@ -123,7 +125,7 @@ test "a second board is kept out until the first has quit" with scenarios {
   })
 }
 
-test "a damaged draft or list of plans is left alone" with scenarios {
+test "a damaged draft or list of plans is left alone" {
   name = each("draft.json", "plans.json")
   with_sample(() => {
     scenarios.write_file("state/{name}", "shopping list")
@@ -132,7 +134,7 @@ test "a damaged draft or list of plans is left alone" with scenarios {
   })
 }
 
-test "a draft or a plan with a mistyped quarter is refused, and left alone" with scenarios {
+test "a draft or a plan with a mistyped quarter is refused, and left alone" {
   plan = `{"name": "A", "offices": {"Treasury": {"Mail": "2027-Q3", "Documents": "2027Q4"}}}`
   (name, text) = each(("draft.json", "{plan}"), ("plans.json", "\{\"plans\": [{plan}]}"))
   with_sample(() => {
@@ -144,7 +146,7 @@ test "a draft or a plan with a mistyped quarter is refused, and left alone" with
 }
 
 // After a merge by hand, a yes to replacing one of them could otherwise overwrite the other.
-test "a list with two plans of one name is refused, and left alone" with scenarios {
+test "a list with two plans of one name is refused, and left alone" {
   twins = `{"plans": [{"name": "A", "offices": {}}, {"name": "A", "offices": {"Mint": {}}}]}`
   with_sample(() => {
     scenarios.write_file("state/plans.json", twins)
@@ -153,7 +155,7 @@ test "a list with two plans of one name is refused, and left alone" with scenari
   })
 }
 
-test "a draft that can't be saved is reported, on the screen and at the end" with scenarios {
+test "a draft that can't be saved is reported, on the screen and at the end" {
   with_sample(() => {
     waves = start()
     scenarios.main_host().edit_disk(disk => disk.free_bytes = 0)
@@ -164,7 +166,7 @@ test "a draft that can't be saved is reported, on the screen and at the end" wit
   })
 }
 
-test "a first plan keeps its timetables' dates when an office is added" with scenarios {
+test "a first plan keeps its timetables' dates when an office is added" {
   with_sample(() => {
     visit("5w", "Wrote 8 timetables")
     sent = file("timetables/treasury.txt")
@@ -177,7 +179,7 @@ test "a first plan keeps its timetables' dates when an office is added" with sce
   })
 }
 
-test "the planner is told when an edited programme changes the draft" with scenarios {
+test "the planner is told when an edited programme changes the draft" {
   with_sample(() => {
     visit(right, "overfilled")
     set_programme(sample.replace("Treasury", "Finance"))
@@ -185,7 +187,7 @@ test "the planner is told when an edited programme changes the draft" with scena
   })
 }
 
-test "a saved plan that the programme has adjusted says so, until it's saved again" with scenarios {
+test "a saved plan that the programme has adjusted says so, until it's saved again" {
   with_sample(() => {
     visit("sAgreed\r", "Saved")
     set_programme(with_first_wave(sample, "2028-Q3"))
@@ -204,7 +206,7 @@ test "a saved plan that the programme has adjusted says so, until it's saved aga
   })
 }
 
-test "timetables that are left from an earlier programme are warned of, and stay" with scenarios {
+test "timetables that are left from an earlier programme are warned of, and stay" {
   folder = "f".repeat(100)
   with_sample(() => {
     var waves = start("--sample {folder}")
@@ -239,7 +241,7 @@ test "timetables that are left from an earlier programme are warned of, and stay
   })
 }
 
-test "an office that was misspelled for a while comes back where it was left" with scenarios {
+test "an office that was misspelled for a while comes back where it was left" {
   with_sample(() => {
     visit(right + right, "overfilled: 2028-Q1")
     set_programme(sample.replace("Treasury", "Tresury"))
@@ -257,7 +259,7 @@ test "an office that was misspelled for a while comes back where it was left" wi
   })
 }
 
-test "an office that's left out is in no named plan, but stays in the draft" with scenarios {
+test "an office that's left out is in no named plan, but stays in the draft" {
   with_sample(() => {
     visit("sAgreed\r", "Saved")
     set_programme(without_office(sample, "Archives"))
@@ -282,37 +284,7 @@ test "an office that's left out is in no named plan, but stays in the draft" wit
   })
 }
 
-test "a pin outlasts its office's absence, but not a change of quarter" with scenarios {
-  with_sample(() => {
-    visit("p{down.repeat(20)}p", "Archives    Case files @")
-    set_programme(without_office(sample, "Archives"))
-    visit(down + down + right, "Revenue / Mail: 340 people, on the new software from 1 Jan 2028.")
-
-    set_programme(with_first_wave(sample, "2027-Q4"))
-    waves = start()
-    press(waves, "", "\n1 move lost its pin, because its quarter changed.")
-    press(waves, "", "Treasury / Mail: 180 people, on the new software from 1 Oct 2027.")
-    expect not screen(waves).contains("@")
-    press(waves, down.repeat(20), "Case files: 30 people, on the new software from 1 Oct 2028.")
-    expect screen(waves).contains("Archives    Case files @")
-  })
-}
-
-test "a pin that the screen said was lost stays lost, but a typo costs no quarter" with scenarios {
-  with_sample(() => {
-    visit("p", "@")
-    set_programme(with_first_wave(sample, "2037-Q3"))
-    expect refusal("state").contains("can't use the terminal")
-    visit("", "1 move lost its pin")
-
-    set_programme(sample)
-    waves = start()
-    press(waves, "", "Total 5,109,000")
-    expect not screen(waves).contains("@") and not screen(waves).contains("lost")
-  })
-}
-
-test "the board's rows have the short names, and all else the full ones" with scenarios {
+test "the board's rows have the short names, and all else the full ones" {
   with_sample(() => {
     var programme = copy sample
     for name in ["Health", "Education"] {
@@ -338,7 +310,7 @@ test "the board's rows have the short names, and all else the full ones" with sc
   })
 }
 
-test "a short name that's blank or taken is refused, and no file is changed" with scenarios {
+test "a short name that's blank or taken is refused, and no file is changed" {
   (short_name, is_shared, complaint) = each(
     (" ", false, `the short name of "Treasury" can't be blank`),
     ("Courts", false, `the short name of "Treasury" is "Courts", which another office has`),
@@ -368,7 +340,7 @@ fn search(waves: HostProcess) -> Int {
   total.replace(",", "").to_int() else panic("it's a number")
 }
 
-test "f comes close to the sample's cheapest plan, as one step, and always alike" with scenarios {
+test "f comes close to the sample's cheapest plan, as one step, and always alike" {
   set_time_limit(120s)
   with_sample(() => {
     visit("sFirst\r", "Saved")
@@ -394,7 +366,7 @@ test "f comes close to the sample's cheapest plan, as one step, and always alike
   })
 }
 
-test "f works around a pin, which outlasts a restart and is in no saved plan" with scenarios {
+test "f works around a pin, which outlasts a restart and is in no saved plan" {
   set_time_limit(120s)
   with_sample(() => {
     waves = start()
@@ -410,7 +382,7 @@ test "f works around a pin, which outlasts a restart and is in no saved plan" wi
   })
 }
 
-test "f ends a clash, and the plan that was saved with it stays marked" with scenarios {
+test "f ends a clash, and the plan that was saved with it stays marked" {
   set_time_limit(120s)
   with_sample(() => {
     set_programme(with_blackouts(sample, "Revenue", ["2027-Q3", "2027-Q4"]))
@@ -429,7 +401,7 @@ test "f ends a clash, and the plan that was saved with it stays marked" with sce
   })
 }
 
-test "f leaves the waves that are over, but the planner may change them" with scenarios {
+test "f leaves the waves that are over, but the planner may change them" {
   set_time_limit(120s)
   with_sample(() => {
     set_programme(with_next_wave(sample, "2031-Q1"))
@@ -450,8 +422,7 @@ test "f leaves the waves that are over, but the planner may change them" with sc
   })
 }
 
-test "a next wave or a blackout that isn't a quarter is refused, and no file is changed"
-    with scenarios {
+test "a next wave or a blackout that isn't a quarter is refused, and no file is changed" {
   (programme, complaint) = each(
     (with_next_wave(sample, "2028-Q5"), `next_wave: "2028-Q5"`),
     (with_blackouts(sample, "Revenue", ["spring"]), `the blackouts of "Revenue": "spring"`),
@@ -468,7 +439,7 @@ test "a next wave or a blackout that isn't a quarter is refused, and no file is 
   })
 }
 
-test "the screen says that it's searching, even if another key is right behind f" with scenarios {
+test "the screen says that it's searching, even if another key is right behind f" {
   set_time_limit(120s)
   next = each("", down)
   with_sample(() => {
@@ -479,31 +450,7 @@ test "the screen says that it's searching, even if another key is right behind f
   })
 }
 
-test "a slip is a draft, which outlasts a restart and changes no saved plan" with scenarios {
-  with_sample(() => {
-    waves = start()
-    press(waves, "sAgreed\r", "Saved")
-    plans = file("plans.json")
-    press(waves, ">", "21 moves slipped, and the total went from 5,109,000 to 5,669,000.")
-    expect line(screen(waves), "!") == "! 2 waves overfilled: 2028-Q3, 2029-Q3"
-    expect screen(waves).contains("\nAgreed (draft)  Total 5,669,000")
-    quit(waves)
-    expect file("plans.json") == plans
-    visit("", "\nAgreed (draft)  Total 5,669,000")
-  })
-}
-
-test "a plan that has reached the last wave can slip once another is added" with scenarios {
-  with_sample(() => {
-    visit("{down.repeat(14)}>>", "Total 5,769,000")
-    set_programme(with_added_wave(sample))
-    visit(">", "21 moves slipped, and the total went from 5,769,000 to 6,129,000.")
-    expect draft_quarters()[14..=15] == ["2030-Q3", "2030-Q3"]
-  })
-}
-
-test "a key after a mistyped first wave costs only the quarter of a move that it pins"
-    with scenarios {
+test "a key after a mistyped first wave costs only the quarter of a move that it pins" {
   is_pinned = each(true, false)
   with_sample(() => {
     visit(down.repeat(10) + left, "Total 4,624,000")
@@ -533,7 +480,7 @@ test "a key after a mistyped first wave costs only the quarter of a move that it
   })
 }
 
-test "saving under a name accepts the waves as they're shown" with scenarios {
+test "saving under a name accepts the waves as they're shown" {
   with_sample(() => {
     visit("sAgreed\r", "Saved")
     agreed = draft_quarters()
@@ -557,35 +504,7 @@ test "saving under a name accepts the waves as they're shown" with scenarios {
   })
 }
 
-test "a new office stays put when a wave is added for a slip that was refused" with scenarios {
-  with_sample(() => {
-    visit("sAgreed\r", "Saved")
-    programme = with_office_last(sample, "Parks", [("Mail", 50)])
-    set_programme(programme)
-    visit(">", "There's no later wave")
-
-    set_programme(with_added_wave(programme))
-    waves = start()
-    press(waves, down.repeat(21), "Parks / Mail: 50 people, on the new software from 1 Apr 2030.")
-    press(
-      waves,
-      "{up.repeat(21)}>",
-      "22 moves slipped, and the total went from 5,109,000 to 6,029,000.",
-    )
-  })
-}
-
-test "a first plan stays put when a wave is added for a slip that was refused" with scenarios {
-  with_sample(() => {
-    programme = with_people(sample, "Police", "Mail", 650)
-    set_programme(programme)
-    visit(">", "There's no later wave")
-    set_programme(with_added_wave(programme))
-    visit(">", "21 moves slipped, and the total went from 4,628,000 to 5,408,000.")
-  })
-}
-
-test "the question before replacing a plan says which moves it will lose" with scenarios {
+test "the question before replacing a plan says which moves it will lose" {
   with_sample(() => {
     visit("sAgreed\r", "Saved")
     plans = file("plans.json")

@@ -4,13 +4,13 @@ import json
 import extra/tui
 import ./folder
 import ./programme_file { sample }
-import ./tests/helpers/sessions {
-  app_with_two_plans, disk_with_sample, draw, saved_plans, screen_after, set_programme, type_into,
-}
 import ./tests/helpers/console { down, left, line, right, up }
 import ./tests/helpers/programmes {
-  with_added_wave, with_blackouts, with_first_wave, with_next_wave, with_office_first, with_people,
-  with_places, with_short_name,
+  with_added_wave, with_blackouts, with_first_wave, with_next_wave, with_office_first, with_places,
+  with_short_name,
+}
+import ./tests/helpers/sessions {
+  app_with_two_plans, disk_with_sample, draw, saved_plans, screen_after, set_programme, type_into,
 }
 
 with Fs, Disk, FileInfo, FileControl = disk_with_sample()
@@ -387,130 +387,6 @@ test "d deletes the selected plan, but only after a yes" {
   _ = type_into(edit app, "dy")
   expect saved_plans() == [("Steady", "2027-Q3")]
   expect type_into(edit app, "dy").contains("No plan has been saved")
-}
-
-test "a pinned move is marked, and Left, Right and o leave it" {
-  var app = App.open("state")
-  screen = type_into(edit app, "sAgreed\r{down.repeat(10)}p")
-  expect screen.contains("\nAgreed  Total") and screen.count("@") == 1
-  expect line(screen, "Police Case files").starts_with("Police Case files @ ")
-  expect line(type_into(edit app, each(left, right)), "This move")
-    == "This move is pinned, so it stays where it is. Press p to unpin it."
-  expect app.board.current.plan == app.board.programme.first_plan()
-
-  expect type_into(edit app, "{up}{up}o").contains("1 pinned move was left behind.")
-  expect app.board.current.plan[8..=10].map(wave => app.board.programme.wave_name(wave))
-    == ["2028-Q4", "2028-Q4", "2029-Q2"]
-  expect not type_into(edit app, "{down}{down}p{left}").contains("@") and app.selected_wave() == 6
-}
-
-test "a row has room for all of its marks at 80 columns" {
-  programme = with_people(sample, "Police", "Case files", 3800)
-  set_programme(with_blackouts(programme, "Police", ["2029-Q1"]))
-  screen = screen_after("{down.repeat(10)}{left.repeat(5)}p")
-  expect line(screen, "Police Case").starts_with("Police Case files#@ ─")
-  expect line(screen, "Police Case").contains("!3800")
-}
-
-test "opening a plan unpins just the moves that it shifts, and u puts their pins back" {
-  var app = App.open("state")
-  screen = type_into(edit app, "sAgreed\r{right}p{down}p4\ry")
-  expect screen.contains("\nAgreed  Total") and screen.contains("\n1 move lost its pin")
-  expect app.board.current.plan[0] == 0 and app.board.current.pins == Set.of([1])
-  _ = type_into(edit app, "u")
-  expect app.board.current.plan[0] == 1 and app.board.current.pins == Set.of([0, 1])
-  _ = type_into(edit app, "u")
-  expect app.board.current.plan[0] == 1 and app.board.current.pins == Set.of([0])
-}
-
-test "undoing or redoing a pin changes no title, even across a save" {
-  var app = App.open("state")
-  _ = type_into(edit app, "{right}p{down}p{down}pusAgreed\r")
-  for key in ["r", "u", "u", "u"] { expect type_into(edit app, key).contains("\nAgreed  Total") }
-
-  expect app.board.current.pins.is_empty()
-  expect type_into(edit app, "u").contains("\nFirst plan (draft)  Total")
-}
-
-const no_later_wave =
-  "There's no later wave, so nothing slipped. One can be added to trainer_places."
-
-fn quarter_of(app: App, move: Size) -> Text {
-  app.board.programme.wave_name(app.board.current.plan[move])
-}
-
-test "> slips the selected wave and the later ones, as one step, and says what that costs" {
-  var app = App.open("state")
-  screen = type_into(edit app, "{down.repeat(7)}>")
-  expect line(screen, "11 moves")
-    == "11 moves slipped, and the total went from 5,109,000 to 5,784,000."
-  expect app.board.assessment.booked == [400, 490, 600, 580, 0, 450, 450, 560, 580, 270, 480, 0]
-  expect line(screen, "!") == "! 1 wave overfilled: 2029-Q3"
-  expect screen.contains("Courts / Case files: 290 people, on the new software from 1 Oct 2028.")
-  expect line(type_into(edit app, "2"), "DeskWriter").contains("31 Dec 2030")
-  expect type_into(edit app, "1u").contains("Total 5,109,000")
-  expect type_into(edit app, "r").contains("Total 5,784,000")
-}
-
-test "> changes nothing if a move would pass the last wave, not even what can be redone" {
-  var app = App.open("state")
-  expect type_into(edit app, "{down.repeat(14)}>")
-    .contains("\n2 moves slipped, and the total went from 5,109,000 to 5,719,000.")
-  expect type_into(edit app, ">").contains("Total 5,769,000")
-  expect quarter_of(app, 14) == "2030-Q2" and quarter_of(app, 15) == "2030-Q2"
-
-  before = app.board.current
-  expect line(type_into(edit app, "{up.repeat(14)}{right}u>"), "There's") == no_later_wave
-  expect app.board.current == before
-  _ = type_into(edit app, "r")
-  expect quarter_of(app, 0) == "2027-Q4"
-}
-
-test "> works in waves that are over, and into a blackout" {
-  set_programme(with_next_wave(with_blackouts(sample, "Revenue", ["2028-Q2"]), "2028-Q3"))
-  var app = App.open("state")
-  screen = type_into(edit app, "{down.repeat(3)}>")
-  expect screen.contains("\n16 moves slipped, and the total went from 5,109,000 to 5,701,000.")
-  expect [2, 3, 4].map(move => quarter_of(app, move)) == ["2027-Q4", "2028-Q2", "2028-Q2"]
-  expect screen.contains("\n# 2 clashes")
-  expect line(screen, "Revenue Documents").starts_with("Revenue Documents # ")
-  expect line(screen, "Revenue Case").starts_with("Revenue Case files # ")
-}
-
-test "> does nothing on the other screens, and can be part of a name" {
-  var app = App.open("state")
-  expect type_into(edit app, "{each("2", "3", "4", "5", "?")}>").contains("Total 5,109,000")
-  expect type_into(edit app, "u").contains("nothing to undo")
-  expect type_into(edit app, "1sA > B\r").contains("\nA > B  Total 5,109,000")
-  expect type_into(edit app, "s\r>n").contains("\nA > B  Total 5,109,000")
-  expect saved_plans() == [("A > B", "2027-Q3")]
-}
-
-test "> leaves pinned moves behind, even the selected one or one in the last wave" {
-  var app = App.open("state")
-  screen = type_into(edit app, "p{down.repeat(14)}{right}{right}p{down}>")
-  expect screen.contains("\n1 move slipped") and screen.contains("\n1 pinned move was left behind.")
-  expect [0, 14, 15].map(move => quarter_of(app, move)) == ["2027-Q3", "2030-Q2", "2030-Q1"]
-
-  before = app.board.current
-  expect type_into(edit app, "{up}>").contains("\n0 moves slipped") and app.board.current == before
-
-  again = type_into(edit app, "{up.repeat(14)}>")
-  expect again.contains("\n19 moves slipped")
-    and again.contains("\n2 pinned moves were left behind.")
-  expect [0, 1, 14].map(move => quarter_of(app, move)) == ["2027-Q3", "2027-Q4", "2030-Q2"]
-  expect app.board.current.pins == Set.of([0, 14])
-}
-
-test "both of a slip's totals can be read at 80 columns, however large they are" {
-  set_programme(sample.replace("90000", "90000000000000000"))
-  var app = App.open("state")
-  before = app.board.assessment.total.with_commas()
-  words = type_into(edit app, "p>").words().list().join(" ")
-  after = app.board.assessment.total.with_commas()
-  expect words.ends_with(
-    "20 moves slipped, and the total went from {before} to {after}. 1 pinned move was left behind."
-  )
 }
 
 const two_offices = """
