@@ -21,8 +21,8 @@ const search_delay = 1ms
 // Afterwards, it listens for a key or a signal that came meanwhile. One timer wouldn't do: the
 // search or a slow frame makes it overdue, and then it goes ahead of the key. The turns add up to
 // more than the 50 ms that it takes to tell Esc from the start of an arrow.
-const listening_turns = 5
-const listening_turn = 25ms
+pub const listening_turns = 5
+pub const listening_turn = 25ms
 
 const max_title_width = 32
 
