@@ -187,25 +187,6 @@ test "the planner is told when an edited programme changes the draft" {
   })
 }
 
-test "a saved plan that the programme has adjusted says so, until it's saved again" {
-  with_sample(() => {
-    visit("sAgreed\r", "Saved")
-    set_programme(with_first_wave(sample, "2028-Q3"))
-    waves = start()
-    press(waves, "", "\nAgreed (adjusted)  Total 3,055,000")
-    press(waves, "5w", "Wrote 8 timetables")
-    expect file("timetables/treasury.txt").contains("Plan: Agreed (adjusted)\n")
-    expect file("timetables/treasury.txt").contains("1 Jul 2028  Mail")
-    expect file("plans.json").words().list().join(" ").contains(`"Treasury": { "Mail": "2027-Q3"`)
-
-    press(waves, "1{right}", "\nAgreed (draft)  Total")
-    press(waves, "u", "\nAgreed (adjusted)  Total")
-    press(waves, "s\ry", "\nAgreed  Total")
-    press(waves, "5w", "Wrote 8 timetables")
-    expect file("timetables/treasury.txt").contains("Plan: Agreed\n")
-  })
-}
-
 test "timetables that are left from an earlier programme are warned of, and stay" {
   folder = "f".repeat(100)
   with_sample(() => {
@@ -399,23 +380,5 @@ test "saving under a name accepts the waves as they're shown" {
     expect draft_quarters() == agreed.map(when => "{max(when, "2028-Q3")}")
     press(waves, "4", "cheapest first")
     expect line(screen(waves), "Agreed").starts_with("Agreed 5,109,000 ")
-  })
-}
-
-test "the question before replacing a plan says which moves it will lose" {
-  with_sample(() => {
-    visit("sAgreed\r", "Saved")
-    plans = file("plans.json")
-    set_programme(without_office(sample, "Transport"))
-    waves = start()
-    press(waves, "sAgreed\r", `Replace the saved plan "Agreed"?`)
-    expect screen(waves).contains("2 moves will be dropped") and screen(waves).contains("Transport")
-    press(waves, "n", "q quit")
-    expect not screen(waves).contains("Replace") and file("plans.json") == plans
-
-    press(waves, "sAgreed\ry", "Saved")
-    expect file("plans.json").count("-Q") == 19
-    press(waves, "sAgreed\r", `Replace the saved plan "Agreed"?`)
-    expect not screen(waves).contains("dropped")
   })
 }

@@ -1,0 +1,45 @@
+// Saving, replacing, opening and deleting named plans, through the whole program.
+import server/scenarios
+import ../programme_file { sample }
+import ./helpers/console { right }
+import ./helpers/programmes { with_first_wave, without_office }
+import ./helpers/scenes { file, press, screen, set_programme, start, visit, with_sample }
+
+with scenarios
+
+test "a saved plan that the programme has adjusted says so, until it's saved again" {
+  with_sample(() => {
+    visit("sAgreed\r", "Saved")
+    set_programme(with_first_wave(sample, "2028-Q3"))
+    waves = start()
+    press(waves, "", "\nAgreed (adjusted)  Total 3,055,000")
+    press(waves, "5w", "Wrote 8 timetables")
+    expect file("timetables/treasury.txt").contains("Plan: Agreed (adjusted)\n")
+    expect file("timetables/treasury.txt").contains("1 Jul 2028  Mail")
+    expect file("plans.json").words().list().join(" ").contains(`"Treasury": { "Mail": "2027-Q3"`)
+
+    press(waves, "1{right}", "\nAgreed (draft)  Total")
+    press(waves, "u", "\nAgreed (adjusted)  Total")
+    press(waves, "s\ry", "\nAgreed  Total")
+    press(waves, "5w", "Wrote 8 timetables")
+    expect file("timetables/treasury.txt").contains("Plan: Agreed\n")
+  })
+}
+
+test "the question before replacing a plan says which moves it will lose" {
+  with_sample(() => {
+    visit("sAgreed\r", "Saved")
+    plans = file("plans.json")
+    set_programme(without_office(sample, "Transport"))
+    waves = start()
+    press(waves, "sAgreed\r", `Replace the saved plan "Agreed"?`)
+    expect screen(waves).contains("2 moves will be dropped") and screen(waves).contains("Transport")
+    press(waves, "n", "q quit")
+    expect not screen(waves).contains("Replace") and file("plans.json") == plans
+
+    press(waves, "sAgreed\ry", "Saved")
+    expect file("plans.json").count("-Q") == 19
+    press(waves, "sAgreed\r", `Replace the saved plan "Agreed"?`)
+    expect not screen(waves).contains("dropped")
+  })
+}
