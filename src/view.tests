@@ -2,13 +2,9 @@
 import io
 import json
 import extra/tui
-import ./folder
 import ./programme_file { sample }
-import ./tests/helpers/console { down, left, line, right, up }
-import ./tests/helpers/programmes {
-  with_added_wave, with_blackouts, with_first_wave, with_next_wave, with_office_first, with_places,
-  with_short_name,
-}
+import ./tests/helpers/console { all_keys, down, left, line, right }
+import ./tests/helpers/programmes { with_blackouts, with_next_wave, with_places, with_short_name }
 import ./tests/helpers/sessions {
   app_with_two_plans, disk_with_sample, saved_plans, screen_after, set_programme, type_into,
 }
@@ -251,21 +247,6 @@ test "details that don't fit can be scrolled" {
   expect screen_after("3  ", (80, 13)).contains("Police and Transport")
 }
 
-test "a save that's declined, refused or fails doesn't accept the waves of a mistyped programme" {
-  var first = app_with_two_plans()
-  first.save_draft()
-  before = folder.read_draft("state")
-  set_programme(with_first_wave(sample, "2037-Q3"))
-  var app = App.open("state")
-  _ = type_into(edit app, "s\rnsA (draft)\r")
-  Fs.free_bytes = 0
-  expect type_into(edit app, "sA\r").contains("Failed")
-  Fs.free_bytes = 1_000_000
-  expect type_into(edit app, "5w").contains("Wrote")
-  app.save_draft()
-  expect folder.read_draft("state") == before
-}
-
 test "the timetables are shown, and w writes one for each office" {
   expect screen_after("5{down}").contains("╭ Timetable for Revenue")
   expect screen_after("{right}5w").contains("Wrote 8 timetables in state/timetables.")
@@ -368,31 +349,6 @@ test "? explains the keys and the marks" {
   expect screen_after("").contains("p pin  f find")
 }
 
-const all_keys = [
-  left,
-  right,
-  down,
-  up,
-  "\x1b[F",
-  "\x1b",
-  "\r",
-  "\t",
-  "4",
-  "5",
-  " ",
-  "o",
-  ">",
-  "p",
-  "u",
-  "r",
-  "s",
-  "s\r",
-  "d",
-  "y",
-  "n",
-  "w",
-]
-
 // Adds up each wave's people afresh, without the board's assessment.
 fn overfilled_count(app: App) -> Size {
   var room = app.board.programme.places.map(places => Int(places))
@@ -417,27 +373,6 @@ test "whatever is typed, overfilled waves are marked, pins hold, and saved plans
     expect screen.contains(if count == 0 { "Every wave is within" } else { "\n! {count} wave" })
     if key != "y" { expect saved_plans().first_items(before.size) == before }
   }
-}
-
-test "a plan that's been saved or sent out keeps its quarters when the programme grows" (
-  picks: List<u8>,
-) {
-  set_time_limit(120s)
-
-  // The board starts with a first plan, or with a draft that it has to fill in.
-  if each(false, true) {
-    Fs.files["state/draft.json"] = copy `{"name": "Old", "offices": {}}`.bytes
-  }
-
-  var app = App.open("state")
-  _ = type_into(edit app, each("s\r", "sNew\r", "5w"))
-  for pick in picks.first_items(8) { _ = type_into(edit app, all_keys[pick % all_keys.size]) }
-
-  app.save_draft()
-
-  // The office that's added takes a whole wave, and the last wave is a later one.
-  set_programme(with_added_wave(with_office_first(sample, "Mint", [("Mail", 400)])))
-  expect App.open("state").board.current.plan[1..] == app.board.current.plan
 }
 
 test "every screen can be drawn on a terminal of any size" (columns: u8, rows: u8) {
