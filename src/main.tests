@@ -1,12 +1,10 @@
-// These tests run the real main on a simulated machine, and type into its terminal.
+// How the program starts, refuses to start and ends. The tests of each subject are in tests/.
 import server/scenarios
 import ./programme_file { sample }
-import ./tests/helpers/console { down, right }
-import ./tests/helpers/programmes {
-  with_blackouts, with_first_wave, with_next_wave, with_people, with_short_name, without_office,
-}
+import ./tests/helpers/console { right }
+import ./tests/helpers/programmes { with_blackouts, with_first_wave, with_next_wave, with_people }
 import ./tests/helpers/scenes {
-  file, press, quit, refusal, screen, set_programme, start, visit, with_sample,
+  file, press, quit, refusal, set_programme, start, visit, with_sample,
 }
 
 with scenarios
@@ -101,88 +99,6 @@ test "a list with two plans of one name is refused, and left alone" {
     scenarios.write_file("state/plans.json", twins)
     expect refusal("state") == "waves: plans.json is damaged: two plans are named \"A\"\n"
     expect file("plans.json") == twins
-  })
-}
-
-test "timetables that are left from an earlier programme are warned of, and stay" {
-  folder = "f".repeat(100)
-  with_sample(() => {
-    var waves = start("--sample {folder}")
-    press(waves, "5w", "Wrote 8 timetables")
-    quit(waves)
-    sent = scenarios.read_file("{folder}/timetables/treasury.txt") else panic("it was written")
-    scenarios.write_file("{folder}/timetables/notes.md", "mine")
-
-    renamed = sample.replace("Treasury", "Finance")
-    scenarios.write_file("{folder}/programme.json", renamed)
-    waves = start(folder)
-    press(waves, "5w", "Wrote 8 timetables")
-    expect screen(waves).contains("Warning: 1 other file may be out of date: treasury.txt")
-    quit(waves)
-    expect scenarios.read_file("{folder}/timetables/treasury.txt") == sent
-    expect scenarios.read_file("{folder}/timetables/notes.md") == "mine"
-
-    scenarios.write_file("{folder}/programme.json", without_office(renamed, "Archives"))
-    waves = start(folder)
-    press(waves, "5w", "Wrote 7 timetables")
-    expect screen(waves).contains("Warning: 2 other files may be out of date, first archives.txt")
-
-    scenarios.main_host().edit_disk(
-      disk => for name in ["archives.txt", "treasury.txt"] {
-        expect disk.files.swap_remove("{folder}/timetables/{name}") is not none
-      }
-    )
-
-    press(waves, "1", "People booked")
-    press(waves, "5w", "Wrote 7 timetables")
-    expect not screen(waves).contains("out of date")
-  })
-}
-
-test "the board's rows have the short names, and all else the full ones" {
-  with_sample(() => {
-    var programme = copy sample
-    for name in ["Health", "Education"] {
-      programme = programme.replace(name, "Department of {name}")
-    }
-
-    set_programme(programme)
-    visit("sAgreed\r", "Saved")
-    for name in ["Health", "Education"] {
-      programme = with_short_name(programme, "Department of {name}", name)
-    }
-
-    set_programme(programme)
-    waves = start()
-    press(waves, "", "\nAgreed  Total 5,109,000")
-    press(waves, down.repeat(14), "\nDepartment of Education / Mail: 240 people")
-    expect screen(waves).contains("\nHealth      Mail")
-      and screen(waves).contains("\nEducation   Mail")
-    press(waves, "2", "Department of Education / Mail, 240 people")
-    press(waves, "5w", "Wrote 8 timetables")
-    expect file("timetables/department-of-health.txt")
-      .starts_with("Timetable for Department of Health\n")
-  })
-}
-
-test "a short name that's blank or taken is refused, and no file is changed" {
-  (short_name, is_shared, complaint) = each(
-    (" ", false, `the short name of "Treasury" can't be blank`),
-    ("Courts", false, `the short name of "Treasury" is "Courts", which another office has`),
-    ("Tax", true, `the short name of "Revenue" is "Tax", which another office has`),
-  )
-
-  with_sample(() => {
-    visit("sAgreed\r5w", "Wrote 8 timetables")
-    programme = with_short_name(sample, "Treasury", short_name)
-    set_programme(
-      if is_shared { with_short_name(programme, "Revenue", short_name) } else { programme }
-    )
-
-    names = ["programme.json", "draft.json", "plans.json", "timetables/treasury.txt"]
-    before = names.map(name => file(name))
-    expect refusal("state") == "waves: programme.json: {complaint}\n"
-    expect names.map(name => file(name)) == before
   })
 }
 

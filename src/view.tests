@@ -1,10 +1,7 @@
 // A Session runs the view with no terminal.
-import io
-import json
-import extra/tui
 import ./programme_file { sample }
 import ./tests/helpers/console { all_keys, down, left, line, right }
-import ./tests/helpers/programmes { with_blackouts, with_next_wave, with_places, with_short_name }
+import ./tests/helpers/programmes { with_blackouts, with_next_wave }
 import ./tests/helpers/sessions {
   app_with_two_plans, disk_with_sample, saved_plans, screen_after, set_programme, type_into,
 }
@@ -59,101 +56,6 @@ test "the board shows when each contract ends and each converter runs" {
   expect line(screen, "CaseVault") == "CaseVault hosting 29Q3 {"━".repeat(51)}end"
   expect line(screen, "Mail gateway") == "Mail gateway 7 qtrs {"═".repeat(6)} {"═".repeat(36)}"
   expect line(screen, "Cost of") == "Cost of moving it here -18k same +18k +18k +18k +18k +18k +18k"
-}
-
-test "a tab in an office's name doesn't put its move under another wave" {
-  set_programme(sample.replace("Treasury", `Treasury\t`))
-  rows = screen_after("").lines().map(row => "{row}")
-  expect rows[6].cut_text("180").0.char_count() + 3 == rows[3].cut_text("27Q3").0.char_count() + 4
-}
-
-// Generated text seldom has a control character, so `code` supplies those.
-test "whatever is in a name, each row's cells stay under their waves" (text: Text, code: u8) {
-  size = (120, 50)
-  plain = screen_after("", size).lines().map(row => "{row}")
-
-  // Each name's room ends at this column.
-  (renamed, after_name) =
-    each(("Treasury", 21), ("Documents", 43), ("CaseVault hosting", 38), ("Mail gateway", 36))
-  set_programme(sample.replace("\"{renamed}\"", json.encode("{Char(code)}#{text}")))
-
-  for at, row in screen_after("", size).lines() {
-    expected = plain[at]
-    if not expected.contains(renamed) or expected.ends_with(".") { continue }
-    expect tui.display_width(row) == tui.display_width(expected)
-    expect row.char_list().last_items(expected.char_count() - after_name)
-      == expected.char_list()[after_name..]
-  }
-}
-
-// Each short name that's tried, and how the board shows it at 80 columns.
-const short_names: List<(Text, Text)> = [
-  ("", ""),
-  (" \u{a0}\t", ""),
-  ("Treasury", "Treasury"),
-  ("Revenue", "Revenue"),
-  ("Archives", "Archives"),
-  ("Tax", "Tax"),
-  ("tax", "tax"),
-  ("Eleven wide", "Eleven wide"),
-  ("Twelve chars", "Twelve cha…"),
-  ("A\tB", "A\u{fffd}B"),
-]
-
-type ShortName = Int where 0 <= it < short_names.size
-
-// Everything but the board's rows that the planner or an office gets to see.
-fn all_but_rows() -> (List<Text>, Map<Text, List<u8>>) {
-  for name in ["draft.json", "plans.json"] { Fs.files.swap_remove("state/{name}") }
-
-  var app = App.open("state")
-  summary = line(type_into(edit app, "{right}sA\r"), "Treasury /")
-  screens = ["2", "3", "4", "5w"].map(keys => type_into(edit app, keys))
-  app.save_draft()
-  (screens + [summary], Fs.files.filter((name, _) => name != "state/programme.json"))
-}
-
-test "a short name stands for one office, on the board's rows and nowhere else" (
-  picks: [ShortName?; 3],
-) {
-  set_time_limit(120s)
-  plain = all_but_rows()
-  offices: List<Text> = ["Treasury", "Revenue", "Courts"]
-
-  // Every name that an office goes by, with that office.
-  var programme = copy sample, claimed = List<(Text, Text)>()
-  for office in offices + ["Archives"] { claimed.push((office, office)) }
-  for at, office in offices {
-    short_name = short_names[picks[at] else continue].0
-    programme = with_short_name(programme, office, short_name)
-    claimed.push((short_name, office))
-  }
-
-  at_fault = claimed[4..].filter(((name, office)) => {
-    name.is_blank() or claimed.any(other => other.0 == name and other.1 != office)
-  })
-
-  set_programme(programme)
-  var app = App.open("state") catch problem {
-    expect at_fault.any(((_, office)) => problem.message.contains("of \"{office}\""))
-    return
-  }
-
-  expect at_fault.is_empty()
-  rows = type_into(edit app, "").lines().map(row => "{row}")
-  for at, row in [6, 8, 11] {
-    shown = if picks[at] is some(pick) { short_names[pick].1 } else { offices[at] }
-    expect rows[row].starts_with("{unicode.pad_end(shown, 11)} Mail")
-  }
-
-  expect all_but_rows() == plain
-}
-
-test "at 80 columns, an office has as many as README.md says" {
-  (wave_count, columns) = each((1, 21), (5, 21), (9, 11), (40, 11))
-  programme = with_places(sample, List.filled(wave_count, 600))
-  set_programme(with_short_name(programme, "Treasury", "x".repeat(30)))
-  expect screen_after("").contains("\n{"x".repeat(columns - 1)}… Mail")
 }
 
 test "a short screen shows the selected move's contract and converter" {
@@ -245,92 +147,6 @@ test "the converters screen says which links need each one, and when" {
 test "details that don't fit can be scrolled" {
   expect not screen_after("3", (80, 13)).contains("Police and Transport")
   expect screen_after("3  ", (80, 13)).contains("Police and Transport")
-}
-
-test "the timetables are shown, and w writes one for each office" {
-  expect screen_after("5{down}").contains("╭ Timetable for Revenue")
-  expect screen_after("{right}5w").contains("Wrote 8 timetables in state/timetables.")
-  written = Fs.files["state/timetables/revenue.txt"].utf8_lossy()
-  expect written.contains("Plan: First plan (draft)")
-    and written.contains("! 2027-Q4 is overfilled")
-}
-
-test "timetables that can't be written aren't said to be" {
-  Fs.free_bytes = 0
-  expect screen_after("5w").contains("Failed, so some timetables may be missing")
-}
-
-// These are in alphabetical order, which isn't the order of their bytes. None is a sample's office.
-const stray_stems: List<Text> = [
-  "a".repeat(250),
-  "Budget",
-  "census",
-  "éclair",
-  "eden",
-  "new\nline",
-  "Police",
-  "Zoo",
-]
-
-type Stray = absent | text_file | other_file | subfolder
-type Depth = Int where 0 <= it <= 15
-
-test "whatever is in the folder, and however long its path, w warns of just the other .txt files" (
-  strays: [Stray; 8],
-  depth: Depth,
-) {
-  set_time_limit(120s)
-  var path: Path = "state"
-  for _ in 0..depth { path = "{path}/{"f".repeat(250)}" }
-
-  io.make_folders("{path}/timetables")
-  io.save("{path}/programme.json", sample)
-  io.save("{path}/timetables/treasury.txt", "This one is replaced.")
-  var others = List<Text>()
-  for at, stem in stray_stems {
-    match strays[at] {
-      :absent => {}
-      :text_file => io.save("{path}/timetables/{stem}.txt", "mine")
-      :other_file => io.save("{path}/timetables/{stem}.txt~", "mine")
-      :subfolder => io.make_folders("{path}/timetables/{stem}.txt")
-    }
-
-    if strays[at] is :text_file { others.push("{stem}.txt") }
-  }
-
-  var app = App.open(path)
-  screen = type_into(edit app, "{right}5w", (80, each(24, 8)))
-  expect screen.contains("Wrote 8 timetables")
-  for name in others { expect io.read_text("{path}/timetables/{name}") == "mine" }
-
-  first = others.first() else {
-    expect not screen.contains("Warning")
-    return
-  }
-
-  warning = if others.size == 1 {
-    "Warning: 1 other file may be out of date: "
-  } else {
-    "Warning: {others.size} other files may be out of date, first "
-  }
-
-  whole = warning + first.replace("\n", "?")
-  expect line(screen, "Warning") == if whole.size > 80 { "{whole[..79]}…" } else { whole }
-  expect not type_into(edit app, down).contains("Warning")
-}
-
-test "a timetable that has just been written isn't warned of on a disk that ignores case" {
-  Fs.ignores_case = true
-  Fs.files["state/timetables/Treasury.txt"] = copy "old".bytes
-  screen = screen_after("5w")
-  expect screen.contains("Wrote 8 timetables") and not screen.contains("Warning")
-}
-
-test "a folder that can't be listed isn't taken to have no old timetables" {
-  Fs.list_with_stat.answer_next(:failed(:denied))
-  screen = screen_after("5w")
-  expect screen.contains("Wrote 8 timetables")
-  expect screen.contains("Warning: couldn't look for old timetables")
 }
 
 test "? explains the keys and the marks" {
