@@ -1,7 +1,7 @@
 // The contracts and the converters, on screens 2 and 3.
 import ../programme_file { sample }
 import ./helpers/console { down, line }
-import ./helpers/programmes { with_next_wave }
+import ./helpers/programmes { with_next_wave, without_converters, without_links }
 import ./helpers/sessions { disk_with_sample, screen_after, set_programme }
 
 with Fs, Disk, FileInfo, FileControl = disk_with_sample()
@@ -44,4 +44,15 @@ test "the converters screen says which links need each one, and when" {
 test "details that don't fit can be scrolled" {
   expect not screen_after("3", (80, 13)).contains("Police and Transport")
   expect screen_after("3  ", (80, 13)).contains("Police and Transport")
+}
+
+test "a programme with no links pays for no converter, whether or not it lists any" {
+  set_programme(without_links(sample))
+  var screen = screen_after("3")
+  expect screen.contains("Total 4,370,000") and screen.contains("╭ Mail gateway")
+  expect screen.contains("It isn't needed, because no linked offices ever differ.")
+
+  set_programme(without_converters(without_links(sample)))
+  screen = screen_after("3")
+  expect screen.contains("Total 4,370,000") and screen.contains("This programme has no converters.")
 }

@@ -2,7 +2,7 @@
 import tasks
 import server/scenarios { becomes_true }
 import ../programme_file { sample }
-import ./helpers/console { down, left, line, right }
+import ./helpers/console { down, end, home, left, line, right }
 import ./helpers/programmes { with_first_wave, with_office_first, without_office }
 import ./helpers/scenes {
   draft_quarters, file, press, quit, screen, set_programme, start, visit, with_sample,
@@ -185,5 +185,19 @@ test "saving under a name accepts the waves as they're shown" {
     expect draft_quarters() == agreed.map(when => "{max(when, "2028-Q3")}")
     press(waves, "4", "cheapest first")
     expect line(screen(waves), "Agreed").starts_with("Agreed 5,109,000 ")
+  })
+}
+
+test "a board that has only been looked at leaves no draft" {
+  with_sample(() => {
+    waves = start()
+    press(waves, "r", "There's nothing to redo.")
+    press(waves, end, "\nArchives / Case files:")
+    press(waves, home, "\nTreasury / Mail:")
+    quit(waves)
+    scenarios.main_host().edit_disk(disk => {
+      expect disk.files.keys().filter(path => path.starts_with("state/"))
+        == ["state/programme.json"]
+    })
   })
 }

@@ -1,7 +1,9 @@
 // What the board shows, and moving things on it.
 import ../app { App }
+import ../programme_file { sample }
 import ./helpers/console { down, left, line, right }
-import ./helpers/sessions { disk_with_sample, screen_after, type_into }
+import ./helpers/programmes { with_people }
+import ./helpers/sessions { disk_with_sample, screen_after, set_programme, type_into }
 
 with Fs, Disk, FileInfo, FileControl = disk_with_sample()
 
@@ -67,4 +69,22 @@ test "a straggler is marked, and moving it ends its contract sooner" {
   expect line(screen, "Police Case files").contains("*380")
   expect screen.contains("* Alone it keeps CaseVault hosting past 31 Mar 2029, to 30 Sep 2029.")
   expect screen_after(to_police_files + left).contains("CaseVault hosting ends on 31 Mar 2029.")
+}
+
+test "a straggler that isn't alone says how many others there are" {
+  screen = screen_after(down.repeat(15))
+  expect screen.contains("\nEducation / Documents:")
+  expect line(screen, "* With")
+    == "* With 2 more, it keeps DeskWriter suite past 31 Dec 2028, to 31 Dec 2029."
+}
+
+test "a large number is shortened in its cells, and exact in the line that describes the move" {
+  set_programme(with_people(sample, "Treasury", "Mail", 12_999))
+  screen = screen_after("")
+  expect screen.contains("Total 5,293,000")
+  expect line(screen, "Wave").ends_with(" !30Q2")
+  expect line(screen, "People").ends_with(" !12k")
+  expect line(screen, "Treasury Mail").ends_with(" !*12k┃")  // The scrollbar follows it.
+  expect line(screen, "Treasury /")
+    == "Treasury / Mail: 12,999 people, on the new software from 1 Apr 2030."
 }

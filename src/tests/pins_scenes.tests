@@ -3,7 +3,7 @@ import server/scenarios
 import ../programme_file { sample }
 import ./helpers/console { down, right }
 import ./helpers/programmes { with_first_wave, without_office }
-import ./helpers/scenes { press, refusal, screen, set_programme, start, visit, with_sample }
+import ./helpers/scenes { press, quit, refusal, screen, set_programme, start, visit, with_sample }
 
 with scenarios
 
@@ -34,5 +34,23 @@ test "a pin that the screen said was lost stays lost, but a typo costs no quarte
     waves = start()
     press(waves, "", "Total 5,109,000")
     expect not screen(waves).contains("@") and not screen(waves).contains("lost")
+  })
+}
+
+test "every pin that an edit costs is counted, and none comes back with the quarters" {
+  with_sample(() => {
+    visit("p{down}p", "Treasury    Documents  @")
+    set_programme(with_first_wave(sample, "2027-Q4"))
+    var waves = start()
+    press(waves, "", "2 moves lost their pins, because their quarters changed.")
+    press(waves, "", "3 moves were given a new wave")
+    expect screen(waves).contains("Total 4,619,000")
+    quit(waves)
+
+    set_programme(sample)
+    waves = start()
+    press(waves, "", "Total 5,109,000")
+    press(waves, "", "Treasury / Mail")
+    expect not screen(waves).contains("@")
   })
 }

@@ -2,8 +2,8 @@
 import server/scenarios
 import ../programme_file { sample }
 import ./helpers/console { right }
-import ./helpers/programmes { with_first_wave, without_office }
-import ./helpers/scenes { file, press, screen, set_programme, start, visit, with_sample }
+import ./helpers/programmes { with_first_wave, with_next_wave, without_office }
+import ./helpers/scenes { file, press, quit, screen, set_programme, start, visit, with_sample }
 
 with scenarios
 
@@ -41,5 +41,32 @@ test "the question before replacing a plan says which moves it will lose" {
     expect file("plans.json").count("-Q") == 19
     press(waves, "sAgreed\r", `Replace the saved plan "Agreed"?`)
     expect not screen(waves).contains("dropped")
+  })
+}
+
+test "opening a saved plan changes waves that are over too" {
+  with_sample(() => {
+    visit("sAgreed\r{right}", "Total 5,091,000")
+    set_programme(with_next_wave(sample, "2028-Q3"))
+    waves = start()
+    press(waves, "4\ry", "Treasury / Mail: 180 people, on the new software from 1 Jul 2027.")
+    expect screen(waves).contains("Total 5,109,000")
+    press(waves, "u", "Total 5,091,000")
+  })
+}
+
+test "Esc saves no plan, and one that has been deleted stays on the board as a draft" {
+  with_sample(() => {
+    waves = start()
+    press(waves, "sAgreed", "Save the plan as")
+    press(waves, "\x1b", "q quit")
+    expect not screen(waves).contains("Save the plan as")
+    expect scenarios.read_file("state/plans.json") is none
+
+    press(waves, "sAgreed\r", "\nAgreed  Total")
+    press(waves, "4dy", `Deleted "Agreed".`)
+    expect screen(waves).contains("\nAgreed (draft)  Total")
+    quit(waves)
+    visit("", "\nAgreed (draft)  Total")
   })
 }

@@ -3,6 +3,7 @@ pub const left = "\x1b[D"
 pub const right = "\x1b[C"
 pub const up = "\x1b[A"
 pub const down = "\x1b[B"
+pub const home = "\x1b[H"
 pub const end = "\x1b[F"
 
 // Returns the first line that starts with this text, with single spaces between its words.

@@ -95,3 +95,15 @@ pub fn with_blackouts(contents: [u8], office: Str, quarters: List<Text>) -> List
     file.offices[at].blackouts = quarters
   })
 }
+
+pub fn without_links(contents: [u8]) -> List<u8> {
+  edited(contents, (edit file) => file.links.clear())
+}
+
+// Takes out the list of converters, and each application's.
+pub fn without_converters(contents: [u8]) -> List<u8> {
+  edited(contents, (edit file) => {
+    file.converters.clear()
+    for edit application in file.applications { application.converter = none }
+  })
+}
