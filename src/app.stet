@@ -1,10 +1,11 @@
 // The state of the interface, and what the planner can do to it.
 import unicode
 import ./board { Board, NamedPlan }
+import ./draft_file { DraftFile }
 import ./folder { Problem }
 import ./search
 import ./shelf { SavedPlan, Shelf }
-import ./stored_plan { MoveNames, Restored, StoredPlan }
+import ./stored_plan { MoveNames, StoredPlan }
 import ./timetable
 import ./units { MoveId, Plan, Wave }
 import ./wording
@@ -35,18 +36,7 @@ pub type Search = idle | asked_for | proposed(Plan)
 pub type App {
   path: Path,
   pub readonly board: Board,
-  // What draft.json had at the start. It may have moves that the programme no longer has, and
-  // quarters that are outside the waves, so each save starts from this.
-  draft_at_start: Frozen<StoredPlan>,
-  // The moves that it had pinned in quarters that they couldn't keep.
-  unpinned_at_start: List<MoveId>,
-  // Whether the plan has since been saved under a name, which gives up the quarters outside the
-  // waves.
-  has_accepted_waves: Bool = false,
-  // What the board would show if the program were started again now, or none after `keep_draft`.
-  saved_draft: NamedPlan?,
-  // Why the draft couldn't be saved, for as long as it can't.
-  pub readonly save_problem: Text? = none,
+  pub readonly draft_file: DraftFile,
   // It always has what plans.json was last known to have.
   pub readonly shelf: Shelf,
   // The lists whose saves have failed since then. The file may hold any of them instead.
@@ -69,14 +59,12 @@ pub type App {
   pub notice: Text = "",
   pub warning: Text = "",
 }
-  claim @draft_at_start.has_only_quarters()
-
   // Nothing that the planner does can lose the quarter of a move that's missing.
-  claim every method { identical(@draft_at_start, old @draft_at_start) }
+  claim every method { identical(@draft_file.at_start, old @draft_file.at_start) }
 
   // Only saving under a name can give up the quarters that are outside the waves.
   claim every method except [accept_name, confirm, save_as] {
-    @has_accepted_waves == old @has_accepted_waves
+    @draft_file.has_accepted_waves == old @draft_file.has_accepted_waves
   }
 
   // The saved plans are fitted to the board's programme.
@@ -118,19 +106,13 @@ pub fn App.open(path: Path) -> App {
   // The same goes for the draft.
   claim if succeeds {
     any folder.read_draft(_) returned found {
-      if found is some(stored) { identical(result.draft_at_start.value, stored) }
+      if found is some(stored) { identical(result.draft_file.at_start.value, stored) }
     }
   }
 
   programme = folder.read_programme(path)
   folder.finish_saves(path)
-  found = folder.read_draft(path)
-  draft = if found is some(stored) {
-    stored.restore(programme)
-  } else {
-    Restored { named: NamedPlan { name: "First plan", plan: programme.first_plan() }, adjusted: 0 }
-  }
-
+  (draft_file, start) = DraftFile.open(path, programme)
   plans = folder.read_plans(path)
   shelf = Shelf(programme, plans) catch repeated {
     fail Problem { message: "plans.json is damaged: two plans are named \"{repeated.name}\"" }
@@ -138,61 +120,31 @@ pub fn App.open(path: Path) -> App {
 
   App {
     path,
+    board: Board(programme, start.named),
+    draft_file,
     shelf,
-    board: Board(programme, draft.named),
-    draft_at_start: Frozen.of(found else StoredPlan.empty()),
-    unpinned_at_start: draft.unpinned,
-    saved_draft: draft.named,
-    notice: wording.adjusted(draft.adjusted),
-    warning: wording.lost_pins(draft.unpinned.size),
+    notice: wording.adjusted(start.adjusted),
+    warning: wording.lost_pins(start.unpinned.size),
   }
 }
 
-// After a failure, the file may hold either draft.
-pub fn App.has_draft_to_save(self) -> Bool {
-  @board.current != @saved_draft or @save_problem is not none
-}
-
-// Has the draft saved even if nothing was moved. Until then, the waves that the program chose at
-// the start are chosen afresh at the next one, and an edit to the programme can change them.
-fn App.keep_draft(edit self) { @saved_draft = none }
+pub fn App.has_draft_to_save(self) -> Bool { @draft_file.is_save_due(@board) }
 
 pub fn App.save_draft(edit self) {
-  // What's written has the board's pins, and every missing move as it was at the start. It has the
-  // board's plan too, but with the moves' own quarters until the waves have been accepted.
-  claim before folder.save_draft(_, written) {
-    (programme, named) = ((old @board).programme.value, (old @board).current)
-    written.has_pins(programme, named.pins)
-      and written.matches_outside(programme, (old @draft_at_start).value)
-      and if old @has_accepted_waves {
-        written.agrees_with(programme, named.plan)
-      } else {
-        written.keeps_own_quarters(programme, named, (old @draft_at_start).value)
-      }
-  }
+  claim before folder.save_draft(_, written) { (old @draft_file).may_write(old @board, written) }
 
-  if not @has_draft_to_save() { return }
-  draft = @draft_at_start.updated(@board.programme.value, @board.current, @has_accepted_waves)
-  folder.save_draft(@path, draft) catch problem {
-    @save_problem = problem.message
-    return
-  }
-
-  (@saved_draft, @save_problem) = (@board.current, none)
+  @draft_file.save_if_due(@board)
 }
 
-// For before the first key. It leaves the draft's quarters alone, so that those still come back if
-// the edit that cost the pins was a mistake.
 pub fn App.save_lost_pins(edit self) {
+  // No quarter changes, and nor does the pin of a move that's missing.
   claim before folder.save_draft(_, written) {
-    identical(written.offices, (old @draft_at_start).offices)
-      and written.matches_outside((old @board).programme.value, (old @draft_at_start).value)
+    at_start = (old @draft_file).at_start.value
+    identical(written.offices, at_start.offices)
+      and written.matches_outside((old @board).programme.value, at_start)
   }
 
-  if @unpinned_at_start.is_empty() { return }
-  var draft = copy @draft_at_start.value
-  draft.unpin(@board.programme.value, @unpinned_at_start)
-  folder.save_draft(@path, draft) catch problem { @save_problem = problem.message }
+  @draft_file.save_lost_pins(@board.programme.value)
 }
 
 pub fn App.selected_wave(self) -> Wave { @board.current.plan[@selected] }
@@ -232,7 +184,7 @@ pub fn App.slip(edit self) {
   (first, before) = (@selected_wave(), @board.assessment.total)
   slipped = @board.slip_from(first) else {
     // Otherwise a move that the program put in the last wave would follow into the new one.
-    @keep_draft()
+    @draft_file.request_save()
     @notice = "There's no later wave, so nothing slipped. One can be added to trainer_places."
     return
   }
@@ -412,7 +364,8 @@ fn App.save_as(edit self, name: Str) {
   }
 
   // A save that fails doesn't accept the waves.
-  claim @has_accepted_waves == (old @has_accepted_waves or folder.save_plans returned _)
+  claim @draft_file.has_accepted_waves
+    == (old @draft_file.has_accepted_waves or folder.save_plans returned _)
 
   programme = @board.programme
   named = NamedPlan { name, plan: @board.current.plan }
@@ -420,8 +373,7 @@ fn App.save_as(edit self, name: Str) {
   next.put(SavedPlan(programme.value, StoredPlan(programme.value, named)))
   if not @replace_shelf(next) { return }
   @board.rename(name)
-  @has_accepted_waves = true
-  @keep_draft()
+  @draft_file.accept_waves()
   @notice = "Saved \"{name}\"."
 }
 
@@ -470,7 +422,7 @@ fn App.replace_shelf(edit self, take next: Shelf) -> Bool {
 }
 
 pub fn App.write_timetables(edit self) {
-  @keep_draft()
+  @draft_file.request_save()
   timetables = timetable.for_every_office(@board, @plan_title())
   folder.save_timetables(@path, timetables) catch problem {
     @notice = "Failed, so some timetables may be missing or out of date: {problem.message}"

@@ -104,7 +104,7 @@ fn take_steps(chosen: [Step]) {
 
     note_asked(:draft, app.board.current)
     app.save_draft()
-    if app.save_problem is none { note_saved(:draft, app.board.current) }
+    if app.draft_file.problem() is none { note_saved(:draft, app.board.current) }
   }
 }
 
@@ -149,7 +149,7 @@ test "a move that's undone after its save failed doesn't come back" {
   simulate(() => app.save_draft())
   app.undo()
   app.save_draft()
-  expect app.save_problem is none and App.open("state").selected_wave() == 0
+  expect app.draft_file.problem() is none and App.open("state").selected_wave() == 0
 }
 
 test "what a failed save left in the file doesn't stop the next one" {

@@ -87,7 +87,7 @@ fn run(options: Options) -> ui.Ending {
   }
 
   app.save_draft()
-  if app.save_problem is some(message) {
+  if app.draft_file.problem() is some(message) {
     fail Problem { message: "the last changes are lost: {message}" }
   }
 

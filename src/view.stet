@@ -58,7 +58,9 @@ pub fn show(edit app: App) {
   if ui.is_pressed(:char('q'), help: "quit") { ui.quit() }
   if app.has_draft_to_save() and ui.every("autosave", autosave_interval) { app.save_draft() }
 
-  if app.save_problem is some(problem) { ui.label("Not saved: {problem}", style: styles.bad) }
+  if app.draft_file.problem() is some(problem) {
+    ui.label("Not saved: {problem}", style: styles.bad)
+  }
 
   // The warning goes above the notice, whose path can be long enough to fill the screen.
   if not app.warning.is_empty() { ui.label(app.warning, style: styles.bad) }
