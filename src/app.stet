@@ -2,9 +2,10 @@
 import unicode
 import ./board { Board, NamedPlan }
 import ./draft_file { DraftFile }
-import ./folder { Problem }
+import ./folder
 import ./search
 import ./shelf { SavedPlan, Shelf }
+import ./shelf_file { ShelfFile }
 import ./stored_plan { MoveNames, StoredPlan }
 import ./timetable
 import ./units { MoveId, Plan, Wave }
@@ -37,10 +38,7 @@ pub type App {
   path: Path,
   pub readonly board: Board,
   pub readonly draft_file: DraftFile,
-  // It always has what plans.json was last known to have.
-  pub readonly shelf: Shelf,
-  // The lists whose saves have failed since then. The file may hold any of them instead.
-  failed_shelves: List<Shelf> = [],
+  shelf_file: ShelfFile,
   pub screen: Screen = :board,
   pub selected: MoveId = 0,
   pub selected_contract: Size = 0,
@@ -68,11 +66,11 @@ pub type App {
   }
 
   // The saved plans are fitted to the board's programme.
-  claim every saved in @shelf.plans { saved.is_fitted_to(@board.programme.value) }
+  claim every saved in @shelf_file.shelf.plans { saved.is_fitted_to(@board.programme.value) }
 
-  // The shelf changes only by way of `replace_shelf`.
-  claim every method except [accept_name, confirm, save_as, delete, replace_shelf] {
-    identical(@shelf, old @shelf)
+  // Only saving or deleting a plan changes the shelf.
+  claim every method except [accept_name, confirm, save_as, delete] {
+    identical(@shelf_file.shelf, old @shelf_file.shelf)
   }
 
   // Only moving or pinning something, or slipping, finding or opening a plan, can put a plan out of
@@ -100,7 +98,7 @@ spec fn is_given_up(question: Question?, at: Int, saved: SavedPlan) -> Bool {
 pub fn App.open(path: Path) -> App {
   // The shelf starts with all that the file has, so that the next save keeps it.
   claim if succeeds {
-    any folder.read_plans(_) returned plans { result.shelf.holds(plans) }
+    any folder.read_plans(_) returned plans { result.shelf().holds(plans) }
   }
 
   // The same goes for the draft.
@@ -113,20 +111,18 @@ pub fn App.open(path: Path) -> App {
   programme = folder.read_programme(path)
   folder.finish_saves(path)
   (draft_file, start) = DraftFile.open(path, programme)
-  plans = folder.read_plans(path)
-  shelf = Shelf(programme, plans) catch repeated {
-    fail Problem { message: "plans.json is damaged: two plans are named \"{repeated.name}\"" }
-  }
-
+  shelf_file = ShelfFile.open(path, programme)
   App {
     path,
     board: Board(programme, start.named),
     draft_file,
-    shelf,
+    shelf_file,
     notice: wording.adjusted(start.adjusted),
     warning: wording.lost_pins(start.unpinned.size),
   }
 }
+
+pub fn App.shelf(self) -> read Shelf { @shelf_file.shelf }
 
 pub fn App.has_draft_to_save(self) -> Bool { @draft_file.is_save_due(@board) }
 
@@ -262,13 +258,14 @@ pub fn App.redo(edit self) {
 pub fn App.plan_title(self) -> Text {
   // The name stands alone just if the saved plan of that name has the board's quarter for every
   // move.
-  claim (result == @board.current.name) == any saved in @shelf.plans {
+  claim (result == @board.current.name) == any saved in @shelf().plans {
     saved.stored.name == @board.current.name
       and saved.stored.agrees_with(@board.programme.value, @board.current.plan)
   }
 
-  if @shelf.find(@board.current.name) is some(at) and @shelf.plans[at].plan == @board.current.plan {
-    @shelf.plans[at].title()
+  if @shelf().find(@board.current.name) is some(at)
+      and @shelf().plans[at].plan == @board.current.plan {
+    @shelf().plans[at].title()
   } else {
     "{@board.current.name} (draft)"
   }
@@ -280,14 +277,14 @@ pub fn App.ask_for_name(edit self) { (@question, @typed_name) = (:name_to_save, 
 pub fn App.accept_name(edit self) {
   // Nobody has said yes, so every saved plan is written back as it was.
   claim before folder.save_plans(_, written) {
-    every saved in old @shelf.plans { saved.is_in(written) }
+    every saved in (old self).shelf().plans { saved.is_in(written) }
   }
 
-  claim identical(@shelf, old @shelf) or @has_written_shelf()
+  claim identical(@shelf(), (old self).shelf()) or @shelf_file.is_written()
 
   // The question has the moves that a yes would drop.
   claim if @question is some(:replace(asked, dropped)) {
-    any saved in @shelf.plans {
+    any saved in @shelf().plans {
       saved.stored.name == asked and dropped == saved.stored.missing_moves(@board.programme.value)
     }
   }
@@ -295,8 +292,8 @@ pub fn App.accept_name(edit self) {
   typed = unicode.trim(@typed_name)
   name: Text = if typed.is_empty() { @board.current.name } else { typed }
   @question = none
-  if @shelf.find(name) is some(at) {
-    @question = :replace(name, @shelf.plans[at].stored.missing_moves(@board.programme.value))
+  if @shelf().find(name) is some(at) {
+    @question = :replace(name, @shelf().plans[at].stored.missing_moves(@board.programme.value))
   } else if title_endings.first_where(ending => name.ends_with(ending)) is some(ending) {
     @notice = "Not saved: a name can't end in \"{ending}\", which marks a changed plan."
   } else {
@@ -307,12 +304,12 @@ pub fn App.accept_name(edit self) {
 pub fn App.confirm(edit self) {
   // Only the plan that was asked about can be lost or changed.
   claim before folder.save_plans(_, written) {
-    every at, saved in old @shelf.plans {
+    every at, saved in (old self).shelf().plans {
       is_given_up(old @question, at, saved.value) or saved.is_in(written)
     }
   }
 
-  claim identical(@shelf, old @shelf) or @has_written_shelf()
+  claim identical(@shelf(), (old self).shelf()) or @shelf_file.is_written()
 
   // A yes to replacing or deleting a saved plan costs none of the board's.
   claim old @question is some(:leave_draft_for(_)) or @board.reaches_same_plans(old @board)
@@ -328,19 +325,19 @@ pub fn App.confirm(edit self) {
 
 pub fn App.ask_to_open(edit self, at: Size) {
   // A plan that isn't saved stays on the board until the planner has answered.
-  claim if every saved in @shelf.plans { saved.plan != (old @board).current.plan } {
+  claim if every saved in @shelf().plans { saved.plan != (old @board).current.plan } {
     identical(@board, old @board) and @question == :leave_draft_for(at)
   }
 
-  is_kept = @shelf.plans.any(saved => saved.plan == @board.current.plan)
+  is_kept = @shelf().plans.any(saved => saved.plan == @board.current.plan)
   if is_kept { @open_saved(at) } else { @question = :leave_draft_for(at) }
 }
 
 fn App.open_saved(edit self, at: Size) {
-  claim @board.current.name == @shelf.plans[at].stored.name
-  claim @board.current.plan == @shelf.plans[at].plan
+  claim @board.current.name == @shelf().plans[at].stored.name
+  claim @board.current.plan == @shelf().plans[at].plan
 
-  saved = @shelf.plans[at]
+  saved = @shelf().plans[at]
   pin_count = @board.current.pins.size
   @board.open(saved.stored.name, saved.plan)
   (@screen, @notice) = (:board, wording.adjusted(saved.adjusted))
@@ -348,10 +345,15 @@ fn App.open_saved(edit self, at: Size) {
 }
 
 fn App.delete(edit self, at: Size) {
-  name = @shelf.plans[at].stored.name
-  var next = copy @shelf
+  name = @shelf().plans[at].stored.name
+  var next = copy @shelf()
   next.remove(at)
-  if @replace_shelf(next) { @notice = "Deleted \"{name}\"." }
+  @shelf_file.save(next) catch problem {
+    @notice = "Failed: {problem.message}"
+    return
+  }
+
+  @notice = "Deleted \"{name}\"."
 }
 
 fn App.save_as(edit self, name: Str) {
@@ -369,56 +371,16 @@ fn App.save_as(edit self, name: Str) {
 
   programme = @board.programme
   named = NamedPlan { name, plan: @board.current.plan }
-  var next = copy @shelf
+  var next = copy @shelf()
   next.put(SavedPlan(programme.value, StoredPlan(programme.value, named)))
-  if not @replace_shelf(next) { return }
+  @shelf_file.save(next) catch problem {
+    @notice = "Failed: {problem.message}"
+    return
+  }
+
   @board.rename(name)
   @draft_file.accept_waves()
   @notice = "Saved \"{name}\"."
-}
-
-fn App.knows(self, stored: StoredPlan) -> Bool {
-  @shelf.has(stored) or @failed_shelves.any(failed => failed.has(stored))
-}
-
-// Whether the latest save of the plans succeeded, and wrote just those that are on the shelf.
-spec fn App.has_written_shelf(self) -> Bool {
-  last folder.save_plans(_, written) returned _ and @shelf.holds(written)
-}
-
-// Returns false, and leaves the shelf as it was, if the file can't be saved.
-fn App.replace_shelf(edit self, take next: Shelf) -> Bool {
-  proved require every saved in next.plans { saved.is_fitted_to(@board.programme.value) }
-
-  claim if result {
-    identical(@shelf, old next) and @has_written_shelf()
-  } else {
-    identical(@shelf, old @shelf) and not folder.save_plans returned _
-  }
-
-  // It doesn't write over a plan that this board has neither read nor tried to write.
-  claim before folder.save_plans(_, _) {
-    last folder.read_plans(_) returned found and every stored in found { (old self).knows(stored) }
-  }
-
-  found = folder.read_plans(@path) catch problem {
-    @notice = "Failed: {problem.message}"
-    return false
-  }
-
-  if not found.all(stored => @knows(stored)) {
-    @notice = "Failed: plans.json was changed by another program. Start the board again."
-    return false
-  }
-
-  folder.save_plans(@path, next.plans.map(saved => saved.stored)) catch problem {
-    @notice = "Failed: {problem.message}"
-    @failed_shelves.push(next)
-    return false
-  }
-
-  (@shelf, @failed_shelves) = (next, [])
-  true
 }
 
 pub fn App.write_timetables(edit self) {

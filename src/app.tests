@@ -21,10 +21,10 @@ test "no crash, disk failure or power cut loses a plan that was said to be saved
   Disk.restart(Sim.below(9))
   reopened = App.open("state")
   for name in ["A", "B"] {
-    if Log.lines.has("saved {name}") { expect reopened.shelf.find(name) is not none }
+    if Log.lines.has("saved {name}") { expect reopened.shelf().find(name) is not none }
   }
 
-  expect reopened.shelf.plans[0].plan == reopened.board.programme.first_plan()
+  expect reopened.shelf().plans[0].plan == reopened.board.programme.first_plan()
 }
 
 // Each step is finished before the next begins. A Wave is where the first move goes.
@@ -53,7 +53,7 @@ fn save_three_plans() {
 }
 
 fn plans_of(app: App) -> List<NamedPlan> {
-  app.shelf.plans.map(saved => NamedPlan { name: saved.stored.name, plan: saved.plan })
+  app.shelf().plans.map(saved => NamedPlan { name: saved.stored.name, plan: saved.plan })
 }
 
 // The log outlives a crash, so it keeps what the planner has asked for and has been told.
@@ -166,7 +166,7 @@ test "what a board shows as saved when it starts outlasts a power cut" {
   save_three_plans()
   simulate(only: [:crash], () => sim.with_crashes(() => {
     var app = App.open("state")
-    if app.shelf.find("New") is none { app.save_as("New") }
+    if app.shelf().find("New") is none { app.save_as("New") }
     app.save_draft()
   }))
 

@@ -16,7 +16,7 @@ pub fn show(edit app: App) {
     :name_to_save => ask_for_name(edit app)
     :replace(name, dropped) => ask_to_replace(edit app, name, dropped)
     :delete(at) =>
-      confirm(edit app, "Delete \"{app.shelf.plans[at].stored.name}\"? That can't be undone.")
+      confirm(edit app, "Delete \"{app.shelf().plans[at].stored.name}\"? That can't be undone.")
     :leave_draft_for(_) =>
       confirm(edit app, "The board's plan hasn't been saved. Open this one instead?")
   }

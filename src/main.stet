@@ -10,6 +10,7 @@ import extra/term_ui as ui
 import ./app { App }
 import ./dialogs
 import ./folder { Problem }
+import ./shelf_file { ShelfFile }
 import ./view
 import ./wording
 
@@ -17,6 +18,9 @@ import ./wording
 // plans, and their own claims say what each keeps. The one that can give a plan up needs a yes.
 claim never uses folder.save_plans except [App.accept_name, App.confirm]
 claim never uses App.confirm except [dialogs.confirm]
+
+// Both go by way of the check that no other program has changed the file.
+claim never uses folder.save_plans except [ShelfFile.save]
 
 // Only two methods write the draft, and they keep the moves that the programme no longer has.
 claim never uses folder.save_draft except [App.save_draft, App.save_lost_pins]

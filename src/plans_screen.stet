@@ -22,24 +22,24 @@ const columns = [
 ]
 
 pub fn show(edit app: App) {
-  if app.shelf.plans.is_empty() {
+  if app.shelf().plans.is_empty() {
     ui.label("No plan has been saved yet. Press s to save the one that's on the board.")
     return ui.spacer()
   }
 
-  order = app.shelf.cheapest_first()
-  has_clashes = app.shelf.plans.any(saved => not saved.assessment.clashes.is_empty())
+  order = app.shelf().cheapest_first()
+  has_clashes = app.shelf().plans.any(saved => not saved.assessment.clashes.is_empty())
   app.selected_plan = ui.table_list(
     "plans",
     columns[..columns.size - Int(not has_clashes)],
     order.size,
     app.selected_plan,
     height: :percent(30),
-    (row, column) => { cell(app.board, app.shelf.plans[order[row]].value, column) },
+    (row, column) => { cell(app.board, app.shelf().plans[order[row]].value, column) },
   )
 
   at = order[app.selected_plan]
-  saved = app.shelf.plans[at]
+  saved = app.shelf().plans[at]
   details.show(saved.stored.name, comparison(app.board, saved.value))
   if ui.is_pressed(:enter, help: "open") { app.ask_to_open(at) }
   if ui.is_pressed(:char('d'), help: "delete") { app.question = :delete(at) }

@@ -74,7 +74,7 @@ test "a key that's typed ahead acts on the plan that f has found" {
   set_programme(two_offices)
   var app = App.open("state")
   _ = type_into(edit app, "{down}{left}fsFound\r")
-  expect app.shelf.plans[0].assessment.total == 2010
+  expect app.shelf().plans[0].assessment.total == 2010
 }
 
 const board_keys = [left, right, up, down, ">", "p", "u", "r", "f", "s\ry", "sA\ry"]
