@@ -140,14 +140,14 @@ fn converter_row(board: Board, grid: Timeline, id: Size, style: Style) {
 
 // Wave names have to fit a cell, so they leave out the century, as in 27Q3.
 fn short_wave_name(board: Board, wave: Wave) -> Text {
-  when = board.programme.quarter_of(wave)
+  when = board.programme.wave_quarter(wave)
   "{quarter.year(when).last_bytes(2)}{quarter.short_name(when)}"
 }
 
 fn selection_summary(board: Board, move: MoveId) {
   programme = board.programme.value
   people = wording.people(programme.moves[move].people)
-  day = quarter.first_day(programme.quarter_of(board.current.plan[move]))
+  day = quarter.first_day(programme.wave_quarter(board.current.plan[move]))
   ui.label("{wording.move(programme, move)}: {people}, on the new software from {day}.")
 
   id = programme.application_of(move).contract

@@ -154,11 +154,11 @@ pub fn Programme.first_open_wave(self) -> Wave {
   if @next_wave is some(next) { max(next - @first_wave, 0) } else { 0 }
 }
 
-pub fn Programme.quarter_of(self, wave: Wave) -> Quarter { @first_wave + wave }
+pub fn Programme.wave_quarter(self, wave: Wave) -> Quarter { @first_wave + wave }
 
-pub fn Programme.wave_name(self, wave: Wave) -> Text { quarter.name(@quarter_of(wave)) }
+pub fn Programme.wave_name(self, wave: Wave) -> Text { quarter.name(@wave_quarter(wave)) }
 
-pub fn Programme.end_date(self, wave: Wave) -> Text { quarter.last_day(@quarter_of(wave)) }
+pub fn Programme.end_date(self, wave: Wave) -> Text { quarter.last_day(@wave_quarter(wave)) }
 
 pub fn Programme.office_of(self, move: MoveId) -> read Office { @offices[@moves[move].office] }
 
@@ -170,7 +170,7 @@ pub fn Programme.application_of(self, move: MoveId) -> read Application {
 
 // Whether this move would fall in one of its office's blackouts, if it were in this wave.
 pub fn Programme.is_clash(self, move: MoveId, wave: Wave) -> Bool {
-  @office_of(move).blackouts.has(@quarter_of(wave))
+  @office_of(move).blackouts.has(@wave_quarter(wave))
 }
 
 pub fn Programme.moves_of(self, office: Size) -> List<MoveId> {

@@ -6,12 +6,15 @@ import ./programme { Move, Programme }
 import ./quarter { Quarter }
 import ./units { MoveId, Plan, Wave }
 
+// A move's office and application.
+pub type MoveNames = (Text, Text)
+
 pub data StoredPlan {
   name: Text,
   // The quarter of each application of each office.
   offices: Map<Text, Map<Text, Text>>,
-  // The office and the application of each pinned move. Only the draft has any.
-  pins: Set<(Text, Text)> = Set(),
+  // Only the draft has any pins.
+  pins: Set<MoveNames> = Set(),
 }
 
 pub StoredPlan is Json {
@@ -22,9 +25,6 @@ pub StoredPlan is Json {
 // `adjusted` is the number of moves that the stored plan had in none of the programme's waves.
 // `unpinned` are those of them that were pinned.
 pub data Restored { named: NamedPlan, adjusted: Size, unpinned: List<MoveId> = [] }
-
-// A move's office and application.
-pub type MoveNames = (Text, Text)
 
 fn names_of(programme: Programme, move: MoveId) -> MoveNames {
   (programme.office_name(move), programme.application_of(move).name)
@@ -67,7 +67,7 @@ pub spec fn StoredPlan.matches_outside(self, programme: Programme, other: Stored
 }
 
 // Whether there's a pin under the names of this move's office and application.
-pub spec fn is_pinned(move: Move, programme: Programme, pins: Set<(Text, Text)>) -> Bool {
+pub spec fn is_pinned(move: Move, programme: Programme, pins: Set<MoveNames>) -> Bool {
   programme.offices.get(move.office) is some(office)
     and programme.applications.get(move.application) is some(application)
     and pins.has((office.name, application.name))
@@ -154,10 +154,10 @@ pub fn StoredPlan.updated(
         }
     }
 
-    var when = programme.quarter_of(wave)
+    var when = programme.wave_quarter(wave)
     if not accepts_waves
         and not named.pins.has(move)
-        and @quarter_of(programme, move) is some(own) {
+        and @move_quarter(programme, move) is some(own) {
       if nearest_wave(programme, own) == wave { when = own }
     }
 
@@ -253,9 +253,9 @@ pub fn StoredPlan.restore(self, programme: Programme) -> Restored {
 
   var plan: Plan = [], adjusted: Size = 0, pins = Set<MoveId>(), unpinned = List<MoveId>()
   for move in 0..programme.moves.size {
-    stored = @quarter_of(programme, move)
+    stored = @move_quarter(programme, move)
     wave = if stored is some(when) { nearest_wave(programme, when) } else { programme.last_wave() }
-    is_kept = stored == programme.quarter_of(wave)
+    is_kept = stored == programme.wave_quarter(wave)
     if not is_kept { adjusted += 1 }
     if @pins.has(names_of(programme, move)) {
       if is_kept { pins.add(move) } else { unpinned.push(move) }
@@ -267,7 +267,7 @@ pub fn StoredPlan.restore(self, programme: Programme) -> Restored {
   Restored { named: NamedPlan { name: @name, plan, pins }, adjusted, unpinned }
 }
 
-fn StoredPlan.quarter_of(self, programme: Programme, move: MoveId) -> Quarter? {
+fn StoredPlan.move_quarter(self, programme: Programme, move: MoveId) -> Quarter? {
   applications = try @offices.get(programme.office_name(move))
   quarter.parse(try applications.get(programme.application_of(move).name))
 }

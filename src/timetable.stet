@@ -81,7 +81,7 @@ fn move_lines(board: Board, moves: [MoveId]) -> List<Text> {
   var found = List<Text>()
   for move in moves {
     wave = board.current.plan[move]
-    day = quarter.first_day(programme.quarter_of(wave))
+    day = quarter.first_day(programme.wave_quarter(wave))
     people = wording.people(programme.moves[move].people)
     found.push("{day}  {programme.application_of(move).name}, {people} to train")
     if board.assessment.overfilled.has(wave) {
@@ -112,7 +112,7 @@ fn converter_lines(board: Board, office: Size) -> List<Text> {
 
       (from, until) = link.gap(board.current.plan)
       if from == until { continue }
-      days = "{quarter.first_day(programme.quarter_of(from))} to {programme.end_date(until - 1)}"
+      days = "{quarter.first_day(programme.wave_quarter(from))} to {programme.end_date(until - 1)}"
       purpose = "{programme.application_of(other).name} with {programme.office_name(other)}"
       gaps.push((from, "{days}  {converter.name}, for {purpose}"))
     }
