@@ -89,7 +89,12 @@ pub fn DraftFile.save_if_due(edit self, board: Board) {
   claim before folder.save_draft(_, written) { (old self).may_write(board, written) }
 
   if not @is_save_due(board) { return }
-  draft = @at_start.updated(board.programme.value, board.current, @has_accepted_waves)
+  draft = if @has_accepted_waves {
+    @at_start.updated_as_shown(board.programme.value, board.current)
+  } else {
+    @at_start.updated_keeping_quarters(board.programme.value, board.current)
+  }
+
   folder.save_draft(@path, draft) catch problem {
     @status = :failed(problem.message)
     return

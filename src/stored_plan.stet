@@ -78,6 +78,20 @@ pub spec fn StoredPlan.has_pins(self, programme: Programme, pins: Set<MoveId>) -
   every id, move in programme.moves { is_pinned(move, programme, @pins) == pins.has(id) }
 }
 
+// Whether it has the plan's name and pins, and says what `earlier` did of every move that the
+// programme doesn't have.
+pub spec fn StoredPlan.is_update_of(
+  self,
+  earlier: StoredPlan,
+  programme: Programme,
+  named: NamedPlan,
+) -> Bool {
+  @name == named.name
+    and @has_only_quarters()
+    and @has_pins(programme, named.pins)
+    and @matches_outside(programme, earlier)
+}
+
 pub fn StoredPlan.empty() -> StoredPlan { StoredPlan { name: "", offices: Map() } }
 
 pub fn StoredPlan.new(programme: Programme, named: NamedPlan) -> StoredPlan {
@@ -93,7 +107,7 @@ pub fn StoredPlan.new(programme: Programme, named: NamedPlan) -> StoredPlan {
         and not result.pins.has((office, application)))
   }
 
-  StoredPlan.empty().updated(programme, named, accepts_waves: true)
+  StoredPlan.empty().updated_as_shown(programme, named)
 }
 
 // A move keeps the quarter that this plan gives it while it's unpinned, and in the wave that stands
@@ -124,41 +138,65 @@ pub spec fn StoredPlan.keeps_own_quarters(
   }
 }
 
-// Writes a plan over this one. The moves that the programme doesn't have keep their quarters and
-// their pins. Unless it `accepts_waves`, a move whose quarter is outside the waves keeps that too,
-// as long as it's unpinned and in the nearest wave.
-pub fn StoredPlan.updated(
+// Writes a plan over this one, with each move in its wave's quarter.
+pub fn StoredPlan.updated_as_shown(self, programme: Programme, named: NamedPlan) -> StoredPlan {
+  proved require programme.fits(named.plan) and @has_only_quarters()
+
+  claim result.is_update_of(self, programme, named) and result.agrees_with(programme, named.plan)
+
+  @with_quarters(programme, named, named.plan.map(wave => programme.wave_quarter(wave)))
+}
+
+// Writes a plan over this one, but a move whose own quarter is outside the waves keeps that, as
+// long as it's unpinned and in the nearest wave.
+pub fn StoredPlan.updated_keeping_quarters(
   self,
   programme: Programme,
   named: NamedPlan,
-  accepts_waves: Bool,
 ) -> StoredPlan {
   proved require programme.fits(named.plan) and @has_only_quarters()
 
-  claim result.name == named.name and result.has_only_quarters()
-  claim result.has_pins(programme, named.pins) and result.matches_outside(programme, self)
-  claim if accepts_waves {
-    result.agrees_with(programme, named.plan)
-  } else {
-    result.keeps_own_quarters(programme, named, self)
+  claim result.is_update_of(self, programme, named)
+  claim result.keeps_own_quarters(programme, named, self)
+
+  quarters = List.filled_by(named.plan.size, move => @quarter_to_keep(programme, named, move))
+  @with_quarters(programme, named, quarters)
+}
+
+fn StoredPlan.quarter_to_keep(
+  self,
+  programme: Programme,
+  named: NamedPlan,
+  move: MoveId,
+) -> Quarter {
+  wave = named.plan[move]
+  if not named.pins.has(move) and @move_quarter(programme, move) is some(own) {
+    if nearest_wave(programme, own) == wave { return own }
+  }
+
+  programme.wave_quarter(wave)
+}
+
+// Takes the quarter of each of the programme's moves from `quarters`, and the name and the pins
+// from `named`. The moves that the programme doesn't have keep their quarters and their pins.
+fn StoredPlan.with_quarters(
+  self,
+  programme: Programme,
+  named: NamedPlan,
+  quarters: [Quarter],
+) -> StoredPlan {
+  proved require quarters.size == programme.moves.size and @has_only_quarters()
+  proved require every when in quarters { when <= quarter.latest }
+
+  claim result.is_update_of(self, programme, named)
+  claim every id, move in programme.moves {
+    entry_for(move, programme, result.offices) == quarters[id]
   }
 
   var offices = copy @offices, pins = copy @pins
-  for move, wave in named.plan {
+  for move, when in quarters {
     invariant every id in 0..move {
-      entry_for(programme.moves[id], programme, offices) is some(when)
-        and if accepts_waves {
-          when == programme.first_wave + named.plan[id]
-        } else {
-          @own_quarter(id, programme.moves[id], programme, named) is some(own) and when == own
-        }
-    }
-
-    var when = programme.wave_quarter(wave)
-    if not accepts_waves
-        and not named.pins.has(move)
-        and @move_quarter(programme, move) is some(own) {
-      if nearest_wave(programme, own) == wave { when = own }
+      entry_for(programme.moves[id], programme, offices) == quarters[id]
     }
 
     proof quarter.reads_back(when)
@@ -283,7 +321,8 @@ pub proof fn outlasts_an_edit(draft: StoredPlan, edited: Programme, named: Named
   require named.plan[id] == draft.restore(edited).named.plan[id], not named.pins.has(id)
 
   claim if entry_for(edited.moves[id], edited, draft.offices) is some(own) {
-    entry_for(edited.moves[id], edited, draft.updated(edited, named, false).offices) == own
+    entry_for(edited.moves[id], edited, draft.updated_keeping_quarters(edited, named).offices)
+      == own
   }
 }
 
