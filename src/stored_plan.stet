@@ -1,5 +1,9 @@
 // A plan as it's saved. It goes by names and calendar quarters, so that it still makes sense after
 // the planner has edited the programme.
+//
+// The terms that its claims use are in specs/, and what follows from those claims is in proofs/.
+part specs/stored_plan, proofs/stored_plan
+
 import json { Json }
 import ./board { NamedPlan }
 import ./programme { Move, Programme }
@@ -26,72 +30,6 @@ pub StoredPlan is Json {
 // `unpinned` are those of them that were pinned.
 pub data Restored { named: NamedPlan, adjusted: Size, unpinned: List<MoveId> = [] }
 
-fn names_of(programme: Programme, move: MoveId) -> MoveNames {
-  (programme.office_name(move), programme.application_of(move).name)
-}
-
-// The quarter that's written under these names.
-pub spec fn entry(offices: Map<Text, Map<Text, Text>>, office: Str, application: Str) -> Quarter? {
-  quarter.parse(try (try offices.get(office)).get(application))
-}
-
-// The quarter that's written under the names of this move's office and application.
-pub spec fn entry_for(
-  move: Move,
-  programme: Programme,
-  offices: Map<Text, Map<Text, Text>>,
-) -> Quarter? {
-  office = try programme.offices.get(move.office)
-  application = try programme.applications.get(move.application)
-  entry(offices, office.name, application.name)
-}
-
-pub spec fn StoredPlan.has_entry(self, office: Str, application: Str) -> Bool {
-  @offices.get(office) is some(applications) and applications.has(application)
-}
-
-// Whether every entry is a quarter. Then a move that `entry_for` doesn't find is really missing.
-pub spec fn StoredPlan.has_only_quarters(self) -> Bool {
-  every _, applications in @offices {
-    every _, when in applications { quarter.parse(when) is not none }
-  }
-}
-
-// Whether the two say the same of every move that the programme doesn't have.
-pub spec fn StoredPlan.matches_outside(self, programme: Programme, other: StoredPlan) -> Bool {
-  every office: Text, application: Text {
-    programme.has_move(office, application)
-      or (entry(@offices, office, application) == entry(other.offices, office, application)
-        and @pins.has((office, application)) == other.pins.has((office, application)))
-  }
-}
-
-// Whether there's a pin under the names of this move's office and application.
-pub spec fn is_pinned(move: Move, programme: Programme, pins: Set<MoveNames>) -> Bool {
-  programme.offices.get(move.office) is some(office)
-    and programme.applications.get(move.application) is some(application)
-    and pins.has((office.name, application.name))
-}
-
-// Whether just these of the programme's moves are pinned.
-pub spec fn StoredPlan.has_pins(self, programme: Programme, pins: Set<MoveId>) -> Bool {
-  every id, move in programme.moves { is_pinned(move, programme, @pins) == pins.has(id) }
-}
-
-// Whether it has the plan's name and pins, and says what `earlier` did of every move that the
-// programme doesn't have.
-pub spec fn StoredPlan.is_update_of(
-  self,
-  earlier: StoredPlan,
-  programme: Programme,
-  named: NamedPlan,
-) -> Bool {
-  @name == named.name
-    and @has_only_quarters()
-    and @has_pins(programme, named.pins)
-    and @matches_outside(programme, earlier)
-}
-
 pub fn StoredPlan.empty() -> StoredPlan { StoredPlan { name: "", offices: Map() } }
 
 pub fn StoredPlan.new(programme: Programme, named: NamedPlan) -> StoredPlan {
@@ -108,34 +46,6 @@ pub fn StoredPlan.new(programme: Programme, named: NamedPlan) -> StoredPlan {
   }
 
   StoredPlan.empty().updated_as_shown(programme, named)
-}
-
-// A move keeps the quarter that this plan gives it while it's unpinned, and in the wave that stands
-// for that quarter. Otherwise it has its wave's.
-spec fn StoredPlan.own_quarter(
-  self,
-  id: Int,
-  move: Move,
-  programme: Programme,
-  named: NamedPlan,
-) -> Int? {
-  wave = try named.plan.get(id)
-  is_untouched = wave == @wave_for(move, programme) and not named.pins.has(id)
-  if is_untouched and entry_for(move, programme, @offices) is some(own) { return own }
-  programme.first_wave + wave
-}
-
-pub spec fn StoredPlan.keeps_own_quarters(
-  self,
-  programme: Programme,
-  named: NamedPlan,
-  earlier: StoredPlan,
-) -> Bool {
-  every id, move in programme.moves {
-    entry_for(move, programme, @offices) is some(when)
-      and earlier.own_quarter(id, move, programme, named) is some(own)
-      and when == own
-  }
 }
 
 // Writes a plan over this one, with each move in its wave's quarter.
@@ -216,6 +126,40 @@ pub fn StoredPlan.unpin(edit self, programme: Programme, moves: [MoveId]) {
   for move in moves { @pins.swap_remove(names_of(programme, move)) }
 }
 
+// A move that's outside the waves goes in the nearest one, and one that's missing in the last.
+pub fn StoredPlan.restore(self, programme: Programme) -> Restored {
+  claim result.named.name == @name and programme.fits(result.named.plan)
+  claim every id, move in programme.moves { result.named.plan[id] == @wave_for(move, programme) }
+
+  // The planner is told of just the moves that didn't keep their quarters.
+  claim result.adjusted == programme.moves.count(move => not @is_in_a_wave(move, programme))
+
+  // A move keeps its pin just if it keeps its quarter, and the planner is told of the others.
+  claim every id, move in programme.moves {
+    (was_pinned, is_kept) = (is_pinned(move, programme, @pins), @is_in_a_wave(move, programme))
+    result.named.pins.has(id) == (was_pinned and is_kept)
+      and result.unpinned.has(id) == (was_pinned and not is_kept)
+  }
+
+  claim every id in result.named.pins { id < programme.moves.size }
+  claim every id in result.unpinned { id < programme.moves.size }
+
+  var plan: Plan = [], adjusted: Size = 0, pins = Set<MoveId>(), unpinned = List<MoveId>()
+  for move in 0..programme.moves.size {
+    stored = @move_quarter(programme, move)
+    wave = if stored is some(when) { nearest_wave(programme, when) } else { programme.last_wave() }
+    is_kept = stored == programme.wave_quarter(wave)
+    if not is_kept { adjusted += 1 }
+    if @pins.has(names_of(programme, move)) {
+      if is_kept { pins.add(move) } else { unpinned.push(move) }
+    }
+
+    plan.push(wave)
+  }
+
+  Restored { named: NamedPlan { name: @name, plan, pins }, adjusted, unpinned }
+}
+
 // The moves that this plan has and the programme lacks, in the order of the file.
 pub fn StoredPlan.missing_moves(self, programme: Programme) -> List<MoveNames> {
   claim every office: Text, application: Text {
@@ -251,105 +195,15 @@ pub fn StoredPlan.missing_moves(self, programme: Programme) -> List<MoveNames> {
   missing
 }
 
-pub spec fn StoredPlan.is_in_a_wave(self, move: Move, programme: Programme) -> Bool {
-  entry_for(move, programme, @offices) is some(when)
-    and 0 <= when - programme.first_wave < programme.places.size
-}
-
-// Whether the plan has every move in the quarter that this one gives it.
-pub spec fn StoredPlan.agrees_with(self, programme: Programme, plan: Plan) -> Bool {
-  plan.size == programme.moves.size and every id, move in programme.moves {
-    entry_for(move, programme, @offices) is some(when) and when == programme.first_wave + plan[id]
-  }
-}
-
-// A move keeps its calendar quarter, or comes as close to it as the waves allow.
-pub spec fn StoredPlan.wave_for(self, move: Move, programme: Programme) -> Int {
-  match entry_for(move, programme, @offices) {
-    some(when) => min(max(when - programme.first_wave, 0), programme.places.size - 1)
-    none => programme.places.size - 1
-  }
-}
-
-// A move that's outside the waves goes in the nearest one, and one that's missing in the last.
-pub fn StoredPlan.restore(self, programme: Programme) -> Restored {
-  claim result.named.name == @name and programme.fits(result.named.plan)
-  claim every id, move in programme.moves { result.named.plan[id] == @wave_for(move, programme) }
-
-  // The planner is told of just the moves that didn't keep their quarters.
-  claim result.adjusted == programme.moves.count(move => not @is_in_a_wave(move, programme))
-
-  // A move keeps its pin just if it keeps its quarter, and the planner is told of the others.
-  claim every id, move in programme.moves {
-    (was_pinned, is_kept) = (is_pinned(move, programme, @pins), @is_in_a_wave(move, programme))
-    result.named.pins.has(id) == (was_pinned and is_kept)
-      and result.unpinned.has(id) == (was_pinned and not is_kept)
-  }
-
-  claim every id in result.named.pins { id < programme.moves.size }
-  claim every id in result.unpinned { id < programme.moves.size }
-
-  var plan: Plan = [], adjusted: Size = 0, pins = Set<MoveId>(), unpinned = List<MoveId>()
-  for move in 0..programme.moves.size {
-    stored = @move_quarter(programme, move)
-    wave = if stored is some(when) { nearest_wave(programme, when) } else { programme.last_wave() }
-    is_kept = stored == programme.wave_quarter(wave)
-    if not is_kept { adjusted += 1 }
-    if @pins.has(names_of(programme, move)) {
-      if is_kept { pins.add(move) } else { unpinned.push(move) }
-    }
-
-    plan.push(wave)
-  }
-
-  Restored { named: NamedPlan { name: @name, plan, pins }, adjusted, unpinned }
-}
-
 fn StoredPlan.move_quarter(self, programme: Programme, move: MoveId) -> Quarter? {
   applications = try @offices.get(programme.office_name(move))
   quarter.parse(try applications.get(programme.application_of(move).name))
 }
 
+fn names_of(programme: Programme, move: MoveId) -> MoveNames {
+  (programme.office_name(move), programme.application_of(move).name)
+}
+
 fn nearest_wave(programme: Programme, when: Quarter) -> Wave {
   (when - programme.first_wave).clamp(0, programme.last_wave())
-}
-
-// Whatever is done to the other moves, an edit to the waves costs a move its quarter in the draft
-// only if the planner moves it, pins it or accepts the waves.
-pub proof fn outlasts_an_edit(draft: StoredPlan, edited: Programme, named: NamedPlan, id: MoveId) {
-  require draft.has_only_quarters(), edited.fits(named.plan), id < edited.moves.size
-  require named.plan[id] == draft.restore(edited).named.plan[id], not named.pins.has(id)
-
-  claim if entry_for(edited.moves[id], edited, draft.offices) is some(own) {
-    entry_for(edited.moves[id], edited, draft.updated_keeping_quarters(edited, named).offices)
-      == own
-  }
-}
-
-// Replacing a saved plan drops no move but those that the planner is told of.
-pub proof fn drops_only_missing_moves(
-  replaced: StoredPlan,
-  programme: Programme,
-  named: NamedPlan,
-) {
-  require programme.fits(named.plan)
-
-  claim every office: Text, application: Text {
-    if replaced.has_entry(office, application) {
-      StoredPlan(programme, named).has_entry(office, application)
-        or replaced.missing_moves(programme).has((office, application))
-    }
-  }
-}
-
-// If the programme hasn't been edited, a plan comes back just as it was.
-pub proof fn comes_back(programme: Programme, named: NamedPlan) {
-  require programme.fits(named.plan), every move in named.pins { move < named.plan.size }
-
-  claim StoredPlan(programme, named).restore(programme) == Restored { named, adjusted: 0 }
-
-  back = StoredPlan(programme, named).restore(programme)
-  prove every id in 0..programme.moves.size { not back.unpinned.has(id) }
-  prove if back.unpinned.size > 0 { back.unpinned.has(back.unpinned[0]) }
-  prove every id: MoveId { back.named.pins.has(id) == named.pins.has(id) }
 }
