@@ -2,7 +2,7 @@
 // make the plan worse, so as to get out of a plan that no single step improves.
 import random
 import ./assessment { Score }
-import ./search { Scope }
+import ./scope { Scope }
 import ./tally { Tally }
 
 // How much worse a step may make the plan as a round begins: `money` as a share of the dearest

@@ -3,7 +3,7 @@
 import random
 import ./assessment { assess }
 import ./programme { Programme }
-import ./search { Scope }
+import ./scope { Scope }
 import ./tally { Tally }
 import ./units { MoveId, Plan, Wave }
 

@@ -2,12 +2,13 @@
 // the clock, so the same question always gets the same answer.
 import random
 import ./annealing { anneal, gentle, heats }
-import ./assessment { Score, assess }
+import ./assessment { assess }
 import ./board { NamedPlan }
 import ./packing { pack }
 import ./programme { Programme }
+import ./scope { Scope }
 import ./tally { Tally }
-import ./units { MoveId, Plan, Wave }
+import ./units { MoveId, Plan }
 
 // The most work that a stage of the search may do, in the units of `Tally.work_to_shift`.
 const full_effort = 1_000_000_000
@@ -16,20 +17,6 @@ const full_effort = 1_000_000_000
 // that each move could be in, and more rounds than these seldom find anything.
 const steps_per_choice = 200
 const max_rounds = 48
-
-// The search may put the `movable` moves in `first_wave` or any later one. A stage of it may try
-// about as many as `shifts`.
-pub data Scope { given: Plan, movable: List<MoveId>, first_wave: Wave, shifts: Int }
-
-// The lower is to be preferred. Of two plans that are equally good, that has fewer new dates.
-pub fn Scope.rank(self, tally: Tally) -> (Score, Int) {
-  (tally.score, @movable.count(move => tally.plan[move] != @given[move]))
-}
-
-// By how much this shift raises the number of moves that have a new date.
-pub fn Scope.changes_added(self, move: MoveId, from: Wave, to: Wave) -> Int {
-  Int(to != @given[move]) - Int(from != @given[move])
-}
 
 // Returns the best plan that it finds, which may be the given one. Only `check` vouches for it.
 pub fn propose(programme: Frozen<Programme>, given: NamedPlan, effort: Int = full_effort) -> Plan {
