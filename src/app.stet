@@ -1,5 +1,11 @@
-// The state of the interface, and what the planner can do to it.
+// The state of the interface, and what the planner can do to it. The key `f` is in
+// searching.stet.
+part searching
+
+import screen_io { ScreenIo }
 import unicode
+import extra/term_ui as ui
+import extra/tui
 import ./board { Board, NamedPlan }
 import ./draft_file { DraftFile }
 import ./folder
@@ -30,10 +36,6 @@ pub type Question =
   | delete(Size)
   | leave_draft_for(Size)
 
-// No key can be read while a search runs. So its proposal is kept off the board until it's known
-// that the planner hasn't called it off meanwhile.
-pub type Search = idle | asked_for | proposed(Plan)
-
 pub type App {
   path: Path,
   pub readonly board: Board,
@@ -50,9 +52,7 @@ pub type App {
   pub first_shown: Wave = 0,
   pub question: Question? = none,
   pub typed_name: Text = "",
-  pub readonly search: Search = :idle,
-  // How often the view has listened for a key since the search made its proposal.
-  pub turns_listened: Size = 0,
+  search: Search = :idle,
   // What came of the last key. The next one clears both.
   pub notice: Text = "",
   pub warning: Text = "",
@@ -191,61 +191,6 @@ pub fn App.slip(edit self) {
 }
 
 pub fn App.toggle_pin(edit self) { @board.toggle_pin(@selected) }
-
-pub fn App.is_searching(self) -> Bool { @search is not :idle }
-
-pub fn App.ask_for_search(edit self) {
-  claim identical(@board, old @board)
-
-  (@search, @notice) = (:asked_for, wording.searching)
-}
-
-// Does nothing unless a search has been asked for, and hasn't been run.
-pub fn App.run_search(edit self) {
-  claim identical(@board, old @board)
-
-  if @search is not :asked_for { return }
-
-  // The autosave can't run during the search.
-  @save_draft()
-  @search = :proposed(search.propose(@board.programme, @board.current))
-}
-
-pub fn App.call_off_search(edit self) {
-  claim identical(@board, old @board) and @search is :idle
-
-  (@search, @notice) = (:idle, "The search was called off, so the plan is unchanged.")
-}
-
-// Runs the search if it has yet to run, and puts what it found on the board.
-pub fn App.finish_search(edit self) {
-  // It changes nothing, or else leaves a better plan with the same name and pins.
-  spec programme = (old @board).programme.value
-  claim identical(@board, old @board)
-    or @board.assessment.score(programme) < (old @board).assessment.score(programme)
-  claim @board.current.name == (old @board).current.name
-  claim every move: MoveId { @board.is_pinned(move) == (old @board).is_pinned(move) }
-
-  // A wave that's over has just the moves that it had.
-  claim every move, wave in (old @board).current.plan {
-    now = @board.current.plan[move]
-    if programme.is_over(wave) or programme.is_over(now) { now == wave }
-  }
-
-  @run_search()
-  :proposed(proposal) = replace(edit @search, :idle) else return
-  found = search.check(@board.programme.value, @board.current, proposal) else {
-    @notice = "The search found nothing better, so the plan is unchanged."
-    return
-  }
-
-  var changed: Size = 0
-  for move, wave in found { changed += Int(wave != @board.current.plan[move]) }
-
-  before = @board.assessment.total
-  @board.open(@board.current.name, found)
-  @notice = wording.found(changed, before, @board.assessment.total)
-}
 
 pub fn App.undo(edit self) {
   if not @board.undo() { @notice = "There's nothing to undo." }

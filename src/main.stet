@@ -7,12 +7,11 @@ import screen_io { ScreenIo }
 import system
 import terminal
 import extra/term_ui as ui
-import ./app { App }
+import ./app { App, announce_search }
 import ./dialogs
 import ./folder { Problem }
 import ./shelf_file { ShelfFile }
 import ./view
-import ./wording
 
 // A saved plan is never lost or changed unless the planner agrees to it. Only two methods write the
 // plans, and their own claims say what each keeps. The one that can give a plan up needs a yes.
@@ -46,19 +45,6 @@ Options is cli.Cli { folder as "FOLDER" }
 
 // How long the program has to finish after a signal such as SIGTERM.
 const time_to_stop = 5s
-
-// No frame is drawn between keys that arrive together. So if a key comes right behind `f`, and
-// starts the search at once, this writes the notice on the last row itself.
-fn announce_search(app: App) {
-  ui.intercept_keys(_ => {
-    if app.search is :asked_for {
-      ScreenIo.write("\x1b[{ScreenIo.size().1};1H\x1b[0m\x1b[2K{wording.searching}")
-      ui.repaint()
-    }
-
-    false
-  })
-}
 
 // Takes over the terminal, runs the view until it ends, and then puts the terminal back.
 fn run_on_screen(edit app: App) -> ui.Ending {

@@ -2,7 +2,7 @@
 import unicode
 import extra/term_ui as ui
 import extra/tui { Run }
-import ./app { App, Screen }
+import ./app { App, Screen, continue_search, interrupt_search }
 import ./board { Board }
 import ./board_screen
 import ./charge_screens
@@ -15,15 +15,6 @@ import ./wording
 
 const autosave_interval = 500ms
 
-// The search holds up the screen, so it waits for a frame that says what's going on.
-const search_delay = 1ms
-
-// Afterwards, it listens for a key or a signal that came meanwhile. One timer wouldn't do: the
-// search or a slow frame makes it overdue, and then it goes ahead of the key. The turns add up to
-// more than the 50 ms that it takes to tell Esc from the start of an arrow.
-pub const listening_turns = 5
-pub const listening_turn = 25ms
-
 const max_title_width = 32
 
 pub fn show(edit app: App) {
@@ -31,11 +22,7 @@ pub fn show(edit app: App) {
   ui.intercept_keys(event => {
     app.notice.clear()
     app.warning.clear()
-    if app.is_searching() {
-      // Any other key is meant for the plan that the search leaves.
-      if calls_off_search(event) { app.call_off_search() } else { app.finish_search() }
-    }
-
+    interrupt_search(edit app, event)
     false
   })
 
@@ -66,22 +53,6 @@ pub fn show(edit app: App) {
   if not app.warning.is_empty() { ui.label(app.warning, style: styles.bad) }
   if app.notice.is_empty() { ui.key_help() } else { ui.text(app.notice, style: styles.notice) }
   dialogs.show(edit app)
-}
-
-fn continue_search(edit app: App) {
-  if app.search is :asked_for and ui.after("search", search_delay) {
-    app.run_search()
-    app.turns_listened = 0
-  }
-
-  if app.search is :proposed(_) and ui.after("listen {app.turns_listened}", listening_turn) {
-    app.turns_listened += 1
-    if app.turns_listened == listening_turns { app.finish_search() }
-  }
-}
-
-fn calls_off_search(event: tui.Event) -> Bool {
-  event is :key(:char('q') | :escape, :plain) | :key(:char('c'), :ctrl)
 }
 
 fn tabs(edit current: Screen) {

@@ -1,7 +1,6 @@
 // Finding a better plan with `f`, and calling that off.
 import extra/term_ui as ui
-import ../app { App }
-import ../view { listening_turn, listening_turns }
+import ../app { App, listening_turn, listening_turns }
 import ./helpers/console { down, left, line, right, up }
 import ./helpers/programmes { with_blackouts }
 import ./helpers/sessions { disk_with_sample, draw, screen_after, set_programme, type_into }
