@@ -14,6 +14,7 @@ import ./shelf { SavedPlan, Shelf }
 import ./shelf_file { ShelfFile }
 import ./stored_plan { MoveNames, StoredPlan }
 import ./timetable
+import ./title { TitleEnding }
 import ./units { MoveId, Plan, Wave }
 import ./wording
 
@@ -25,9 +26,6 @@ pub table Screen | key: Char | title: Str {
   timetables     | '5'       | "Timetables"
   help           | '?'       | "Help"
 }
-
-// What a title adds to a plan's name. A name that ended so could pass for another plan's title.
-const title_endings: List<Text> = ["(adjusted)", "(draft)"]
 
 // A Size here is a position on the shelf.
 pub type Question =
@@ -212,7 +210,7 @@ pub fn App.plan_title(self) -> Text {
       and @shelf().plans[at].plan == @board.current.plan {
     @shelf().plans[at].title()
   } else {
-    "{@board.current.name} (draft)"
+    TitleEnding.draft.after(@board.current.name)
   }
 }
 
@@ -239,8 +237,8 @@ pub fn App.accept_name(edit self) {
   @question = none
   if @shelf().find(name) is some(at) {
     @question = :replace(name, @shelf().plans[at].stored.missing_moves(@board.programme.value))
-  } else if title_endings.first_where(ending => name.ends_with(ending)) is some(ending) {
-    @notice = "Not saved: a name can't end in \"{ending}\", which marks a changed plan."
+  } else if TitleEnding.found_in(name) is some(ending) {
+    @notice = "Not saved: a name can't end in \"{ending.text}\", which marks a changed plan."
   } else {
     @save_as(name)
   }

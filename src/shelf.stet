@@ -2,6 +2,7 @@
 import ./assessment { Assessment, assess }
 import ./programme { Programme }
 import ./stored_plan { StoredPlan }
+import ./title { TitleEnding }
 import ./units { Plan }
 
 // `stored` is written back just as it was read, so that a typo in the programme's file can't spoil
@@ -30,7 +31,7 @@ pub spec fn SavedPlan.is_fitted_to(self, programme: Programme) -> Bool {
 }
 
 pub fn SavedPlan.title(self) -> Text {
-  if @adjusted > 0 { "{@stored.name} (adjusted)" } else { @stored.name }
+  if @adjusted > 0 { TitleEnding.adjusted.after(@stored.name) } else { @stored.name }
 }
 
 pub spec fn SavedPlan.is_in(self, plans: [StoredPlan]) -> Bool {
