@@ -9,6 +9,7 @@ import extra/tui
 import ./board { Board, NamedPlan }
 import ./draft_file { DraftFile }
 import ./folder
+import ./notices
 import ./search
 import ./shelf { SavedPlan, Shelf }
 import ./shelf_file { ShelfFile }
@@ -116,7 +117,7 @@ pub fn App.open(path: Path) -> App {
     draft_file,
     shelf_file,
     notice: wording.adjusted(start.adjusted),
-    warning: wording.lost_pins(start.unpinned.size),
+    warning: notices.lost_pins(start.unpinned.size),
   }
 }
 
@@ -146,11 +147,11 @@ pub fn App.selected_wave(self) -> Wave { @board.current.plan[@selected] }
 pub fn App.shift_selected(edit self, quarters: Int) {
   wave = @selected_wave() + quarters
   if @board.is_pinned(@selected) {
-    @notice = "This move is pinned, so it stays where it is. Press p to unpin it."
+    @notice = notices.pinned
   } else if wave < 0 {
-    @notice = "There's no earlier wave."
+    @notice = notices.no_earlier_wave
   } else if wave > @board.programme.last_wave() {
-    @notice = "There's no later wave."
+    @notice = notices.no_later_wave
   } else {
     @board.move_to([@selected], wave)
   }
@@ -161,7 +162,7 @@ pub fn App.gather_office(edit self) {
   moves = @board.programme.moves_of(@board.programme.moves[@selected].office)
   @board.move_to(moves, @selected_wave())
   left = moves.count(move => @board.current.plan[move] != @selected_wave())
-  if left > 0 { @notice = wording.left_behind(left) }
+  if left > 0 { @notice = notices.left_behind(left) }
 }
 
 // Delays the selected move's wave and all later ones by a quarter, apart from pinned moves.
@@ -179,23 +180,23 @@ pub fn App.slip(edit self) {
   slipped = @board.slip_from(first) else {
     // Otherwise a move that the program put in the last wave would follow into the new one.
     @draft_file.request_save()
-    @notice = "There's no later wave, so nothing slipped. One can be added to trainer_places."
+    @notice = notices.slip_refused
     return
   }
 
-  @notice = wording.slipped(slipped, before, @board.assessment.total)
+  @notice = notices.slipped(slipped, before, @board.assessment.total)
   left = @board.current.pins.count(move => @board.current.plan[move] >= first)
-  if left > 0 { @notice += "\n{wording.left_behind(left)}" }
+  if left > 0 { @notice += "\n{notices.left_behind(left)}" }
 }
 
 pub fn App.toggle_pin(edit self) { @board.toggle_pin(@selected) }
 
 pub fn App.undo(edit self) {
-  if not @board.undo() { @notice = "There's nothing to undo." }
+  if not @board.undo() { @notice = notices.nothing_to_undo }
 }
 
 pub fn App.redo(edit self) {
-  if not @board.redo() { @notice = "There's nothing to redo." }
+  if not @board.redo() { @notice = notices.nothing_to_redo }
 }
 
 pub fn App.plan_title(self) -> Text {
@@ -238,7 +239,7 @@ pub fn App.accept_name(edit self) {
   if @shelf().find(name) is some(at) {
     @question = :replace(name, @shelf().plans[at].stored.missing_moves(@board.programme.value))
   } else if TitleEnding.found_in(name) is some(ending) {
-    @notice = "Not saved: a name can't end in \"{ending.text}\", which marks a changed plan."
+    @notice = notices.name_refused(ending)
   } else {
     @save_as(name)
   }
@@ -284,7 +285,7 @@ fn App.open_saved(edit self, at: Size) {
   pin_count = @board.current.pins.size
   @board.open(saved.stored.name, saved.plan)
   (@screen, @notice) = (:board, wording.adjusted(saved.adjusted))
-  @warning = wording.lost_pins(pin_count - @board.current.pins.size)
+  @warning = notices.lost_pins(pin_count - @board.current.pins.size)
 }
 
 fn App.delete(edit self, at: Size) {
@@ -292,11 +293,11 @@ fn App.delete(edit self, at: Size) {
   var next = copy @shelf()
   next.remove(at)
   @shelf_file.save(next) catch problem {
-    @notice = "Failed: {problem.message}"
+    @notice = notices.plans_not_saved(problem.message)
     return
   }
 
-  @notice = "Deleted \"{name}\"."
+  @notice = notices.deleted(name)
 }
 
 fn App.save_as(edit self, name: Str) {
@@ -317,29 +318,28 @@ fn App.save_as(edit self, name: Str) {
   var next = copy @shelf()
   next.put(SavedPlan(programme.value, StoredPlan(programme.value, named)))
   @shelf_file.save(next) catch problem {
-    @notice = "Failed: {problem.message}"
+    @notice = notices.plans_not_saved(problem.message)
     return
   }
 
   @board.rename(name)
   @draft_file.accept_waves()
-  @notice = "Saved \"{name}\"."
+  @notice = notices.saved(name)
 }
 
 pub fn App.write_timetables(edit self) {
   @draft_file.request_save()
   timetables = timetable.for_every_office(@board, @plan_title())
   folder.save_timetables(@path, timetables) catch problem {
-    @notice = "Failed, so some timetables may be missing or out of date: {problem.message}"
+    @notice = notices.timetables_not_written(problem.message)
     return
   }
 
-  @notice =
-    "Wrote {timetables.size.with_noun("timetable", "timetables")} in {@path.display()}/timetables."
+  @notice = notices.timetables_written(timetables.size, @path)
   others = folder.files_beside(@path, timetables) catch problem {
-    @warning = "Warning: couldn't look for old timetables: {problem.message}"
+    @warning = notices.timetables_not_listed(problem.message)
     return
   }
 
-  @warning = wording.out_of_date(others)
+  @warning = notices.out_of_date(others)
 }

@@ -41,7 +41,18 @@ fn ask_to_replace(edit app: App, name: Str, dropped: [MoveNames]) {
     unicode.truncate(printf.replace_control_chars(name), max_name_width)
   }
 
-  confirm(edit app, "Replace the saved plan \"{shown}\"?", wording.dropped(dropped))
+  confirm(edit app, "Replace the saved plan \"{shown}\"?", drop_warning(dropped))
+}
+
+// Warns of the moves that a saved plan will lose if it's replaced. The names have a line of their
+// own, so that they're the only part that a dialog can be too narrow for.
+fn drop_warning(moves: [MoveNames]) -> List<Text> {
+  (office, application) = moves.first() else return []
+  [
+    "{wording.move_count(moves.size)} will be dropped from it,",
+    "which the programme no longer has{if moves.size == 1 { ":" } else { ", such as" }}",
+    "{office} / {application}",
+  ]
 }
 
 // Each line of the warning takes one row.

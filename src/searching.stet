@@ -43,7 +43,7 @@ pub fn interrupt_search(edit app: App, event: tui.Event) {
 pub fn announce_search(app: App) {
   ui.intercept_keys(_ => {
     if app.search is :asked_for {
-      ScreenIo.write("\x1b[{ScreenIo.size().1};1H\x1b[0m\x1b[2K{wording.searching}")
+      ScreenIo.write("\x1b[{ScreenIo.size().1};1H\x1b[0m\x1b[2K{notices.searching}")
       ui.repaint()
     }
 
@@ -56,7 +56,7 @@ pub fn App.is_searching(self) -> Bool { @search is not :idle }
 pub fn App.ask_for_search(edit self) {
   claim identical(@board, old @board)
 
-  (@search, @notice) = (:asked_for, wording.searching)
+  (@search, @notice) = (:asked_for, notices.searching)
 }
 
 // Does nothing unless a search has been asked for, and hasn't been run.
@@ -73,7 +73,7 @@ fn App.run_search(edit self) {
 fn App.call_off_search(edit self) {
   claim identical(@board, old @board) and @search is :idle
 
-  (@search, @notice) = (:idle, "The search was called off, so the plan is unchanged.")
+  (@search, @notice) = (:idle, notices.called_off)
 }
 
 // Runs the search if it has yet to run, and puts what it found on the board.
@@ -94,7 +94,7 @@ fn App.finish_search(edit self) {
   @run_search()
   :listening(proposal, _) = replace(edit @search, :idle) else return
   found = search.check(@board.programme.value, @board.current, proposal) else {
-    @notice = "The search found nothing better, so the plan is unchanged."
+    @notice = notices.nothing_better
     return
   }
 
@@ -103,5 +103,5 @@ fn App.finish_search(edit self) {
 
   before = @board.assessment.total
   @board.open(@board.current.name, found)
-  @notice = wording.found(changed, before, @board.assessment.total)
+  @notice = notices.better_plan(changed, before, @board.assessment.total)
 }

@@ -8,6 +8,7 @@ import ./board_screen
 import ./charge_screens
 import ./dialogs
 import ./help_screen
+import ./notices
 import ./plans_screen
 import ./styles
 import ./timetable_screen
@@ -46,7 +47,7 @@ pub fn show(edit app: App) {
   if app.has_draft_to_save() and ui.every("autosave", autosave_interval) { app.save_draft() }
 
   if app.draft_file.problem() is some(problem) {
-    ui.label("Not saved: {problem}", style: styles.bad)
+    ui.label(notices.draft_not_saved(problem), style: styles.bad)
   }
 
   // The warning goes above the notice, whose path can be long enough to fill the screen.
