@@ -1,5 +1,4 @@
-// The state of the interface, and what the planner can do to it. The key `f` is in
-// searching.stet.
+// The state of the interface, and what the planner can do to it. The search is in searching.stet.
 part searching
 
 import screen_io { ScreenIo }
@@ -79,6 +78,8 @@ pub type App {
     gather_office,
     slip,
     toggle_pin,
+    continue_search,
+    interrupt_search,
     finish_search,
     ask_to_open,
     open_saved,

@@ -7,7 +7,7 @@ import screen_io { ScreenIo }
 import system
 import terminal
 import extra/term_ui as ui
-import ./app { App, announce_search }
+import ./app { App }
 import ./dialogs
 import ./folder { Problem }
 import ./shelf_file { ShelfFile }
@@ -54,7 +54,7 @@ fn run_on_screen(edit app: App) -> ui.Ending {
     // This waits for the terminal, so that no pin goes without the planner being told.
     app.save_lost_pins()
     ui.run(edit app, options, (edit draft, edit provider) => with ui.View = edit provider {
-      announce_search(draft)
+      draft.announce_search()
       view.show(edit draft)
     })
   }) catch e {

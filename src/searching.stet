@@ -20,29 +20,33 @@ pub const listening_turns = 5
 pub const listening_turn = 25ms
 
 // Takes a search on to its next stage when that's due. The view calls this for every frame.
-pub fn continue_search(edit app: App) {
-  if app.search is :asked_for and ui.after("search", search_delay) { app.run_search() }
+pub fn App.continue_search(edit self) {
+  claim App.finish_search called or identical(@board, old @board)
 
-  if edit app.search is :listening(_, turns) and ui.after("listen {turns}", listening_turn) {
+  if @search is :asked_for and ui.after("search", search_delay) { @run_search() }
+
+  if edit @search is :listening(_, turns) and ui.after("listen {turns}", listening_turn) {
     turns += 1
-    if turns == listening_turns { app.finish_search() }
+    if turns == listening_turns { @finish_search() }
   }
 }
 
 // Ends any search before the view acts on a key. Unless that key calls the search off, it's meant
 // for the plan that the search leaves. A signal needs nothing here, since it just stops the view.
-pub fn interrupt_search(edit app: App, event: tui.Event) {
-  if not app.is_searching() { return }
+pub fn App.interrupt_search(edit self, event: tui.Event) {
+  claim App.finish_search called or identical(@board, old @board)
+
+  if not @is_searching() { return }
   calls_off = event is :key(:char('q') | :escape, :plain) | :key(:char('c'), :ctrl)
-  if calls_off { app.call_off_search() } else { app.finish_search() }
+  if calls_off { @call_off_search() } else { @finish_search() }
 }
 
 // No frame is drawn between keys that arrive together. So if a key comes right behind `f`, and
 // starts the search at once, this writes the notice on the last row itself. That takes a real
 // terminal, so main calls it, ahead of the view.
-pub fn announce_search(app: App) {
+pub fn App.announce_search(self) {
   ui.intercept_keys(_ => {
-    if app.search is :asked_for {
+    if @search is :asked_for {
       ScreenIo.write("\x1b[{ScreenIo.size().1};1H\x1b[0m\x1b[2K{notices.searching}")
       ui.repaint()
     }

@@ -2,7 +2,7 @@
 import unicode
 import extra/term_ui as ui
 import extra/tui { Run }
-import ./app { App, Screen, continue_search, interrupt_search }
+import ./app { App, Screen }
 import ./board { Board }
 import ./board_screen
 import ./charge_screens
@@ -19,11 +19,11 @@ const autosave_interval = 500ms
 const max_title_width = 32
 
 pub fn show(edit app: App) {
-  continue_search(edit app)
+  app.continue_search()
   ui.intercept_keys(event => {
     app.notice.clear()
     app.warning.clear()
-    interrupt_search(edit app, event)
+    app.interrupt_search(event)
     false
   })
 
