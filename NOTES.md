@@ -31,10 +31,9 @@ None.
 These are the ones that neither SPEC.md nor README.md gives.
 
 ### Costs and marks
-- An office moves on the first day of its wave, and a contract can end only on the last day of a
-  quarter. So an office that moves in Q1 has missed an end date of 31 December, and linked offices
-  that move in Q1 and Q3 need their converter in Q1 and Q2.
-- The total has only old contracts and converters. New software and training aren't priced.
+- An office that moves in Q1 has missed an end date of 31 December, and linked offices that move in
+  Q1 and Q3 need their converter in Q1 and Q2.
+- New software and training aren't priced.
 - A contract is charged after the last wave too, if it ends later. One that nobody uses ends on its
   first permitted date from the first wave on.
 - A person who is trained for two applications in one wave takes two places.
@@ -56,9 +55,9 @@ These are the ones that neither SPEC.md nor README.md gives.
   name may be its own name.
 
 ### The draft
-- The draft is saved within half a second of a change, unless the board is suspended first. It's also
-  saved before a search, and at exit. If a save fails, the screen says so and it's tried again, and
-  if it still fails at exit, the exit code is 1.
+- The draft is saved before a search, since a signal such as SIGTERM waits only five seconds for it.
+  It's also saved at exit. If a save fails, the screen says so and it's tried again, and if it still
+  fails at exit, the exit code is 1.
 - The draft keeps the quarter and the pin of a move that the programme no longer has, whatever the
   planner does, and with no time limit. That move takes no places, costs nothing, is on no screen
   and in no timetable, and isn't counted among those that lose a pin. It returns to the draft's

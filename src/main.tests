@@ -16,6 +16,31 @@ test "--sample starts a new folder" {
   })
 }
 
+test "README.md's first run goes as it says" {
+  set_time_limit(120s)
+  with_sample(() => {
+    waves = start("--sample data")
+    press(waves, "", "Total 5,109,000")
+    press(
+      waves,
+      "f",
+      "Better plan: 18 moves changed, and the total went from 5,109,000 to 3,363,000.",
+    )
+    press(waves, "sImproved\r5w", "Wrote 8 timetables in data/timetables.")
+    quit(waves)
+    timetable = scenarios.read_file("data/timetables/treasury.txt") else panic("it was written")
+    expect timetable.starts_with("""
+      Timetable for Treasury
+      Plan: Improved
+
+      Moves to the new software
+        1 Jan 2028  Mail, 180 people to train
+        1 Oct 2029  Documents, 180 people to train
+      """)
+    press(start("data"), "", "\nImproved  Total 3,363,000")
+  })
+}
+
 test "--sample never replaces a programme" {
   with_sample(() => {
     set_programme("mine")
