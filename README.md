@@ -11,6 +11,7 @@ timetable for each office.
   and the prices. You write it in the file programme.json.
 - A **wave** is one quarter of the calendar in which offices can change software. Each wave has a
   number of trainers' places, and it's **overfilled** if it has more people than that to train.
+  A wave is **over** once the programme's `next_wave` is a later quarter.
 - A **move** is one office changing one application, such as the Treasury changing its mail. It
   happens on the first day of its wave. A **plan** puts every move in some wave.
 - A **contract** pays for an application's old software, in all the offices. It can end only on
@@ -23,6 +24,7 @@ timetable for each office.
 - A **blackout** is a quarter in which an office can't move, and a **clash** is a move that's in one.
 - A plan's **total** is what it pays for the old contracts and the converters.
 - The **draft** is the plan that's on the board. It's saved as you work.
+- A move that's **pinned** stays in its quarter until you unpin it.
 
 ## A first run
 Build the program, and have it write a sample programme in a new folder, here called data:
